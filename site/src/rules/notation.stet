@@ -1,0 +1,168 @@
+// Reads a layup's code.
+//
+//     layup    = item, with "/", "," or a new line between each two
+//     item     = material? (angle | "[" layup "]" count?) ("x" count | "s" | "o")*
+//     angle    = ("+" | "-" | "±" | "∓")? degrees
+import ./material { Material }
+import ./ply { Angle, Extent, Ply }
+import ./reader { Reader }
+import ./stack { Stack }
+
+// This is several times the thickest bicycle tube, and stops a slip such as x5000 from hanging.
+pub const max_plies = 200
+
+const max_nesting = 12
+
+// What a ply is like, unless its code says otherwise.
+type Defaults { material: Material, extent: Extent, depth: Int = 0 }
+
+// Plies that name no material are of the first one.
+pub fn parse(code: Str, materials: [Material], tube: Extent) -> Stack {
+  require not materials.is_empty()
+
+  var input = Reader(code)
+  layup = read_layup(edit input, materials, Defaults { material: materials[0], extent: tube })
+  if not input.is_at_end() { fail input.problem_here("This bracket was never opened.") }
+  layup
+}
+
+// Reads up to a closing bracket, or to the end.
+fn read_layup(edit input: Reader, materials: [Material], defaults: Defaults) -> Stack {
+  var items = List<Stack>(), plies = 0
+  input.skip_blank_lines()
+  while not is_at_close(input) {
+    start = input.offset()
+    item = read_item(edit input, materials, defaults)
+    plies += stack.expand(item).size
+    if plies > max_plies { fail too_many(input, start) }
+    items.push(item)
+    read_separator(edit input)
+  }
+
+  :sequence(items)
+}
+
+fn is_at_close(input: Reader) -> Bool { input.is_at_end() or input.sees(["]", ")"]) }
+
+fn read_separator(edit input: Reader) {
+  if input.eat(["/", ","]) {
+    slash = input.last_token()
+    input.skip_blank_lines()
+    if is_at_close(input) {
+      fail reader.problem("Another ply has to follow this.", slash)
+    }
+  } else if input.is_at_line_end() {
+    input.skip_blank_lines()
+  } else if not is_at_close(input) {
+    fail input.problem_here("Expected / or a new line before this.")
+  }
+}
+
+fn read_item(edit input: Reader, materials: [Material], outer: Defaults) -> Stack {
+  start = input.offset()
+  defaults = Defaults {
+    ..outer,
+    material: read_material(edit input, materials) else outer.material,
+  }
+
+  item = if input.sees(["[", "("]) {
+    read_group(edit input, materials, defaults)
+  } else {
+    read_angle(edit input, defaults)
+  }
+
+  read_shorthand(edit input, item, start)
+}
+
+fn read_material(edit input: Reader, materials: [Material]) -> Material? {
+  code = try input.eat_name()
+  found = materials.first_where(known => known.has_code(code)) else {
+    codes = materials.map(known => Text(known.code)).join(", ")
+    fail reader.problem("There's no material called {code}. You have {codes}.", input.last_token())
+  }
+
+  _ = input.eat([":"])
+  found
+}
+
+fn read_group(edit input: Reader, materials: [Material], defaults: Defaults) -> Stack {
+  closer: Str = if input.sees(["["]) { "]" } else { ")" }
+  _ = input.eat(["[", "("])
+  opener = input.last_token()
+  if defaults.depth >= max_nesting {
+    fail reader.problem("Brackets can only go {max_nesting} deep.", opener)
+  }
+
+  group = read_layup(edit input, materials, Defaults { ..defaults, depth: defaults.depth + 1 })
+  if not input.eat([closer]) {
+    fail reader.problem("This bracket needs its {closer}.", opener)
+  }
+
+  if group is :sequence([]) {
+    fail input.problem_since(opener.start, "These brackets are empty.")
+  }
+
+  // In [0/90]2 the count needs no x, but after a space it could be an angle that lacks its slash.
+  if input.touches_digit() { read_repeat(edit input, group, opener.start) } else { group }
+}
+
+fn read_angle(edit input: Reader, defaults: Defaults) -> Stack {
+  start = input.offset()
+  signs = read_signs(edit input)
+  degrees = input.whole_number("Expected an angle, such as 0, -45 or ±30.")
+  _ = input.eat(["°"])
+  if degrees > 90 { fail input.problem_since(start, "Angles go from -90 to 90.") }
+
+  code = input.span_since(start)
+  :sequence(signs.map(sign => {
+    angle = Angle(if degrees == 90 { 90 } else { sign * degrees })
+    Stack.single(Ply { angle, material: defaults.material, extent: defaults.extent, code })
+  }))
+}
+
+// Returns a sign for each ply, so ± has two.
+fn read_signs(edit input: Reader) -> List<Int> {
+  if input.eat(["±", "+-", "+/-"]) { return [1, -1] }
+  if input.eat(["∓", "-+", "-/+"]) { return [-1, 1] }
+  if input.eat(["-", "−"]) { return [-1] }
+  _ = input.eat(["+"])
+  [1]
+}
+
+// Each repeat or mirror applies to all that's on its left.
+fn read_shorthand(edit input: Reader, take written: Stack, start: Size) -> Stack {
+  var item = written
+  loop {
+    if input.eat(["x", "×", "*", "_"]) {
+      item = read_repeat(edit input, item, start)
+    } else if input.eat(["s"]) {
+      item = :mirror(item)
+    } else if input.eat(["o"]) {
+      if stack.expand(item).size == 1 {
+        fail reader.problem("An odd mirror needs at least two plies.", input.last_token())
+      }
+
+      item = :odd_mirror(item)
+    } else {
+      break
+    }
+
+    if stack.expand(item).size > max_plies { fail too_many(input, start) }
+  }
+
+  item
+}
+
+fn read_repeat(edit input: Reader, take item: Stack, start: Size) -> Stack {
+  times = input.whole_number("Expected how many times to repeat, as in 0x3.")
+  if times == 0 {
+    fail reader.problem("A repeat has to be 1 or more.", input.last_token())
+  }
+
+  if stack.expand(item).size * times > max_plies { fail too_many(input, start) }
+  if times == 1 { item } else { :repeat(item, times) }
+}
+
+fn too_many(input: Reader, start: Size) -> reader.Problem {
+  input.problem_since(start, "That makes more than {max_plies} plies.")
+}
