@@ -1,9 +1,12 @@
 // Reads a layup's code.
 //
 //     layup    = item, with "/", "," or a new line between each two
-//     item     = material? (angle | "[" layup "]" count?) ("x" count | "s" | "o")*
+//     item     = material? (angle | "[" layup "]" count?) ("x" count | "s" | "o")* patch?
 //     angle    = ("+" | "-" | "±" | "∓")? degrees
+//     patch    = "@" position ".." position ("step" distance ("per" count)?)?
+//     position = millimeters | ("mid" | "end") (("+" | "-") millimeters)?
 import ./material { Material }
+import ./patch
 import ./ply { Angle, Extent, Ply }
 import ./reader { Reader }
 import ./stack { Stack }
@@ -53,6 +56,8 @@ fn read_separator(edit input: Reader) {
     }
   } else if input.is_at_line_end() {
     input.skip_blank_lines()
+  } else if input.sees(["step"]) {
+    fail input.problem_here("Only a patch can be stepped, as in [±45]2 @0..120 step 10.")
   } else if not is_at_close(input) {
     fail input.problem_here("Expected / or a new line before this.")
   }
@@ -71,7 +76,8 @@ fn read_item(edit input: Reader, materials: [Material], outer: Defaults) -> Stac
     read_angle(edit input, defaults)
   }
 
-  read_shorthand(edit input, item, start)
+  full = read_shorthand(edit input, item, start)
+  if input.sees(["@"]) { patch.read(edit input, full, defaults.extent) } else { full }
 }
 
 fn read_material(edit input: Reader, materials: [Material]) -> Material? {
@@ -132,7 +138,7 @@ fn read_signs(edit input: Reader) -> List<Int> {
 // Each repeat or mirror applies to all that's on its left.
 fn read_shorthand(edit input: Reader, take written: Stack, start: Size) -> Stack {
   var item = written
-  loop {
+  while not input.sees(["step"]) {
     if input.eat(["x", "×", "*", "_"]) {
       item = read_repeat(edit input, item, start)
     } else if input.eat(["s"]) {

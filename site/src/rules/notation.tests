@@ -102,6 +102,7 @@ test "any nesting of shorthand gives what writing it out by hand does" (edits: L
 
 const tokens: List<Text> = [
   "0", "45", "±", "-", "/", "\n", " ", "[", "]", "s", "o", "x", "2", "HM", "#", "é", ".", "(", ")",
+  "@", "@0..9", "..", "end", "step", "per",
 ]
 
 test "any jumble is either read, or has a mistake that can be underlined" (picks: List<u8>) {
