@@ -17,3 +17,19 @@ pub fn problem_in(code: Str) -> Text {
 
   "no problem"
 }
+
+// A generated ply. It has few angles, materials and edges, so that plies often share them.
+pub data Sketch { angle: Few, material: Few, from: Few, length: Few }
+pub type Few = Int where 0 <= it <= 5
+
+pub fn plies_from(sketches: [Sketch]) -> List<Ply> {
+  plies_of(sketches[..min(sketches.size, 30)].map(code_for).join("\n"))
+}
+
+fn code_for(sketch: Sketch) -> Text {
+  angle = [0, 45, -45, 30, -30, 90][sketch.angle]
+  name = material.stock[sketch.material % 2].code
+  from = [0, 0, 100, 103, 106, 300][sketch.from]
+  to = min(600, from + [600, 600, 100, 3, 6, 200][sketch.length])
+  "{name} {angle} @{from}..{to}"
+}
