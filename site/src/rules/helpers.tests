@@ -1,13 +1,16 @@
 import ./material
 import ./notation
-import ./ply { Extent, Ply }
+import ./ply { Ply }
 import ./reader { Problem }
 import ./stack
+import ./tube { Tube }
 
-pub const tube = Extent { from: 0, to: 600 }
+pub const test_tube = Tube { id: 1, name: "Test", code: "", length: 600, mandrel: 30, overlap: 5 }
 
 // The plies of a 600 mm tube, in the stock materials.
-pub fn plies_of(code: Str) -> List<Ply> { stack.expand(notation.parse(code, material.stock, tube)) }
+pub fn plies_of(code: Str) -> List<Ply> {
+  stack.expand(notation.parse(code, material.stock, test_tube.extent()))
+}
 
 // The text that's underlined in a code that can't be read, and what's said about it.
 pub fn problem_in(code: Str) -> Text {

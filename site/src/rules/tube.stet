@@ -1,0 +1,27 @@
+// A tube is what a builder writes down: its mandrel, its layup and the rules of his shop.
+import json { Json }
+import ./material { Millimeters }
+import ./ply { Extent }
+
+pub type Length = Int where 10 <= it <= ply.max_length, "Enter a whole number from 10 to 3,000."
+pub type Diameter = Millimeters where 2 <= it <= 300, "Enter 2 to 300 mm."
+pub type Gap = Int where 0 <= it <= 100, "Enter a whole number from 0 to 100."
+pub type PlyLimit = Int where 1 <= it <= 50, "Enter a whole number from 1 to 50."
+
+pub data Tube {
+  key id: Int,
+  name: Text,
+  code: Text,
+  length: Length = 500,
+  // This is the mandrel's diameter, and so the tube's bore.
+  mandrel: Diameter = 30,
+  // Each ply is cut this much wider than one wrap, for its seam.
+  overlap: Gap = 5,
+  // More than `most_ending` plies mustn't end within `ending_within` millimeters of each other.
+  most_ending: PlyLimit = 2,
+  ending_within: Gap = 5,
+}
+
+pub Tube is Json
+
+pub fn Tube.extent(self) -> Extent { Extent { from: 0, to: @length } }
