@@ -1,0 +1,72 @@
+// Where many plies end together, the wall has a sharp step that cracks can start from.
+import ./ply { Ply }
+import ./tube { Tube }
+
+// A stretch that's too crowded, from its first edge to its last. They may be the same.
+pub data Place { from: Int, to: Int }
+
+// Any number of plies may end at the tube's own ends, so those don't count.
+pub fn ends_in(ply: Ply, place: Place, tube: Tube) -> Bool {
+  (first, last) = (max(place.from, 1), min(place.to, tube.length - 1))
+  first <= ply.extent.from <= last or first <= ply.extent.to <= last
+}
+
+pub fn find(plies: [Ply], tube: Tube) -> List<Place> {
+  // Wherever too many plies end within reach of an edge, that edge is in one of the places.
+  claim every at in 1..tube.length {
+    if is_crowded_from(at, plies, tube) {
+      any place in result { place.from <= at <= place.to }
+    }
+  }
+
+  // There are no false alarms, since each place starts with too many.
+  claim every place in result { is_crowded_from(place.from, plies, tube) }
+
+  var places = List<Place>()
+  for at in 1..tube.length {
+    invariant every place in places { place.from < at and is_crowded_from(place.from, plies, tube) }
+    invariant every done in 1..at {
+      if is_crowded_from(done, plies, tube) {
+        any place in places { place.from <= done <= place.to }
+      }
+    }
+
+    if not has_edge(plies, at) { continue }
+    reach = Place { from: at, to: at + tube.ending_within }
+    if plies.count(ply => ends_in(ply, reach, tube)) > tube.most_ending {
+      add_place(edit places, Place { from: at, to: last_edge(plies, reach, tube) })
+    }
+  }
+
+  places
+}
+
+spec fn is_crowded_from(start: Int, plies: [Ply], tube: Tube) -> Bool {
+  (any ply in plies { ply.extent.from == start or ply.extent.to == start })
+    and plies.count(
+      ply => is_near(ply.extent.from, start, tube) or is_near(ply.extent.to, start, tube)
+    ) > tube.most_ending
+}
+
+spec fn is_near(at: Int, start: Int, tube: Tube) -> Bool {
+  start <= at <= start + tube.ending_within and at < tube.length
+}
+
+fn has_edge(plies: [Ply], at: Int) -> Bool {
+  plies.any(ply => ply.extent.from == at or ply.extent.to == at)
+}
+
+fn last_edge(plies: [Ply], reach: Place, tube: Tube) -> Int {
+  var at = min(reach.to, tube.length - 1)
+  while at > reach.from and not has_edge(plies, at) { at -= 1 }
+  at
+}
+
+// Places that share an edge are joined, so that each is reported once.
+fn add_place(edit places: List<Place>, place: Place) {
+  if places.last() is some(last) and place.from <= last.to {
+    places[places.size - 1].to = max(last.to, place.to)
+  } else {
+    places.push(place)
+  }
+}
