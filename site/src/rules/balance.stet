@@ -35,6 +35,13 @@ pub fn judge(wall: [Ply]) -> Balance {
   if has_surplus { :unbalanced } else { :balanced }
 }
 
+// The slanted plies pair off, one to one, within each material.
+pub spec fn all_pair_off(wall: [Ply]) -> Bool {
+  every material: Material {
+    every angle in 1..90 { pair_off(wall, material, angle) }
+  }
+}
+
 spec fn pair_off(wall: [Ply], material: Material, angle: Int) -> Bool {
   wall.count(ply => ply.material == material and ply.angle == angle)
     == wall.count(ply => ply.material == material and ply.angle == -angle)

@@ -1,0 +1,28 @@
+import ./helpers { test_tube }
+
+fn report_for(code: Str) -> Report {
+  :read(report) = of(Tube { ..test_tube, code }, material.stock) else panic("it can't be read")
+  report
+}
+
+// The full ply is wrapped at 30.125 mm, and the patch at 30.35 mm. With their overlaps, they're
+// 99.640 and 100.347 mm wide, and weigh 19.430 and 16.056 g for each meter.
+test "each zone is weighed with its own plies, and their overlaps" {
+  report = report_for("0/HM 0 @0..200")
+  expect report.zones.map(zone => zone.grams.to_fixed(3)) == ["7.097", "7.772"]
+  expect report.zones.map(zone => zone.grams_per_meter().to_fixed(2)) == ["35.49", "19.43"]
+  expect report.grams().to_fixed(3) == "14.869"
+  expect (report.thinnest(), report.thickest()) == (125, 225)
+}
+
+// The zones' areas are 97.389 and 47.909 mm², so each kN stretches them by 0.015797 and 0.064224
+// mm.
+test "zones stretch as springs in a row" {
+  expect report_for("0x4/0x4 @0..200").end_to_end_stiffness()?.to_fixed(2) == "12.50"
+  expect report_for("0 @0..200").end_to_end_stiffness() is none
+}
+
+test "each zone is judged by itself" {
+  report = report_for("45 @0..400/-45 @0..200")
+  expect report.zones.map(zone => zone.balance) == [:balanced, :unbalanced, :bare]
+}

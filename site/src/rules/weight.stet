@@ -1,0 +1,17 @@
+// Estimates weight, with each ply trimmed to one wrap and its overlap all along its length.
+import math { pi }
+import ./cutting
+import ./tube { Tube }
+import ./zones { Zone }
+
+pub fn grams(zone: Zone, tube: Tube) -> F64 {
+  var total = 0.0, under = 0
+  for ply in zone.plies {
+    width = pi * F64(cutting.wrap_diameter(under, ply, tube)) / 1000.0 + F64(tube.overlap)
+    square_meters = width * F64(zone.extent.length()) / 1_000_000.0
+    total += square_meters * F64(ply.material.grams_per_square_meter)
+    under += ply.microns()
+  }
+
+  total
+}
