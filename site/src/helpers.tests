@@ -1,0 +1,13 @@
+import test_tabs { BrowserTab, css, open_tab }
+
+// Opens the page on the sample down tube, which is 620 mm long on a 42 mm mandrel, and replaces
+// its code.
+pub fn open_with(code: Str) -> BrowserTab {
+  tab = open_tab("/")
+  tab.type("Layup code", code)
+  tab
+}
+
+pub fn summary_of(tab: BrowserTab) -> List<Text> { tab.texts(css(".summary dd")) }
+
+pub fn findings_of(tab: BrowserTab) -> List<Text> { tab.texts(css(".finding")) }

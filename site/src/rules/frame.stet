@@ -1,0 +1,22 @@
+// A frame is all that's saved: a builder's tubes, and the materials that they share.
+import json { Json }
+import ./material { Material }
+import ./tube { Tube }
+
+pub data Frame { tubes: List<Tube>, materials: List<Material> }
+  where not tubes.is_empty()
+    and not materials.is_empty()
+    and are_distinct(tubes.map(tube => tube.id))
+    and are_distinct(materials.map(known => known.code.upper_ascii()))
+
+pub Frame is Json
+
+fn are_distinct<T: Equal>(keys: [T]) -> Bool {
+  keys.all(key => keys.count(other => other == key) == 1)
+}
+
+// Does nothing if the tube has gone, as when another tab has removed it.
+pub fn Frame.change_tube(edit self, id: Int, change: fn(edit Tube)) {
+  index = @tubes.find_where(tube => tube.id == id) else return
+  change(edit @tubes[index])
+}

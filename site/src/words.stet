@@ -1,0 +1,23 @@
+// How figures are written on the page.
+import ./rules/material { Millimeters }
+import ./rules/ply { Extent, Ply }
+
+// As in "+45°", "−30°" or "90°".
+pub fn angle(ply: Ply) -> Text {
+  sign = if not ply.is_slanted() { "" } else if ply.angle > 0 { "+" } else { "−" }
+  "{sign}{ply.angle.abs()}°"
+}
+
+// As in "+45° HM".
+pub fn kind(ply: Ply) -> Text { "{angle(ply)} {ply.material.code}" }
+
+pub fn extent(extent: Extent) -> Text { "{extent.from}–{extent.to}" }
+
+// Exact millimeters, with no trailing zeros.
+pub fn millimeters(microns: Int) -> Text {
+  var text = "{Millimeters.units(microns)}"
+  while text.ends_with("0") { text.truncate(text.size - 1) }
+  text.strip_suffix(".") else text
+}
+
+expect [millimeters(1250), millimeters(30_000), millimeters(0)] == ["1.25", "30", "0"]
