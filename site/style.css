@@ -57,3 +57,18 @@ h2 { margin: 0; font-size: 1rem }
   .bench, .preview { overflow-y: auto }
   .bench { border-inline-end: 1px solid var(--border) }
 }
+
+/* A ply has the color of its direction, wherever it's shown. */
+.fiber-along { --fiber: #f0b544 }
+.fiber-plus { --fiber: #3cc6b5 }
+.fiber-minus { --fiber: #9496f5 }
+.fiber-hoop { --fiber: #c3ccd6 }
+
+.swatch {
+  display: inline-block;
+  width: 0.75em;
+  height: 0.75em;
+  margin-inline-end: 0.45em;
+  border-radius: 2px;
+  background: var(--fiber);
+}

@@ -3,6 +3,7 @@ import icons { Icon }
 import ./rules/report { Report }
 import ./views/editor { Editor }
 import ./views/findings { Findings }
+import ./views/section { Section }
 import ./views/summary { Summary }
 import ./workshop
 
@@ -38,5 +39,6 @@ view OutOfDate() {
 view Results(report: Report) {
   <div class="results" inert={workshop.problem is not none}>
     <Summary report={report}/>
+    <Section report={report}/>
   </div>
 }

@@ -2,6 +2,7 @@ import ./material
 import ./notation
 import ./ply { Ply }
 import ./reader { Problem }
+import ./report { Report }
 import ./stack
 import ./tube { Tube }
 
@@ -10,6 +11,12 @@ pub const test_tube = Tube { id: 1, name: "Test", code: "", length: 600, mandrel
 // The plies of a 600 mm tube, in the stock materials.
 pub fn plies_of(code: Str) -> List<Ply> {
   stack.expand(notation.parse(code, material.stock, test_tube.extent()))
+}
+
+pub fn report_for(code: Str) -> Report {
+  outcome = report.of(Tube { ..test_tube, code }, material.stock)
+  :read(found) = outcome else panic("it can't be read")
+  found
 }
 
 // The text that's underlined in a code that can't be read, and what's said about it.
@@ -25,8 +32,10 @@ pub fn problem_in(code: Str) -> Text {
 pub data Sketch { angle: Few, material: Few, from: Few, length: Few }
 pub type Few = Int where 0 <= it <= 5
 
-pub fn plies_from(sketches: [Sketch]) -> List<Ply> {
-  plies_of(sketches[..min(sketches.size, 30)].map(code_for).join("\n"))
+pub fn plies_from(sketches: [Sketch]) -> List<Ply> { plies_of(code_from(sketches)) }
+
+pub fn code_from(sketches: [Sketch]) -> Text {
+  sketches[..min(sketches.size, 30)].map(code_for).join("\n")
 }
 
 fn code_for(sketch: Sketch) -> Text {

@@ -1,9 +1,4 @@
-import ./helpers { test_tube }
-
-fn report_for(code: Str) -> Report {
-  :read(report) = of(Tube { ..test_tube, code }, material.stock) else panic("it can't be read")
-  report
-}
+import ./helpers { report_for }
 
 // The full ply is wrapped at 30.125 mm, and the patch at 30.35 mm. With their overlaps, they're
 // 99.640 and 100.347 mm wide, and weigh 19.430 and 16.056 g for each meter.

@@ -1,0 +1,65 @@
+.section {
+  margin: 0;
+  padding: 0.9rem 1.25rem 1rem 1rem;
+  border: 1px solid var(--border);
+  border-radius: 12px;
+  background: var(--carbon);
+}
+
+figcaption {
+  display: flex;
+  flex-wrap: wrap;
+  gap: 0.25rem 1rem;
+  align-items: baseline;
+  justify-content: space-between;
+  margin: 0 0 0.9rem;
+  color: var(--foreground);
+}
+
+.legend { display: flex; flex-wrap: wrap; gap: 0 0.9rem; margin: 0; padding: 0; list-style: none }
+.legend li { margin: 0; color: var(--muted-foreground); font-size: 0.8rem }
+
+/* The margin holds the names of the rows, so that all of them share the tube's scale. */
+.chart { position: relative; margin-left: 4.2rem; direction: ltr; font-size: 0.72rem }
+.wall { position: relative }
+
+/* The outlines' heights run upward, and SVG's run downward. */
+.wall svg { position: absolute; width: 100%; height: 100%; overflow: visible; transform: scaleY(-1) }
+
+.band {
+  fill: var(--fiber);
+  stroke: var(--carbon);
+  stroke-width: 1px;
+  stroke-linejoin: round;
+  vector-effect: non-scaling-stroke;
+}
+
+.level { position: absolute; inset-inline: 0; border-top: 1px solid #ffffff14 }
+.level span { position: absolute; right: 100%; padding-right: 0.5rem; translate: 0 -50%; white-space: nowrap }
+.level span, .ruler { color: var(--muted-foreground) }
+
+.label {
+  position: absolute;
+  container-type: inline-size;
+  color: var(--carbon);
+  font: 600 10px/1 var(--font-sans);
+  text-align: center;
+  white-space: nowrap;
+  translate: -50% 50%;
+  pointer-events: none;
+}
+
+@container (max-width: 46px) {
+  .label span { display: none }
+}
+
+.mandrel {
+  background: linear-gradient(#59636f, #2a313a);
+  color: #e4e8ed;
+  line-height: 1.5rem;
+  text-align: center;
+}
+
+.ruler { position: relative; height: 1.6rem }
+.ruler span { position: absolute; padding-top: 0.4rem; translate: -50% 0 }
+.ruler span::before { content: ""; position: absolute; top: 0; left: 50%; height: 5px; border-left: 1px solid }

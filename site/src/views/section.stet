@@ -1,0 +1,97 @@
+// The tube's wall, cut along its length. The shapes stretch to fit, so the words on them are HTML.
+import ../drawing/profile { Band }
+import ../drawing/shapes { Direction }
+import ../rules/report { Report }
+import ../words
+
+// These are in pixels.
+const usual_height = 230
+const least_ply_height = 4
+const least_label_height = 10.0
+
+// A thin wall isn't magnified past this many microns to the drawing's height.
+const least_top = 1000
+
+// Turns places on the tube into percentages of the drawing.
+type Scale { length: Int, top: Int, height: Int }
+
+fn Scale.across(self, millimeters: F64) -> F64 { (millimeters * 100.0 / F64(@length)).round_to(3) }
+
+fn Scale.up(self, microns: F64) -> F64 { (microns * 100.0 / F64(@top)).round_to(3) }
+
+fn Scale.pixels(self, microns: Int) -> F64 { F64(microns * @height) / F64(@top) }
+
+pub view Section(report: Report) {
+  live wall = profile.of(report)
+  live deepest = report.zones.map(zone => zone.wall.size).max() else 0
+  live scale = Scale {
+    length: report.tube.length,
+    top: max(@wall.top, least_top),
+    height: max(usual_height, @deepest * least_ply_height),
+  }
+
+  <figure class="section dark">
+    <figcaption>
+      <h2>"Lengthwise section"</h2>
+      <Legend/>
+    </figcaption>
+    <div class="chart">
+      <Wall bands={@wall.bands} scale={@scale}/>
+      <div class="mandrel">"Mandrel ⌀ {words.millimeters(report.tube.mandrel.units)} mm"</div>
+      <Ruler scale={@scale}/>
+    </div>
+  </figure>
+}
+
+view Legend() {
+  <ul class="legend">
+    for direction in Direction.all {
+      <li><span class="swatch fiber-{direction.name}"></span>{direction.label}</li>
+    }
+  </ul>
+}
+
+view Wall(bands: [Band], scale: Scale) {
+  <div class="wall" style.height="{scale.height}px">
+    for microns in profile.ticks(scale.top, 5) {
+      <div class="level" style.bottom="{scale.up(F64(microns))}%">
+        <span>"{words.millimeters(microns)} mm"</span>
+      </div>
+    }
+    <svg viewBox="0 0 {scale.length} {scale.top}" preserveAspectRatio="none">
+      for band in bands {
+        <polygon
+          class="band fiber-{shapes.direction(band.ply).name}"
+          points={shapes.points_text(band.outline)}
+        >
+          <title>"Ply {band.index + 1}: {words.kind(band.ply)}"</title>
+        </polygon>
+      }
+    </svg>
+    for band in bands {
+      if scale.pixels(band.ply.microns()) >= least_label_height {
+        <Label band={band} scale={scale}/>
+      }
+    }
+  </div>
+}
+
+view Label(band: Band, scale: Scale) {
+  <div
+    class="label"
+    aria-hidden="true"
+    style.left="{scale.across(band.middle.x)}%"
+    style.bottom="{scale.up(band.middle.y)}%"
+    style.width="{scale.across(F64(band.room))}%"
+  >
+    <span>{words.kind(band.ply)}</span>
+  </div>
+}
+
+view Ruler(scale: Scale) {
+  <div class="ruler" aria-hidden="true">
+    for at in profile.ticks(scale.length, 8) {
+      <span style.left="{scale.across(F64(at))}%">"{at}"</span>
+    }
+  </div>
+}

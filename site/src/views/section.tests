@@ -1,0 +1,18 @@
+import test_tabs { css }
+import ../helpers { open_with }
+
+with test_tabs
+
+test "each ply is drawn at its own place and thickness, in the color of its direction" {
+  tab = open_with("HM -30 @100..200/TW 90 @100..200")
+  expect tab.attribute(css(".band.fiber-minus"), "points") == "100,0 200,0 200,100 100,100"
+  expect tab.attribute(css(".band.fiber-hoop"), "points") == "100,100 200,100 200,300 100,300"
+  expect tab.texts(css(".wall .label")) == ["−30° HM", "90° TW"]
+}
+
+test "the scales fit the tube" {
+  tab = open_with("0x16")
+  expect tab.attribute(css(".wall svg"), "viewBox") == "0 0 620 2000"
+  expect tab.texts(css(".level span")) == ["0 mm", "0.5 mm", "1 mm", "1.5 mm", "2 mm"]
+  expect tab.texts(css(".ruler span")) == ["0", "100", "200", "300", "400", "500", "600"]
+}
