@@ -25,6 +25,7 @@
 h1 { display: flex; gap: 0.5rem; align-items: center; margin: 0; font-size: 1.15rem }
 h1 svg { color: #f0b544 }
 h2 { margin: 0; font-size: 1rem }
+h2 small { margin-inline-start: 0.4rem; color: var(--muted-foreground); font-size: 0.8rem; font-weight: 400; letter-spacing: 0 }
 
 .workspace { display: grid; grid-template-columns: minmax(0, 1fr) }
 .bench, .preview, .results, .workspace section { display: flex; flex-direction: column; min-width: 0 }
@@ -52,7 +53,7 @@ h2 { margin: 0; font-size: 1rem }
 @keyframes appear { from { opacity: 0 } }
 
 @media screen and (min-width: 60rem) {
-  body { display: flex; flex-direction: column; height: 100dvh }
+  .app { display: flex; flex-direction: column; height: 100dvh }
   .workspace { flex: 1; grid-template-columns: clamp(23rem, 30vw, 30rem) minmax(0, 1fr); min-height: 0 }
   .bench, .preview { overflow-y: auto }
   .bench { border-inline-end: 1px solid var(--border) }

@@ -8,22 +8,24 @@ import ./views/summary { Summary }
 import ./workshop
 
 view Page() {
-  <header class="top-bar dark">
-    <h1><Icon name={icons.layers}/>"Carbon Layup"</h1>
-  </header>
-  <main class="workspace">
-    <div class="bench">
-      <section>
-        <h2>"Layup"</h2>
-        <Editor key={workshop.tube.id}/>
-        <Findings/>
-      </section>
-    </div>
-    <div class="preview">
-      if workshop.problem is not none { <OutOfDate/> }
-      if workshop.shown is some(report) { <Results report={report}/> }
-    </div>
-  </main>
+  <div class="app">
+    <header class="top-bar dark">
+      <h1><Icon name={icons.layers}/>"Carbon Layup"</h1>
+    </header>
+    <main class="workspace">
+      <div class="bench">
+        <section>
+          <h2>"Layup"</h2>
+          <Editor key={workshop.tube.id}/>
+          <Findings/>
+        </section>
+      </div>
+      <div class="preview">
+        if workshop.problem is not none { <OutOfDate/> }
+        if workshop.shown is some(report) { <Results report={report}/> }
+      </div>
+    </main>
+  </div>
 }
 
 view OutOfDate() {

@@ -11,3 +11,10 @@ pub fn open_with(code: Str) -> BrowserTab {
 pub fn summary_of(tab: BrowserTab) -> List<Text> { tab.texts(css(".summary dd")) }
 
 pub fn findings_of(tab: BrowserTab) -> List<Text> { tab.texts(css(".finding")) }
+
+// Each highlight in the code, and the ply that's picked in the section.
+pub fn found_in(tab: BrowserTab) -> List<Text> { tab.texts(css(".editor mark")) }
+
+pub fn picked_in(tab: BrowserTab) -> Text? {
+  tab.attribute(css("[role=listbox]"), "aria-activedescendant")
+}

@@ -1,13 +1,16 @@
 // The field where the layup is written.
+import browser
 import extra/code_view { CodeField, Mark }
 import ../code_lines
-import ../rules/ply { Span }
+import ../rules/ply { Ply, Span }
+import ../selection
 import ../workshop
 
 pub view Editor() {
   var code = workshop.tube.code
 
   live underlined: List<Span> = if workshop.problem is some(problem) { [problem.code] } else { [] }
+  live line_count = @code.bytes.count(byte => byte == '\n') + 1
 
   task follow_other_tabs {
     restart on workshop.tube.code
@@ -15,19 +18,43 @@ pub view Editor() {
     @code = workshop.tube.code
   }
 
-  // Python's colors suit the notation, which also has # comments, numbers and capitalized names.
   <div class="editor">
-    <CodeField
-      id="code"
-      aria-label="Layup code"
-      aria-invalid={workshop.problem is not none}
-      placeholder="[0/±45/90]s"
-      language="python"
-      value={edit @code}
-      marks={@underlined.flat_map(span => marks_for(workshop.tube.code, span))}
-      on.input={workshop.set_code(@code)}
-    />
+    <div class="sheet" style.--gutter-digits={"{@line_count}".size}>
+      // Python's colors suit the notation, which has # comments, numbers and capitalized names.
+      <CodeField
+        id="code"
+        aria-label="Layup code"
+        aria-invalid={workshop.problem is not none}
+        placeholder="[0/±45/90]s"
+        language="python"
+        value={edit @code}
+        marks={@underlined.flat_map(span => marks_for(workshop.tube.code, span))}
+        on.input={
+          workshop.set_code(@code)
+          follow_caret()
+        }
+        on.click={follow_caret()}
+        on.keyup={if is_caret_key(event.key) { follow_caret() }}
+      />
+      if selection.cut is some(cut) { <Highlights ply={cut.ply}/> }
+    </div>
   </div>
+}
+
+// The field's own marks are all underlines, so these are laid over it, by line and column.
+view Highlights(ply: Ply) {
+  parts = selection.spans_of(ply).flat_map(span => code_lines.excerpts(workshop.tube.code, span))
+
+  for i, part in parts key i {
+    <mark
+      id={if i == 0 { selection.found_id } else { none }}
+      aria-hidden="true"
+      style.--line={part.line}
+      style.--column={part.before.char_count()}
+    >
+      {part.inside}
+    </mark>
+  }
 }
 
 fn marks_for(code: Str, span: Span) -> List<Mark> {
@@ -36,4 +63,13 @@ fn marks_for(code: Str, span: Span) -> List<Mark> {
     start: part.before.size,
     end: part.before.size + part.inside.size,
   })
+}
+
+fn is_caret_key(key: Str) -> Bool { key.starts_with("Arrow") or key is "Home" | "End" }
+
+fn follow_caret() {
+  field = document.get_element_by_id("code")?.as<HTMLTextAreaElement>() else return
+
+  // The browser counts UTF-16 units, and a span counts bytes.
+  selection.pick_code(String.slice(field.value, 0, field.selection_start).size)
 }

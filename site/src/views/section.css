@@ -32,7 +32,14 @@ figcaption {
   stroke-width: 1px;
   stroke-linejoin: round;
   vector-effect: non-scaling-stroke;
+  cursor: pointer;
+  transition: fill-opacity 0.12s;
 }
+
+.band.dimmed { fill-opacity: 0.7 }
+.band:hover { fill: color-mix(in srgb, var(--fiber) 70%, white) }
+.outline { fill: none; stroke: white; stroke-width: 2px; vector-effect: non-scaling-stroke; pointer-events: none }
+.wall svg:focus:not(:focus-visible) { outline: 0 }
 
 .level { position: absolute; inset-inline: 0; border-top: 1px solid #ffffff14 }
 .level span { position: absolute; right: 100%; padding-right: 0.5rem; translate: 0 -50%; white-space: nowrap }

@@ -2,6 +2,7 @@
 import ../drawing/profile { Band }
 import ../drawing/shapes { Direction }
 import ../rules/report { Report }
+import ../selection
 import ../words
 
 // These are in pixels.
@@ -32,7 +33,7 @@ pub view Section(report: Report) {
 
   <figure class="section dark">
     <figcaption>
-      <h2>"Lengthwise section"</h2>
+      <h2>"Lengthwise section " <small>"Click a ply to find its code."</small></h2>
       <Legend/>
     </figcaption>
     <div class="chart">
@@ -58,22 +59,49 @@ view Wall(bands: [Band], scale: Scale) {
         <span>"{words.millimeters(microns)} mm"</span>
       </div>
     }
-    <svg viewBox="0 0 {scale.length} {scale.top}" preserveAspectRatio="none">
-      for band in bands {
-        <polygon
-          class="band fiber-{shapes.direction(band.ply).name}"
-          points={shapes.points_text(band.outline)}
-        >
-          <title>"Ply {band.index + 1}: {words.kind(band.ply)}"</title>
-        </polygon>
-      }
-    </svg>
+    <Plies bands={bands} scale={scale}/>
     for band in bands {
       if scale.pixels(band.ply.microns()) >= least_label_height {
         <Label band={band} scale={scale}/>
       }
     }
   </div>
+}
+
+view Plies(bands: [Band], scale: Scale) {
+  <svg
+    viewBox="0 0 {scale.length} {scale.top}"
+    preserveAspectRatio="none"
+    role="listbox"
+    aria-label="Plies, from the mandrel outward"
+    aria-activedescendant={if selection.cut is some(cut) { "ply-{cut.number}" } else { none }}
+    tabindex="0"
+    on.click={selection.clear()}
+    on.keydown.escape={selection.clear()}
+    on.keydown.up.prevent={selection.step(1)}
+    on.keydown.down.prevent={selection.step(-1)}
+  >
+    for band in bands {
+      <polygon
+        id="ply-{band.index + 1}"
+        class="band fiber-{shapes.direction(band.ply).name}"
+        class.dimmed={selection.is_dimmed(band.ply)}
+        role="option"
+        aria-selected={selection.is_picked(band.index)}
+        points={shapes.points_text(band.outline)}
+        on.click={
+          event.stop_propagation()
+          selection.pick_ply(band.index)
+        }
+      >
+        <title>"Ply {band.index + 1}: {words.kind(band.ply)}"</title>
+      </polygon>
+    }
+    // The outline comes last, so that no neighbor covers it.
+    if bands.first_where(band => selection.is_picked(band.index)) is some(picked) {
+      <polygon class="outline" points={shapes.points_text(picked.outline)}/>
+    }
+  </svg>
 }
 
 view Label(band: Band, scale: Scale) {

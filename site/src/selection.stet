@@ -1,0 +1,43 @@
+// Which ply the builder is looking at. It's picked in a drawing or a list, or by the caret.
+import ./rules/cutting { Cut }
+import ./rules/ply { Ply, Span }
+import ./workshop
+
+// The id of the highlight on the picked ply's code.
+pub const found_id = "found"
+
+var picked: Size? = none
+
+pub live cut: Cut? = if @picked is some(index) { workshop.current?.cuts.get(index) } else { none }
+
+pub fn is_picked(index: Int) -> Bool { @cut?.number == index + 1 }
+
+// Plies are dimmed unless they come from the same code as the picked one.
+pub fn is_dimmed(ply: Ply) -> Bool { @cut is some(chosen) and chosen.ply.code != ply.code }
+
+pub fn clear() { @picked = none }
+
+pub fn pick_ply(index: Size) {
+  @picked = index
+
+  // On a narrow screen, this would scroll away from the ply that was tapped.
+  if Window.matches_media("(min-width: 60rem)") { Window.scroll_into_view(found_id) }
+}
+
+// Picks the next ply outward or inward, and stops at the last.
+pub fn step(by: Int) {
+  count = workshop.current?.plies.size else 0
+  if count == 0 { return }
+  pick_ply(if @cut is some(chosen) { (chosen.number - 1 + by).clamp(0, count - 1) } else { 0 })
+}
+
+// Picks the first ply whose angle or patch is written at this byte of the code.
+pub fn pick_code(offset: Int) {
+  @picked = workshop.current?.plies.find_where(
+    ply => spans_of(ply).any(span => span.start <= offset <= span.end)
+  )
+}
+
+pub fn spans_of(ply: Ply) -> List<Span> {
+  if ply.patch_code is some(patch) { [ply.code, patch] } else { [ply.code] }
+}

@@ -1,0 +1,34 @@
+/* This box scrolls in place of the field, so that the highlights move with the code. */
+.editor {
+  --code-min-height: 13rem;
+  --code-max-height: none;
+  max-height: 55dvh;
+  overflow: auto;
+  border: 1px solid var(--input);
+  border-radius: var(--radius);
+  direction: ltr;
+}
+
+.editor:focus-within { outline: 2px solid var(--ring); outline-offset: -1px }
+.sheet { position: relative; width: max-content; min-width: 100% }
+.sheet :global(.viewer-frame) { border: 0; border-radius: 0; outline: 0; box-shadow: none }
+
+mark, .sheet :global(:is(.code-lines, code, textarea)) {
+  font: 0.84rem/1.25rem ui-monospace, "SF Mono", Menlo, Consolas, "DejaVu Sans Mono", monospace;
+  tab-size: 1;
+}
+
+/* The 0.5rem and the 1.75rem are the field's padding, and the space round its line numbers. */
+mark {
+  position: absolute;
+  top: calc(0.5rem + (var(--line) - 1) * 1.25rem);
+  left: calc(1.75rem + (var(--gutter-digits) + var(--column)) * 1ch);
+  padding: 0;
+  border-radius: 3px;
+  outline: 1.5px solid var(--ring);
+  background: color-mix(in srgb, var(--ring) 22%, transparent);
+  color: transparent;
+  white-space: pre;
+  pointer-events: none;
+  scroll-margin: 2rem;
+}
