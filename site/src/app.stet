@@ -2,7 +2,7 @@
 import icons { Icon }
 import ./rules/report { Report }
 import ./views/editor { Editor }
-import ./views/findings { Findings }
+import ./views/faults { Faults }
 import ./views/section { Section }
 import ./views/summary { Summary }
 import ./workshop
@@ -17,7 +17,7 @@ view Page() {
         <section>
           <h2>"Layup"</h2>
           <Editor key={workshop.tube.id}/>
-          <Findings/>
+          <Faults/>
         </section>
       </div>
       <div class="preview">

@@ -9,7 +9,7 @@ live saved = storage.slot("frame", samples.starting_frame)
 pub live materials = @saved.value.materials
 pub live tube = @saved.value.tubes[0]
 
-live outcome = report.of(@tube, @materials)
+pub live outcome = report.of(@tube, @materials)
 
 pub live problem: Problem? = if @outcome is :unreadable(found) { found } else { none }
 

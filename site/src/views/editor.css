@@ -13,15 +13,22 @@
 .sheet { position: relative; width: max-content; min-width: 100% }
 .sheet :global(.viewer-frame) { border: 0; border-radius: 0; outline: 0; box-shadow: none }
 
+.sheet :global(.code-line .is-marked) {
+  background: none;
+  text-decoration: underline wavy var(--destructive) 1.5px;
+  text-decoration-skip-ink: none;
+  text-underline-offset: 2px;
+}
+
 mark, .sheet :global(:is(.code-lines, code, textarea)) {
-  font: 0.84rem/1.25rem ui-monospace, "SF Mono", Menlo, Consolas, "DejaVu Sans Mono", monospace;
+  font: 13.5px/20px ui-monospace, "SF Mono", Menlo, Consolas, "DejaVu Sans Mono", monospace;
   tab-size: 1;
 }
 
-/* The 0.5rem and the 1.75rem are the field's padding, and the space round its line numbers. */
+/* These sizes are those of the field's padding, its lines, and the space round its line numbers. */
 mark {
   position: absolute;
-  top: calc(0.5rem + (var(--line) - 1) * 1.25rem);
+  top: calc(0.5rem + (var(--line) - 1) * 20px);
   left: calc(1.75rem + (var(--gutter-digits) + var(--column)) * 1ch);
   padding: 0;
   border-radius: 3px;

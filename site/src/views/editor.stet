@@ -2,6 +2,7 @@
 import browser
 import extra/code_view { CodeField, Mark }
 import ../code_lines
+import ../findings
 import ../rules/ply { Ply, Span }
 import ../selection
 import ../workshop
@@ -9,7 +10,11 @@ import ../workshop
 pub view Editor() {
   var code = workshop.tube.code
 
-  live underlined: List<Span> = if workshop.problem is some(problem) { [problem.code] } else { [] }
+  live underlined: List<Span> = match workshop.outcome {
+    :unreadable(problem) => [problem.code]
+    :read(report) => findings.crowded_code(report)
+  }
+
   live line_count = @code.bytes.count(byte => byte == '\n') + 1
 
   task follow_other_tabs {
@@ -41,7 +46,7 @@ pub view Editor() {
   </div>
 }
 
-// The field's own marks are all underlines, so these are laid over it, by line and column.
+// The field has one kind of mark, which the underlines use. So these are laid over it.
 view Highlights(ply: Ply) {
   parts = selection.spans_of(ply).flat_map(span => code_lines.excerpts(workshop.tube.code, span))
 

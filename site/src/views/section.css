@@ -43,7 +43,7 @@ figcaption {
 
 .level { position: absolute; inset-inline: 0; border-top: 1px solid #ffffff14 }
 .level span { position: absolute; right: 100%; padding-right: 0.5rem; translate: 0 -50%; white-space: nowrap }
-.level span, .ruler { color: var(--muted-foreground) }
+.level span, .mandrel, .ruler { color: var(--muted-foreground) }
 
 .label {
   position: absolute;
@@ -61,12 +61,43 @@ figcaption {
 }
 
 .mandrel {
-  background: linear-gradient(#59636f, #2a313a);
-  color: #e4e8ed;
-  line-height: 1.5rem;
-  text-align: center;
+  height: 1.7rem;
+  background: linear-gradient(#3a434e, #20262e);
 }
 
+.mandrel span { position: absolute; right: 100%; padding: 0.55rem 0.5rem 0 }
 .ruler { position: relative; height: 1.6rem }
 .ruler span { position: absolute; padding-top: 0.4rem; translate: -50% 0 }
 .ruler span::before { content: ""; position: absolute; top: 0; left: 50%; height: 5px; border-left: 1px solid }
+
+/* A crowded place has a wavy line under it, as a misspelled word does, and a guide up the wall. */
+.underlines { position: relative; pointer-events: none }
+.underline { position: absolute; --alarm: #ff6b6b }
+
+.underline::before {
+  content: "";
+  position: absolute;
+  inset: calc(-1 * var(--wall-height)) -3px 0;
+  border-inline: 1px dashed var(--alarm);
+  background: #ff3b3b30;
+}
+
+.underline::after {
+  content: "";
+  position: absolute;
+  inset: 2px -20px auto;
+  height: 7px;
+  background: var(--alarm);
+  mask: url(./wave.svg) center / 10px 7px repeat-x;
+}
+
+.underline span {
+  position: absolute;
+  top: 10px;
+  left: 50%;
+  color: #ffa3a3;
+  font-weight: 600;
+  line-height: 1.2;
+  white-space: nowrap;
+  translate: -50% 0;
+}

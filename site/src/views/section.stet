@@ -1,6 +1,8 @@
 // The tube's wall, cut along its length. The shapes stretch to fit, so the words on them are HTML.
 import ../drawing/profile { Band }
 import ../drawing/shapes { Direction }
+import ../findings
+import ../rules/crowding { Place }
 import ../rules/report { Report }
 import ../selection
 import ../words
@@ -38,7 +40,12 @@ pub view Section(report: Report) {
     </figcaption>
     <div class="chart">
       <Wall bands={@wall.bands} scale={@scale}/>
-      <div class="mandrel">"Mandrel ⌀ {words.millimeters(report.tube.mandrel.units)} mm"</div>
+      <div class="underlines">
+        for place in report.crowded key place.from {
+          <Underline place={place} plies={findings.count_ending(place, report)} scale={@scale}/>
+        }
+      </div>
+      <div class="mandrel"><span>"Mandrel"</span></div>
       <Ruler scale={@scale}/>
     </div>
   </figure>
@@ -113,6 +120,17 @@ view Label(band: Band, scale: Scale) {
     style.width="{scale.across(F64(band.room))}%"
   >
     <span>{words.kind(band.ply)}</span>
+  </div>
+}
+
+view Underline(place: Place, plies: Int, scale: Scale) {
+  <div
+    class="underline"
+    style.left="{scale.across(F64(place.from))}%"
+    style.width="{scale.across(F64(place.to - place.from))}%"
+    style.--wall-height="{scale.height}px"
+  >
+    <span>"{plies} end"</span>
   </div>
 }
 

@@ -1,0 +1,46 @@
+// What's wrong with the layup, in words.
+import icons { Icon }
+import ../code_lines
+import ../findings { Finding }
+import ../rules/reader { Problem }
+import ../rules/report { Report }
+import ../selection
+import ../workshop
+
+pub view Faults() {
+  <div class="findings" role="status">
+    if workshop.problem is some(problem) { <Mistake problem={problem}/> }
+    if workshop.current is some(report) { <Findings report={report}/> }
+  </div>
+}
+
+view Mistake(problem: Problem) {
+  line = code_lines.excerpts(workshop.tube.code, problem.code).first()?.line else 1
+
+  <p class="finding mistake"><Icon name={icons.circle_x}/>"Line {line}: {problem.message}"</p>
+}
+
+view Findings(report: Report) {
+  live found = findings.of(report)
+
+  if report.plies.is_empty() {
+    <p class="finding"><Icon name={icons.pencil}/>"Write the first ply, or try [0/+-45/90]s."</p>
+  } else if @found.is_empty() {
+    <p class="finding clear">
+      <Icon name={icons.circle_check}/>
+      "Every zone is balanced, and no edge is crowded."
+    </p>
+  }
+  for i, finding in @found key i { <Fault finding={finding}/> }
+}
+
+view Fault(finding: Finding) {
+  if finding.ply is some(index) {
+    <button class="plain finding {finding.kind.name}" on.click={selection.pick_ply(index)}>
+      <Icon name={if finding.kind == :crowded { icons.waves } else { icons.scale }}/>
+      {finding.text}
+    </button>
+  } else {
+    <p class="finding {finding.kind.name}"><Icon name={icons.triangle_alert}/>{finding.text}</p>
+  }
+}

@@ -1,0 +1,50 @@
+import test_tabs { BrowserTab, css, open_tab }
+import ../helpers { findings_of, found_in, open_with, picked_in }
+
+with test_tabs
+
+fn underlined_in(tab: BrowserTab) -> Text { tab.texts(css(".is-marked")).join("") }
+
+test "crowded edges are underlined in the code and in the section" {
+  tab = open_with("0\n±45 @0..155\n90 @155..310\n0 @400..500")
+  expect findings_of(tab) == ["3 plies end together at 155 mm."]
+  expect underlined_in(tab) == "@0..155@155..310"
+  expect tab.texts(css(".underline")) == ["3 end"]
+
+  (wall, line) = (tab.bounding_box(css(".wall")), tab.bounding_box(css(".underline")))
+  expect (line.x - wall.x - wall.width / 4.0).abs() < 1.0
+}
+
+test "a run of close edges is underlined from its first to its last" {
+  tab = open_with("0\n0x32 @0..162 step 2")
+  expect findings_of(tab) == ["32 plies end together at 100–162 mm."]
+  (wall, line) = (tab.bounding_box(css(".wall")), tab.bounding_box(css(".underline")))
+  expect (line.width - wall.width / 10.0).abs() < 1.0
+}
+
+test "the step that the sample suggests does mend it" {
+  tab = open_tab("/")
+  expect findings_of(tab) == ["3 plies end together at 230 mm.", "3 plies end together at 370 mm."]
+  tab.type("Layup code", tab.value("Layup code").replace("..370", "..370 step 25"))
+  expect findings_of(tab) == ["Every zone is balanced, and no edge is crowded."]
+  expect underlined_in(tab) == "" and tab.count(css(".underline")) == 0
+}
+
+test "an unbalanced zone names the ply that has no partner, and leads to its code" {
+  tab = open_with("0/45/-45 @0..100/HM 30 @500..end")
+  expect findings_of(tab) == [
+    "Zone B (100–500 mm) is unbalanced. Ply 2 (+45° SM) has no partner.",
+    "Zone C (500–620 mm) is unbalanced. Ply 2 (+45° SM) and 1 other have no partner.",
+  ]
+  tab.click(findings_of(tab)[0])
+  expect found_in(tab) == ["45"] and picked_in(tab) == "ply-2"
+}
+
+test "a gap in the tube is reported, and an empty code gets a hint that works" {
+  tab = open_with("0 @0..600")
+  expect findings_of(tab) == ["Zone B (600–620 mm) has no plies."]
+  tab.type("Layup code", "")
+  expect findings_of(tab) == ["Write the first ply, or try [0/+-45/90]s."]
+  tab.type("Layup code", "[0/+-45/90]s")
+  expect tab.count(css(".band")) == 8
+}
