@@ -26,6 +26,7 @@ h1 { display: flex; gap: 0.5rem; align-items: center; margin: 0; font-size: 1.15
 h1 svg { color: #f0b544 }
 h2 { margin: 0; font-size: 1rem }
 h2 small { margin-inline-start: 0.4rem; color: var(--muted-foreground); font-size: 0.8rem; font-weight: 400; letter-spacing: 0 }
+.footnote { margin: 0; color: var(--muted-foreground); font-size: 0.8rem }
 
 .workspace { display: grid; grid-template-columns: minmax(0, 1fr) }
 .bench, .preview, .results, .workspace section { display: flex; flex-direction: column; min-width: 0 }
@@ -72,4 +73,10 @@ h2 small { margin-inline-start: 0.4rem; color: var(--muted-foreground); font-siz
   margin-inline-end: 0.45em;
   border-radius: 2px;
   background: var(--fiber);
+}
+
+.workspace table { font-size: 0.9rem; font-variant-numeric: tabular-nums }
+
+@media (min-width: 40rem) {
+  .workspace tbody td { height: auto; padding-block: 0.35rem }
 }

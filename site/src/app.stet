@@ -5,6 +5,7 @@ import ./views/editor { Editor }
 import ./views/faults { Faults }
 import ./views/section { Section }
 import ./views/summary { Summary }
+import ./views/zone_table { ZoneTable }
 import ./workshop
 
 view Page() {
@@ -42,5 +43,6 @@ view Results(report: Report) {
   <div class="results" inert={workshop.problem is not none}>
     <Summary report={report}/>
     <Section report={report}/>
+    <ZoneTable report={report}/>
   </div>
 }

@@ -1,6 +1,7 @@
-// Which ply the builder is looking at. It's picked in a drawing or a list, or by the caret.
+// Which ply and which zone the builder is looking at.
 import ./rules/cutting { Cut }
 import ./rules/ply { Ply, Span }
+import ./rules/report { ZoneReport }
 import ./workshop
 
 // The id of the highlight on the picked ply's code.
@@ -8,12 +9,21 @@ pub const found_id = "found"
 
 var picked: Size? = none
 
+// A zone is remembered by a place in it, since an edit can rename the zones.
+var place = 0
+
+pub live zone: ZoneReport? = workshop.shown?.zones.last_where(it => it.extent.from <= @place)
+
 pub live cut: Cut? = if @picked is some(index) { workshop.current?.cuts.get(index) } else { none }
 
 pub fn is_picked(index: Int) -> Bool { @cut?.number == index + 1 }
 
 // Plies are dimmed unless they come from the same code as the picked one.
 pub fn is_dimmed(ply: Ply) -> Bool { @cut is some(chosen) and chosen.ply.code != ply.code }
+
+pub fn is_open(zone: ZoneReport) -> Bool { @zone?.name == zone.name }
+
+pub fn open_zone(zone: ZoneReport) { @place = zone.extent.from }
 
 pub fn clear() { @picked = none }
 

@@ -1,4 +1,5 @@
 // How figures are written on the page.
+import ./rules/balance { Balance }
 import ./rules/material { Millimeters }
 import ./rules/ply { Extent, Ply }
 
@@ -12,6 +13,12 @@ pub fn angle(ply: Ply) -> Text {
 pub fn kind(ply: Ply) -> Text { "{angle(ply)} {ply.material.code}" }
 
 pub fn extent(extent: Extent) -> Text { "{extent.from}–{extent.to}" }
+
+pub table balance(balance: Balance) -> Str {
+  :balanced   => "Balanced"
+  :unbalanced => "Unbalanced"
+  :bare       => "Bare"
+}
 
 // Exact millimeters, with no trailing zeros.
 pub fn millimeters(microns: Int) -> Text {

@@ -23,7 +23,7 @@ pub view Editor() {
     @code = workshop.tube.code
   }
 
-  <div class="editor">
+  <div class="editor" on.mount={document.on_selectionchange(_ => follow_caret())}>
     <div class="sheet" style.--gutter-digits={"{@line_count}".size}>
       // Python's colors suit the notation, which has # comments, numbers and capitalized names.
       <CodeField
@@ -38,8 +38,6 @@ pub view Editor() {
           workshop.set_code(@code)
           follow_caret()
         }
-        on.click={follow_caret()}
-        on.keyup={if is_caret_key(event.key) { follow_caret() }}
       />
       if selection.cut is some(cut) { <Highlights ply={cut.ply}/> }
     </div>
@@ -70,10 +68,8 @@ fn marks_for(code: Str, span: Span) -> List<Mark> {
   })
 }
 
-fn is_caret_key(key: Str) -> Bool { key.starts_with("Arrow") or key is "Home" | "End" }
-
 fn follow_caret() {
-  field = document.get_element_by_id("code")?.as<HTMLTextAreaElement>() else return
+  field = document.active_element?.as<HTMLTextAreaElement>() else return
 
   // The browser counts UTF-16 units, and a span counts bytes.
   selection.pick_code(String.slice(field.value, 0, field.selection_start).size)

@@ -6,6 +6,7 @@ import ../rules/crowding { Place }
 import ../rules/report { Report }
 import ../selection
 import ../words
+import ./zone_strip { ZoneStrip }
 
 // These are in pixels.
 const usual_height = 230
@@ -47,6 +48,7 @@ pub view Section(report: Report) {
       </div>
       <div class="mandrel"><span>"Mandrel"</span></div>
       <Ruler scale={@scale}/>
+      <ZoneStrip report={report}/>
     </div>
   </figure>
 }

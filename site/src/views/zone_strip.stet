@@ -1,0 +1,52 @@
+// Each zone's figures, in a column that lines up with its stretch of the section.
+import icons { Icon }
+import ../rules/balance { Balance }
+import ../rules/report { Report, ZoneReport }
+import ../selection
+import ../words
+
+pub view ZoneStrip(report: Report) {
+  live heaviest = report.zones.map(zone => zone.grams_per_meter()).max() else 0.0
+  live stiffest = report.zones.map(zone => zone.stiffness.stretching).max() else 0.0
+
+  <div class="strip">
+    <div class="names" aria-hidden="true">
+      <span>"Zone"</span>
+      <span>"Wall " <small>"mm"</small></span>
+      <span class="tall">"Weight " <small>"g/m"</small></span>
+      <span class="tall">"Stiffness " <small>"EA, MN"</small></span>
+      <span>"Balance"</span>
+    </div>
+    for zone in report.zones {
+      <button
+        class="plain zone"
+        aria-label="Zone {zone.name}"
+        aria-pressed={selection.is_open(zone)}
+        title="Zone {zone.name}, {words.extent(zone.extent)} mm"
+        style.width="{F64(zone.extent.length()) * 100.0 / F64(report.tube.length)}%"
+        on.click={selection.open_zone(zone)}
+      >
+        <span class="name"><span>{zone.name}</span></span>
+        <span><span class="figure">{words.millimeters(zone.microns())}</span></span>
+        <Bar value={zone.grams_per_meter()} most={@heaviest} places={0}/>
+        <Bar value={zone.stiffness.stretching / 1000.0} most={@stiffest / 1000.0} places={1}/>
+        <Verdict balance={zone.balance}/>
+      </button>
+    }
+  </div>
+}
+
+view Bar(value: F64, most: F64, places: u8) {
+  share = if most > 0.0 { value / most } else { 0.0 }
+
+  <span class="tall bar" style.--share={share.round_to(3)}>
+    <span class="figure">{value.to_fixed(places)}</span>
+  </span>
+}
+
+view Verdict(balance: Balance) {
+  <span class="verdict {balance.name}">
+    <Icon name={if balance == :balanced { icons.check } else { icons.x }}/>
+    <span class="word">{words.balance(balance)}</span>
+  </span>
+}

@@ -1,0 +1,42 @@
+import test_tabs { BrowserTab, css }
+import ../helpers { open_with }
+
+with test_tabs
+
+// On the 42 mm mandrel, walls of 1 and 0.5 mm have areas of 135.09 and 66.76 mm², and second
+// moments of 31,239 and 15,075 mm⁴. Their plies are 140.09 and 138.52 mm wide on average.
+const butted = "0x4/0x4 @0..155"
+
+fn row(tab: BrowserTab, name: Str) -> List<Text> {
+  cells = tab.texts(css(".zones tbody td"))
+  start = cells.find(name) else panic("there's no such zone")
+  cells[start..start + 10]
+}
+
+test "the table has each zone's figures" {
+  tab = open_with(butted)
+  expect row(tab, "A").join(" | ")
+    == "A | 0–155 mm | 8 | 1.000 mm | 33.9 g | 130.0 GPa | 17.56 MN | 4061 N·m² | 281 N·m² | Balanced"
+  expect row(tab, "B").join(" | ")
+    == "B | 155–620 mm | 4 | 0.500 mm | 50.2 g | 130.0 GPa | 8.68 MN | 1960 N·m² | 136 N·m² | Balanced"
+}
+
+test "the strip has the same figures, under each zone's own stretch of the section" {
+  tab = open_with(butted)
+  expect tab.texts(css(".zone .figure")) == ["1", "219", "17.6", "0.5", "108", "8.7"]
+  (wall, zone) = (tab.bounding_box(css(".wall")), tab.bounding_box("Zone B"))
+  expect (zone.x - wall.x - wall.width / 4.0).abs() < 1.0
+  expect (zone.width - wall.width * 0.75).abs() < 1.0
+}
+
+test "only a zone whose slanted plies pair off is called balanced" {
+  tab = open_with("45 @0..450/-45 @0..150/HM -45 @150..300")
+  verdicts: List<Text> = ["Balanced", "Unbalanced", "Unbalanced", "Bare"]
+  expect tab.texts(css(".zones .status")) == verdicts and tab.texts(css(".zone .word")) == verdicts
+}
+
+test "zones can be sorted by a figure" {
+  tab = open_with(butted)
+  tab.click("Wall")
+  expect tab.texts(css(".zones tbody strong")) == ["B", "A"]
+}
