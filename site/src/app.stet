@@ -1,6 +1,7 @@
 // The page has the builder's bench on one side, and what his code comes to on the other.
 import icons { Icon }
 import ./rules/report { Report }
+import ./views/cutting_list { CuttingList }
 import ./views/editor { Editor }
 import ./views/faults { Faults }
 import ./views/section { Section }
@@ -43,6 +44,7 @@ view Results(report: Report) {
   <div class="results" inert={workshop.problem is not none}>
     <Summary report={report}/>
     <Section report={report}/>
+    <CuttingList report={report}/>
     <ZoneTable report={report}/>
   </div>
 }

@@ -18,3 +18,8 @@ pub fn found_in(tab: BrowserTab) -> List<Text> { tab.texts(css(".editor mark")) 
 pub fn picked_in(tab: BrowserTab) -> Text? {
   tab.attribute(css("[role=listbox]"), "aria-activedescendant")
 }
+
+// The rows of a table, with " | " between their cells.
+pub fn cuts_in(tab: BrowserTab) -> List<Text> {
+  tab.texts(css(".cutting tbody td")).chunks(6).map(cells => cells.join(" | "))
+}

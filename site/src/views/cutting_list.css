@@ -1,0 +1,17 @@
+.angle { display: inline-flex; gap: 0.5rem; align-items: center }
+
+/* Its stripes turn to the ply's angle. */
+.dial {
+  width: 1.15rem;
+  height: 1.15rem;
+  border-radius: 50%;
+  background: repeating-linear-gradient(#12161b90 0 1px, var(--fiber) 1px 4px);
+  print-color-adjust: exact;
+}
+
+.usage { display: flex; flex-wrap: wrap; gap: 0.25rem 1.75rem; margin: 0; padding: 0; list-style: none }
+.usage li { margin: 0; font-size: 0.9rem }
+
+@media print {
+  header button { display: none }
+}

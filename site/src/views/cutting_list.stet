@@ -1,0 +1,90 @@
+// The pieces to cut, in the order that they're laid.
+import browser
+import icons { Icon }
+import extra/data_table
+import ../cut_sheet { Row }
+import ../drawing/shapes
+import ../rules/ply { Ply }
+import ../rules/report { Report }
+import ../selection
+import ../words
+import ./tables { one_page }
+
+pub view CuttingList(report: Report) {
+  var query = one_page
+
+  live columns = [
+    data_table.column("number", "Ply"),
+    data_table.column("angle", "Angle"),
+    data_table.column("material", "Material"),
+    data_table.column("from", "Lay at"),
+    data_table.column("length", "Length"),
+    data_table.column("width", "Width"),
+  ]
+  live table = data_table.table(
+    cut_sheet.rows(report.cuts),
+    row => "{row.number}",
+    @columns,
+    query: @query,
+    on.query: @query = value,
+  )
+
+  <section class="cutting">
+    <header class="row">
+      <h2>"Cutting list"</h2>
+      <button class="ghost small end" on.click={download(report)}>
+        <Icon name={icons.download}/>
+        "Download CSV"
+      </button>
+      <button class="ghost small" on.click={Window.print()}>
+        <Icon name={icons.printer}/>"Print"
+      </button>
+    </header>
+    <data_table.Table table={@table} label="Cutting list" empty="There's nothing to cut yet.">
+      view cell(row, field) {
+        if report.plies.get(row.number - 1) is some(ply) {
+          <Cell row={row} ply={ply} field={field}/>
+        }
+      }
+    </data_table.Table>
+    <ul class="usage">
+      for used in cut_sheet.usage(report.cuts) {
+        <li>
+          <strong>{used.material}</strong>
+          " {used.pieces.with_noun("piece", "pieces")}, {used.square_meters.to_fixed(3)} m²"
+        </li>
+      }
+    </ul>
+    <p class="footnote">
+      "A width is one wrap at the thickest place under the ply, on the "
+      "{words.millimeters(report.tube.mandrel.units)} mm mandrel, with {report.tube.overlap} mm of overlap."
+    </p>
+  </section>
+}
+
+view Cell(row: Row, ply: Ply, field: Str) {
+  match field {
+    "number" => <button
+      class="link row-link"
+      aria-label="Ply {row.number}"
+      aria-current={selection.is_picked(row.number - 1)}
+      on.click={selection.pick_ply(row.number - 1)}
+    >
+      "{row.number}"
+    </button>
+    "angle" => <span class="angle">
+      {words.angle(ply)}
+      <span class="dial fiber-{shapes.direction(ply).name}" style.rotate="{-ply.angle}deg"></span>
+    </span>
+    "material" => <span>
+      <strong>{row.material}</strong> <span class="muted">" {ply.material.name}"</span>
+    </span>
+    "from" => "{words.extent(ply.extent)} mm"
+    "length" => "{row.length} mm"
+    else => <strong>"{row.width} mm"</strong>
+  }
+}
+
+fn download(report: Report) {
+  Files.download(File([cut_sheet.as_csv(report.cuts)], "{report.tube.name} cutting list.csv"))
+}
