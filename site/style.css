@@ -60,11 +60,21 @@ h2 small { margin-inline-start: 0.4rem; color: var(--muted-foreground); font-siz
   .bench { border-inline-end: 1px solid var(--border) }
 }
 
+/* The drawings are on dark panels, whether the page is light or dark. */
+.panel {
+  margin: 0;
+  padding: 0.9rem 1.25rem 1rem;
+  border: 1px solid var(--border);
+  border-radius: 12px;
+  background: var(--carbon);
+}
+
 /* A ply has the color of its direction, wherever it's shown. */
 .fiber-along { --fiber: #f0b544 }
 .fiber-plus { --fiber: #3cc6b5 }
 .fiber-minus { --fiber: #9496f5 }
-.fiber-hoop { --fiber: #c3ccd6 }
+.fiber-hoop { --fiber: #d5dce4 }
+.fiber-woven { --fiber: #7797b8 }
 
 .swatch {
   display: inline-block;

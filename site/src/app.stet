@@ -1,9 +1,11 @@
 // The page has the builder's bench on one side, and what his code comes to on the other.
 import icons { Icon }
 import ./rules/report { Report }
+import ./selection
 import ./views/cutting_list { CuttingList }
 import ./views/editor { Editor }
 import ./views/faults { Faults }
+import ./views/peeled_zone { PeeledZone }
 import ./views/section { Section }
 import ./views/summary { Summary }
 import ./views/zone_table { ZoneTable }
@@ -44,6 +46,7 @@ view Results(report: Report) {
   <div class="results" inert={workshop.problem is not none}>
     <Summary report={report}/>
     <Section report={report}/>
+    if selection.zone is some(zone) { <PeeledZone zone={zone} plies={report.plies}/> }
     <CuttingList report={report}/>
     <ZoneTable report={report}/>
   </div>

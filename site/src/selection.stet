@@ -29,6 +29,7 @@ pub fn clear() { @picked = none }
 
 pub fn pick_ply(index: Size) {
   @picked = index
+  show_picked()
 
   // On a narrow screen, this would scroll away from the ply that was tapped.
   if Window.matches_media("(min-width: 60rem)") { Window.scroll_into_view(found_id) }
@@ -46,6 +47,13 @@ pub fn pick_code(offset: Int) {
   @picked = workshop.current?.plies.find_where(
     ply => spans_of(ply).any(span => span.start <= offset <= span.end)
   )
+  show_picked()
+}
+
+// Opens a zone that has the picked ply, unless the open one does.
+fn show_picked() {
+  extent = @cut?.ply.extent else return
+  if not extent.covers(@place) { @place = extent.from }
 }
 
 pub fn spans_of(ply: Ply) -> List<Span> {

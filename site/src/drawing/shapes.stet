@@ -14,9 +14,11 @@ pub table Direction | label: Str {
   plus              | "+ slant"
   minus             | "− slant"
   hoop              | "90° hoop"
+  woven             | "Woven"
 }
 
 pub fn direction(ply: Ply) -> Direction {
+  if ply.material.is_woven() { return :woven }
   match ply.angle {
     0 => :along
     90 => :hoop

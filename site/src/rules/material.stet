@@ -34,6 +34,10 @@ fn is_code(text: Str) -> Bool {
 
 pub fn Material.has_code(self, code: Str) -> Bool { @code.equals_no_case_ascii(code) }
 
+// A cloth has fibers both ways, so it's nearly as stiff across as along. This only affects
+// drawings.
+pub fn Material.is_woven(self) -> Bool { @across * 2 > @along }
+
 // These are typical figures to start from, and not those of any one product.
 pub const standard_carbon = Material {
   code: "SM",

@@ -1,11 +1,3 @@
-.section {
-  margin: 0;
-  padding: 0.9rem 1.25rem 1rem 1rem;
-  border: 1px solid var(--border);
-  border-radius: 12px;
-  background: var(--carbon);
-}
-
 figcaption {
   display: flex;
   flex-wrap: wrap;

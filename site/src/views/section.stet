@@ -34,7 +34,7 @@ pub view Section(report: Report) {
     height: max(usual_height, @deepest * least_ply_height),
   }
 
-  <figure class="section dark">
+  <figure class="panel dark">
     <figcaption>
       <h2>"Lengthwise section " <small>"Click a ply to find its code."</small></h2>
       <Legend/>

@@ -4,10 +4,10 @@ import ../helpers { open_with }
 with test_tabs
 
 test "each ply is drawn at its own place and thickness, in the color of its direction" {
-  tab = open_with("HM -30 @100..200/TW 90 @100..200")
+  tab = open_with("HM -30 @100..200/90 @100..200")
   expect tab.attribute(css(".band.fiber-minus"), "points") == "100,0 200,0 200,100 100,100"
-  expect tab.attribute(css(".band.fiber-hoop"), "points") == "100,100 200,100 200,300 100,300"
-  expect tab.texts(css(".wall .label")) == ["−30° HM", "90° TW"]
+  expect tab.attribute(css(".band.fiber-hoop"), "points") == "100,100 200,100 200,225 100,225"
+  expect tab.texts(css(".wall .label")) == ["−30° HM", "90° SM"]
 }
 
 test "the scales fit the tube" {
