@@ -6,8 +6,8 @@ import ./words
 
 pub type Kind = crowded | unbalanced | bare
 
-// `ply` is the index of the ply to look at first.
-pub data Finding { kind: Kind, text: Text, ply: Size? = none }
+// `at` is where it starts on the tube, and `ply` is the index of the ply to look at first.
+pub data Finding { kind: Kind, text: Text, at: Int, ply: Size? = none }
 
 pub fn of(report: Report) -> List<Finding> {
   if report.plies.is_empty() { return [] }
@@ -32,10 +32,11 @@ pub fn count_ending(place: Place, report: Report) -> Int {
 }
 
 fn crowded(place: Place, report: Report) -> Finding {
-  at = if place.from == place.to { "{place.from}" } else { "{place.from}–{place.to}" }
+  stretch = if place.from == place.to { "{place.from}" } else { "{place.from}–{place.to}" }
   Finding {
     kind: :crowded,
-    text: "{count_ending(place, report)} plies end together at {at} mm.",
+    text: "{count_ending(place, report)} plies end together at {stretch} mm.",
+    at: place.from,
     ply: report.plies.find_where(ply => crowding.ends_in(ply, place, report.tube)),
   }
 }
@@ -43,7 +44,7 @@ fn crowded(place: Place, report: Report) -> Finding {
 fn in_zone(zone: ZoneReport, report: Report) -> Finding? {
   place = "Zone {zone.name} ({words.extent(zone.extent)} mm)"
   if zone.balance == :bare {
-    return Finding { kind: :bare, text: "{place} has no plies." }
+    return Finding { kind: :bare, text: "{place} has no plies.", at: zone.extent.from }
   }
 
   first = try zone.unpartnered.first()
@@ -53,6 +54,7 @@ fn in_zone(zone: ZoneReport, report: Report) -> Finding? {
   Finding {
     kind: :unbalanced,
     text: "{place} is unbalanced. {culprit} {lack} no partner.",
+    at: zone.extent.from,
     ply: first,
   }
 }

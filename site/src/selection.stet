@@ -23,7 +23,7 @@ pub fn is_dimmed(ply: Ply) -> Bool { @cut is some(chosen) and chosen.ply.code !=
 
 pub fn is_open(zone: ZoneReport) -> Bool { @zone?.name == zone.name }
 
-pub fn open_zone(zone: ZoneReport) { @place = zone.extent.from }
+pub fn open_zone_at(position: Int) { @place = position }
 
 pub fn clear() { @picked = none }
 
@@ -42,12 +42,15 @@ pub fn step(by: Int) {
   pick_ply(if @cut is some(chosen) { (chosen.number - 1 + by).clamp(0, count - 1) } else { 0 })
 }
 
-// Picks the first ply whose angle or patch is written at this byte of the code.
+// Picks the first ply that's written at this byte of the code, unless the picked one is.
 pub fn pick_code(offset: Int) {
-  @picked = workshop.current?.plies.find_where(
-    ply => spans_of(ply).any(span => span.start <= offset <= span.end)
-  )
+  if @cut is some(chosen) and is_written_at(chosen.ply, offset) { return }
+  @picked = workshop.current?.plies.find_where(ply => is_written_at(ply, offset))
   show_picked()
+}
+
+fn is_written_at(ply: Ply, offset: Int) -> Bool {
+  spans_of(ply).any(span => span.start <= offset <= span.end)
 }
 
 // Opens a zone that has the picked ply, unless the open one does.

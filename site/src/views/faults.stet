@@ -35,12 +35,19 @@ view Findings(report: Report) {
 }
 
 view Fault(finding: Finding) {
-  if finding.ply is some(index) {
-    <button class="plain finding {finding.kind.name}" on.click={selection.pick_ply(index)}>
-      <Icon name={if finding.kind == :crowded { icons.waves } else { icons.scale }}/>
-      {finding.text}
-    </button>
-  } else {
-    <p class="finding {finding.kind.name}"><Icon name={icons.triangle_alert}/>{finding.text}</p>
+  icon = match finding.kind {
+    :crowded => icons.waves
+    :unbalanced => icons.scale
+    :bare => icons.triangle_alert
   }
+
+  <button class="plain finding {finding.kind.name}" on.click={show(finding)}>
+    <Icon name={icon}/>
+    {finding.text}
+  </button>
+}
+
+fn show(finding: Finding) {
+  selection.open_zone_at(finding.at)
+  if finding.ply is some(index) { selection.pick_ply(index) } else { selection.clear() }
 }

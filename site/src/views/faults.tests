@@ -38,6 +38,7 @@ test "an unbalanced zone names the ply that has no partner, and leads to its cod
   ]
   tab.click(findings_of(tab)[0])
   expect found_in(tab) == ["45"] and picked_in(tab) == "ply-2"
+  expect tab.attribute("Zone B", "aria-pressed") == "true"
 }
 
 test "a gap in the tube is reported, and an empty code gets a hint that works" {

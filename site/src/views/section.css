@@ -4,7 +4,7 @@ figcaption {
   gap: 0.25rem 1rem;
   align-items: baseline;
   justify-content: space-between;
-  margin: 0 0 0.9rem;
+  margin: 0;
   color: var(--foreground);
 }
 

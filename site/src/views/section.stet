@@ -6,6 +6,7 @@ import ../rules/crowding { Place }
 import ../rules/report { Report }
 import ../selection
 import ../words
+import ./picked_ply { PickedPly }
 import ./zone_strip { ZoneStrip }
 
 // These are in pixels.
@@ -36,9 +37,10 @@ pub view Section(report: Report) {
 
   <figure class="panel dark">
     <figcaption>
-      <h2>"Lengthwise section " <small>"Click a ply to find its code."</small></h2>
+      <h2>"Lengthwise section"</h2>
       <Legend/>
     </figcaption>
+    <PickedPly/>
     <div class="chart">
       <Wall bands={@wall.bands} scale={@scale}/>
       <div class="underlines">

@@ -24,7 +24,7 @@ pub view ZoneStrip(report: Report) {
         aria-pressed={selection.is_open(zone)}
         title="Zone {zone.name}, {words.extent(zone.extent)} mm"
         style.width="{F64(zone.extent.length()) * 100.0 / F64(report.tube.length)}%"
-        on.click={selection.open_zone(zone)}
+        on.click={selection.open_zone_at(zone.extent.from)}
       >
         <span class="name"><span>{zone.name}</span></span>
         <span><span class="figure">{words.millimeters(zone.microns())}</span></span>

@@ -1,0 +1,23 @@
+import test_tabs { css }
+import ../helpers { open_with }
+
+with test_tabs
+
+test "the picked ply is described, with the code on each side of its own" {
+  tab = open_with("0\n[±10/±20/±30/±40/HM 15/90/90/90/90/90] @20..120")
+  tab.click("Ply 10")
+
+  // It's wrapped over nine plies, at 44.35 mm.
+  expect tab.texts(css(".picked-ply p")) == ["Ply 10: +15° HM at 20–120 mm, cut 100 × 144.4 mm"]
+  expect tab.texts(css(".picked-ply code")) == ["…20/±30/±40/HM 15/90/90/90/90/9…"]
+  expect tab.texts(css(".picked-ply mark")) == ["15"]
+}
+
+test "its button puts the caret just after its code" {
+  tab = open_with("±45\n30/90")
+  tab.click("Ply 3")
+  tab.click("Edit on line 2")
+  expect tab.is_focused("Layup code")
+  tab.press("s")
+  expect tab.value("Layup code") == "±45\n30s/90"
+}
