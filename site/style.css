@@ -28,6 +28,10 @@ h2 { margin: 0; font-size: 1rem }
 h2 small { margin-inline-start: 0.4rem; color: var(--muted-foreground); font-size: 0.8rem; font-weight: 400; letter-spacing: 0 }
 .footnote { margin: 0; color: var(--muted-foreground); font-size: 0.8rem }
 
+.fields { display: grid; grid-template-columns: repeat(3, minmax(0, 1fr)); gap: 0.6rem; align-items: start }
+.tube-name { gap: 0.2rem; font-size: 0.8rem }
+.tube-name input { width: 100%; font-size: 0.95rem }
+
 .workspace { display: grid; grid-template-columns: minmax(0, 1fr) }
 .bench, .preview, .results, .workspace section { display: flex; flex-direction: column; min-width: 0 }
 .workspace section { gap: 0.6rem }

@@ -5,9 +5,11 @@ import ./selection
 import ./views/cutting_list { CuttingList }
 import ./views/editor { Editor }
 import ./views/faults { Faults }
+import ./views/guide { Guide }
 import ./views/peeled_zone { PeeledZone }
 import ./views/section { Section }
 import ./views/summary { Summary }
+import ./views/tube_settings { TubeSettings }
 import ./views/zone_table { ZoneTable }
 import ./workshop
 
@@ -22,7 +24,9 @@ view Page() {
           <h2>"Layup"</h2>
           <Editor key={workshop.tube.id}/>
           <Faults/>
+          <Guide/>
         </section>
+        <TubeSettings key={workshop.tube.id}/>
       </div>
       <div class="preview">
         if workshop.problem is not none { <OutOfDate/> }

@@ -20,9 +20,11 @@ pub table balance(balance: Balance) -> Str {
   :bare       => "Bare"
 }
 
-// Exact millimeters, with no trailing zeros.
-pub fn millimeters(microns: Int) -> Text {
-  var text = "{Millimeters.units(microns)}"
+pub fn millimeters(microns: Int) -> Text { without_zeros("{Millimeters.units(microns)}") }
+
+// Shortens a number that has a decimal point, so that 1.250 is 1.25 and 30.000 is 30.
+pub fn without_zeros(decimal: Str) -> Text {
+  var text: Text = decimal
   while text.ends_with("0") { text.truncate(text.size - 1) }
   text.strip_suffix(".") else text
 }

@@ -3,6 +3,7 @@ import storage
 import ./rules/reader { Problem }
 import ./rules/report { Report }
 import ./rules/samples
+import ./rules/tube { Tube }
 
 live saved = storage.slot("frame", samples.starting_frame)
 
@@ -31,7 +32,7 @@ task remember_report {
   if @current is not none { @last_read = @current }
 }
 
-pub fn set_code(code: Str) {
+pub fn change_tube(change: pure fn(edit Tube)) {
   id = @tube.id
-  @saved.change(frame => frame.change_tube(id, (edit it) => it.code = code))
+  @saved.change(frame => frame.change_tube(id, change))
 }

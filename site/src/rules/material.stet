@@ -8,8 +8,8 @@ pub type Ratio = Decimal(2)
 
 pub type Code = Text where is_code(it), "Use up to 8 letters and digits, and begin with a letter."
 pub type Thickness = Millimeters where 0.01 <= it <= 2, "Enter 0.01 to 2 mm."
-pub type ArealWeight = Int where 5 <= it <= 3000, "Enter a whole number from 5 to 3,000."
-pub type Modulus = Gigapascals where 0.1 <= it <= 1000, "Enter 0.1 to 1,000 GPa."
+pub type ArealWeight = Int where 5 <= it <= 3000, "Enter a whole number from 5 to 3000."
+pub type Modulus = Gigapascals where 0.1 <= it <= 1000, "Enter 0.1 to 1000 GPa."
 pub type Poisson = Ratio where 0 <= it <= 0.5, "Enter 0 to 0.5."
 
 // The figures are those of a cured ply, with its resin.

@@ -3,7 +3,7 @@ import json { Json }
 import ./material { Millimeters }
 import ./ply { Extent }
 
-pub type Length = Int where 10 <= it <= ply.max_length, "Enter a whole number from 10 to 3,000."
+pub type Length = Int where 10 <= it <= ply.max_length, "Enter a whole number from 10 to 3000."
 pub type Diameter = Millimeters where 2 <= it <= 300, "Enter 2 to 300 mm."
 pub type Gap = Int where 0 <= it <= 100, "Enter a whole number from 0 to 100."
 pub type PlyLimit = Int where 1 <= it <= 50, "Enter a whole number from 1 to 50."

@@ -35,7 +35,8 @@ pub view Editor() {
         value={edit @code}
         marks={@underlined.flat_map(span => marks_for(workshop.tube.code, span))}
         on.input={
-          workshop.set_code(@code)
+          typed = copy @code
+          workshop.change_tube((edit it) => it.code = copy typed)
           follow_caret()
         }
       />

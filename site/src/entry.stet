@@ -1,0 +1,49 @@
+// What's typed in a form's fields, by their names. It's read by the rules of the record's own type.
+import fields { Fields }
+import ./words
+
+pub type Entry { texts: Map<Text, Text> = Map() }
+
+pub fn Entry.of<T: Fields>(record: T) -> Entry {
+  texts = Map.of(
+    fields.values(record),
+    field => (
+      field.name,
+      if field.value is :decimal(_, _) { words.without_zeros(field.text) } else { field.text },
+    ),
+  )
+  Entry { texts }
+}
+
+pub fn Entry.text(self, name: Str) -> Str { @texts.get(name) else "" }
+
+pub fn Entry.set(edit self, name: Str, text: Str) { @texts[name] = text }
+
+pub fn Entry.read<T: Fields + Owned>(self) -> T? { fields.read<T>(@respelled<T>()) }
+
+// What's wrong with each field that can't be read.
+pub fn Entry.problems<T: Fields + Owned>(self) -> Map<Text, Text> {
+  var found = Map<Text, Text>()
+  for field in fields.inspect<T>(@respelled<T>()) {
+    if field.problem is some(problem) { found[field.name] = "{problem}" }
+  }
+
+  found
+}
+
+fn Entry.respelled<T: Fields + Owned>(self) -> Map<Text, Text> {
+  var texts = copy @texts
+  for field in fields.blank<T> {
+    if field.kind is :decimal(_) { texts[field.name] = with_point(@text(field.name).trim()) }
+  }
+
+  texts
+}
+
+// Some phones only offer a comma for fractions. In 1,000 it could mean either, so that's refused.
+fn with_point(number: Str) -> Text {
+  (whole, some(fraction)) = number.cut(',') else return number
+  if fraction.size == 3 and whole != "0" { number } else { "{whole}.{fraction}" }
+}
+
+expect ["31,75", "0,125", "1,000", "2.5"].map(with_point) == ["31.75", "0.125", "1,000", "2.5"]
