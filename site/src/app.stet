@@ -1,11 +1,13 @@
 // The page has the builder's bench on one side, and what his code comes to on the other.
 import icons { Icon }
+import widgets/toasts
 import ./rules/report { Report }
 import ./selection
 import ./views/cutting_list { CuttingList }
 import ./views/editor { Editor }
 import ./views/faults { Faults }
 import ./views/guide { Guide }
+import ./views/materials { Materials }
 import ./views/peeled_zone { PeeledZone }
 import ./views/section { Section }
 import ./views/summary { Summary }
@@ -27,12 +29,14 @@ view Page() {
           <Guide/>
         </section>
         <TubeSettings key={workshop.tube.id}/>
+        <Materials/>
       </div>
       <div class="preview">
         if workshop.problem is not none { <OutOfDate/> }
         if workshop.shown is some(report) { <Results report={report}/> }
       </div>
     </main>
+    <toasts.ToastList/>
   </div>
 }
 

@@ -25,10 +25,19 @@ pub fn Entry.read<T: Fields + Owned>(self) -> T? { fields.read<T>(@respelled<T>(
 pub fn Entry.problems<T: Fields + Owned>(self) -> Map<Text, Text> {
   var found = Map<Text, Text>()
   for field in fields.inspect<T>(@respelled<T>()) {
-    if field.problem is some(problem) { found[field.name] = "{problem}" }
+    if field.problem is some(problem) { found[field.name] = explain(problem, field.kind) }
   }
 
   found
+}
+
+fn explain(problem: fields.FieldError, kind: fields.Kind) -> Text {
+  match problem {
+    :required => "Fill this in."
+    :unreadable if kind is :decimal(places) => "Enter a number, with up to {places} decimals."
+    :unreadable => "Enter a whole number."
+    :breaks(_) => "{problem}"
+  }
 }
 
 fn Entry.respelled<T: Fields + Owned>(self) -> Map<Text, Text> {

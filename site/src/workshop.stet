@@ -1,5 +1,7 @@
 // The builder's frame, which is saved as he works, and the report on the tube that he has open.
 import storage
+import widgets/toasts
+import ./rules/material { Material }
 import ./rules/reader { Problem }
 import ./rules/report { Report }
 import ./rules/samples
@@ -35,4 +37,16 @@ task remember_report {
 pub fn change_tube(change: pure fn(edit Tube)) {
   id = @tube.id
   @saved.change(frame => frame.change_tube(id, change))
+}
+
+pub fn put_material(material: Material) { @saved.change(frame => frame.put_material(material)) }
+
+pub action remove_material(material: Material) {
+  overlap if running
+
+  @saved.change(frame => frame.remove_material(material.code))
+  if not await toasts.show_with_button("Removed {material.code}.", "Undo") { return }
+
+  // Its code may have been given to a new material meanwhile.
+  if not @materials.any(known => known.has_code(material.code)) { put_material(material) }
 }

@@ -20,3 +20,20 @@ pub fn Frame.change_tube(edit self, id: Int, change: fn(edit Tube)) {
   index = @tubes.find_where(tube => tube.id == id) else return
   change(edit @tubes[index])
 }
+
+// Adds a material, or replaces the one that has its code.
+pub fn Frame.put_material(edit self, material: Material) {
+  if @materials.find_where(known => known.has_code(material.code)) is some(index) {
+    @materials[index] = material
+  } else {
+    @materials.push(material)
+  }
+}
+
+// The first stays, since removing it would silently change every ply that names no material.
+pub fn Frame.remove_material(edit self, code: Str) {
+  claim @materials[0] == old @materials[0]
+
+  index = @materials.find_where(known => known.has_code(code)) else return
+  if index > 0 { _ = @materials.remove(index) }
+}

@@ -1,10 +1,11 @@
 // A material is one kind of prepreg, described by the figures on its data sheet.
+import fields
 import json { Json }
 
 // Lengths that need fractions are exact, and their `units` are microns.
 pub type Millimeters = Decimal(3)
-pub type Gigapascals = Decimal(1)
-pub type Ratio = Decimal(2)
+pub type Gigapascals = Decimal(2)
+pub type Ratio = Decimal(3)
 
 pub type Code = Text where is_code(it), "Use up to 8 letters and digits, and begin with a letter."
 pub type Thickness = Millimeters where 0.01 <= it <= 2, "Enter 0.01 to 2 mm."
@@ -22,9 +23,9 @@ pub data Material {
   across: Modulus,
   shear: Modulus,
   poisson: Poisson,
-} where across <= along
+} where across <= along, "It can't be stiffer across than along."
 
-pub Material is Json
+pub Material is Json, fields.Fields
 
 fn is_code(text: Str) -> Bool {
   1 <= text.size <= 8

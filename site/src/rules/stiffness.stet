@@ -50,7 +50,7 @@ pub fn of(wall: [Ply], tube: Tube) -> Stiffness {
 // A material's matrix when its fibers run along the tube.
 fn aligned(material: Material) -> Matrix {
   (along, across) = (gigapascals(material.along), gigapascals(material.across))
-  poisson = F64(material.poisson.units) / 100.0
+  poisson = F64(material.poisson.units) / 1000.0
   restraint = 1.0 - poisson * poisson * across / along
   Matrix {
     xx: along / restraint,
@@ -78,7 +78,7 @@ fn turned(ply: Ply) -> Matrix {
   }
 }
 
-fn gigapascals(modulus: Modulus) -> F64 { F64(modulus.units) / 10.0 }
+fn gigapascals(modulus: Modulus) -> F64 { F64(modulus.units) / 100.0 }
 
 fn Matrix.add(edit self, other: Matrix, share: F64) {
   @xx += other.xx * share
