@@ -8,22 +8,6 @@
   --carbon: #12161b;
 }
 
-.top-bar {
-  display: flex;
-  flex-wrap: wrap;
-  gap: 0.25rem 1.5rem;
-  align-items: center;
-  min-height: 3.4rem;
-  padding: 0.4rem 1.25rem;
-  /* Two crossed sets of stripes make a faint twill. */
-  background:
-    repeating-linear-gradient(45deg, #ffffff08 0 4px, transparent 4px 8px),
-    repeating-linear-gradient(-45deg, #00000040 0 4px, transparent 4px 8px),
-    var(--carbon);
-}
-
-h1 { display: flex; gap: 0.5rem; align-items: center; margin: 0; font-size: 1.15rem }
-h1 svg { color: #f0b544 }
 h2 { margin: 0; font-size: 1rem }
 h2 small { margin-inline-start: 0.4rem; color: var(--muted-foreground); font-size: 0.8rem; font-weight: 400; letter-spacing: 0 }
 .footnote { margin: 0; color: var(--muted-foreground); font-size: 0.8rem }
@@ -32,7 +16,7 @@ h2 small { margin-inline-start: 0.4rem; color: var(--muted-foreground); font-siz
 .tube-name { gap: 0.2rem; font-size: 0.8rem }
 .tube-name input { width: 100%; font-size: 0.95rem }
 
-.workspace { display: grid; grid-template-columns: minmax(0, 1fr) }
+.workspace { display: grid; grid-template-columns: minmax(0, 1fr); margin: 0; padding: 0 }
 .bench, .preview, .results, .workspace section { display: flex; flex-direction: column; min-width: 0 }
 .workspace section { gap: 0.6rem }
 .bench { gap: 1.5rem; padding: 1rem 1.25rem; background: var(--sidebar) }
@@ -59,7 +43,8 @@ h2 small { margin-inline-start: 0.4rem; color: var(--muted-foreground); font-siz
 
 @media screen and (min-width: 60rem) {
   .app { display: flex; flex-direction: column; height: 100dvh }
-  .workspace { flex: 1; grid-template-columns: clamp(23rem, 30vw, 30rem) minmax(0, 1fr); min-height: 0 }
+  main { flex: 1; min-height: 0 }
+  .workspace { grid-template: minmax(0, 1fr) / clamp(23rem, 30vw, 30rem) minmax(0, 1fr); height: 100% }
   .bench, .preview { overflow-y: auto }
   .bench { border-inline-end: 1px solid var(--border) }
 }

@@ -1,5 +1,5 @@
 // The page has the builder's bench on one side, and what his code comes to on the other.
-import icons { Icon }
+import widgets/tabs
 import widgets/toasts
 import ./rules/report { Report }
 import ./selection
@@ -11,32 +11,41 @@ import ./views/materials { Materials }
 import ./views/peeled_zone { PeeledZone }
 import ./views/section { Section }
 import ./views/summary { Summary }
+import ./views/top_bar { TopBar }
 import ./views/tube_settings { TubeSettings }
 import ./views/zone_table { ZoneTable }
 import ./workshop
 
 view Page() {
   <div class="app">
-    <header class="top-bar dark">
-      <h1><Icon name={icons.layers}/>"Carbon Layup"</h1>
-    </header>
-    <main class="workspace">
-      <div class="bench">
-        <section>
-          <h2>"Layup"</h2>
-          <Editor key={workshop.tube.id}/>
-          <Faults/>
-          <Guide/>
-        </section>
-        <TubeSettings key={workshop.tube.id}/>
-        <Materials/>
-      </div>
-      <div class="preview">
-        if workshop.problem is not none { <OutOfDate/> }
-        if workshop.shown is some(report) { <Results report={report}/> }
-      </div>
+    <TopBar/>
+    <main>
+      <tabs.Panel id="tubes" class="workspace">
+        <Bench key={workshop.tube.id}/>
+        <Preview/>
+      </tabs.Panel>
     </main>
     <toasts.ToastList/>
+  </div>
+}
+
+view Bench() {
+  <div class="bench">
+    <section>
+      <h2>"Layup"</h2>
+      <Editor/>
+      <Faults/>
+      <Guide/>
+    </section>
+    <TubeSettings/>
+    <Materials/>
+  </div>
+}
+
+view Preview() {
+  <div class="preview">
+    if workshop.problem is not none { <OutOfDate/> }
+    if workshop.shown is some(report) { <Results report={report}/> }
   </div>
 }
 

@@ -23,3 +23,10 @@ pub fn picked_in(tab: BrowserTab) -> Text? {
 pub fn cuts_in(tab: BrowserTab) -> List<Text> {
   tab.texts(css(".cutting tbody td")).chunks(6).map(cells => cells.join(" | "))
 }
+
+pub fn tubes_in(tab: BrowserTab) -> List<Text> { tab.texts(css("[role=tab]")) }
+
+pub fn pick_from_menu(tab: BrowserTab, item: Str) {
+  tab.click("More")
+  tab.click(item)
+}

@@ -16,6 +16,12 @@ pub live zone: ZoneReport? = workshop.shown?.zones.last_where(it => it.extent.fr
 
 pub live cut: Cut? = if @picked is some(index) { workshop.current?.cuts.get(index) } else { none }
 
+task start_afresh {
+  restart on workshop.tube.id
+
+  (@picked, @place) = (none, 0)
+}
+
 pub fn is_picked(index: Int) -> Bool { @cut?.number == index + 1 }
 
 // Plies are dimmed unless they come from the same code as the picked one.

@@ -10,7 +10,13 @@ import ./rules/tube { Tube }
 live saved = storage.slot("frame", samples.starting_frame)
 
 pub live materials = @saved.value.materials
-pub live tube = @saved.value.tubes[0]
+pub live tubes = @saved.value.tubes
+
+// Each of the browser's tabs has its own open tube. If that has been removed, the first is shown.
+live open_id = storage.slot("open tube", 0, area: :session)
+live position = @tubes.find_where(it => it.id == @open_id.value) else 0
+
+pub live tube = @tubes[@position]
 
 pub live outcome = report.of(@tube, @materials)
 
@@ -49,4 +55,24 @@ pub action remove_material(material: Material) {
 
   // Its code may have been given to a new material meanwhile.
   if not @materials.any(known => known.has_code(material.code)) { put_material(material) }
+}
+
+pub fn open_tube(id: Int) { @open_id.set(id) }
+
+// The new tube goes after the open one, and is opened.
+pub fn add_tube(new_tube: Tube) { insert_tube(new_tube, @position + 1) }
+
+pub action remove_open_tube() {
+  overlap if running
+
+  (removed, index) = (copy @tube, copy @position)
+  @saved.change(frame => frame.remove_tube(removed.id))
+  open_tube(@tubes[min(index, @tubes.size - 1)].id)
+  if await toasts.show_with_button("Removed {removed.title()}.", "Undo") {
+    insert_tube(removed, index)
+  }
+}
+
+fn insert_tube(new_tube: Tube, index: Size) {
+  open_tube(@saved.change(frame => frame.insert_tube(new_tube, index)))
 }

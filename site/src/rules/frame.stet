@@ -37,3 +37,17 @@ pub fn Frame.remove_material(edit self, code: Str) {
   index = @materials.find_where(known => known.has_code(code)) else return
   if index > 0 { _ = @materials.remove(index) }
 }
+
+// Adds a tube at `index`, or at the end if there are fewer, and returns the id that it's given.
+pub fn Frame.insert_tube(edit self, tube: Tube, index: Size) -> Int {
+  var id = 1
+  while @tubes.any(other => other.id == id) { id += 1 }
+  @tubes.insert(min(index, @tubes.size), Tube { ..tube, id })
+  id
+}
+
+// The last tube stays, so that there's always one to show.
+pub fn Frame.remove_tube(edit self, id: Int) {
+  index = @tubes.find_where(tube => tube.id == id) else return
+  if @tubes.size > 1 { _ = @tubes.remove(index) }
+}

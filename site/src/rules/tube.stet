@@ -25,3 +25,7 @@ pub data Tube {
 pub Tube is Json
 
 pub fn Tube.extent(self) -> Extent { Extent { from: 0, to: @length } }
+
+pub fn Tube.title(self) -> Str {
+  if @name.is_blank() { "Unnamed tube" } else { @name.trim() }
+}

@@ -86,5 +86,5 @@ view Cell(row: Row, ply: Ply, field: Str) {
 }
 
 fn download(report: Report) {
-  Files.download(File([cut_sheet.as_csv(report.cuts)], "{report.tube.name} cutting list.csv"))
+  Files.download(File([cut_sheet.as_csv(report.cuts)], "{report.tube.title()} cutting list.csv"))
 }
