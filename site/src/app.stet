@@ -1,4 +1,5 @@
 // The page has the builder's bench on one side, and what his code comes to on the other.
+import widgets/dialog
 import widgets/tabs
 import widgets/toasts
 import ./rules/report { Report }
@@ -25,6 +26,7 @@ view Page() {
         <Preview/>
       </tabs.Panel>
     </main>
+    <dialog.ConfirmDialog/>
     <toasts.ToastList/>
   </div>
 }

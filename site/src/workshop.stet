@@ -1,6 +1,7 @@
 // The builder's frame, which is saved as he works, and the report on the tube that he has open.
 import storage
 import widgets/toasts
+import ./rules/frame { Frame }
 import ./rules/material { Material }
 import ./rules/reader { Problem }
 import ./rules/report { Report }
@@ -9,6 +10,7 @@ import ./rules/tube { Tube }
 
 live saved = storage.slot("frame", samples.starting_frame)
 
+pub live whole_frame = @saved.value
 pub live materials = @saved.value.materials
 pub live tubes = @saved.value.tubes
 
@@ -75,4 +77,10 @@ pub action remove_open_tube() {
 
 fn insert_tube(new_tube: Tube, index: Size) {
   open_tube(@saved.change(frame => frame.insert_tube(new_tube, index)))
+}
+
+pub fn replace_frame(replacement: Frame) {
+  @saved.set(replacement)
+  @last_read = none
+  open_tube(replacement.tubes[0].id)
 }

@@ -1,7 +1,9 @@
 // The page's name, a tab for each tube, and what can be done to the frame.
+import browser
 import icons { Icon }
 import widgets/menus { Menu, MenuItem }
 import widgets/tabs { Tabs }
+import ../frame_files
 import ../rules/tube { Tube }
 import ../workshop
 
@@ -35,6 +37,22 @@ pub view TopBar() {
 }
 
 view FrameMenu() {
+  // A new key replaces the field, so that the same file can be chosen again.
+  var files_chosen = 0
+
+  <input
+    type="file"
+    id="frame-file"
+    class="sr-only"
+    tabindex="-1"
+    aria-label="Frame file"
+    accept=".json"
+    key={@files_chosen}
+    on.change={
+      for file in event.files { frame_files.open(file) }
+      @files_chosen += 1
+    }
+  />
   <Menu class="ghost small icon" aria-label="More">
     view label() { <Icon name={icons.ellipsis}/> }
     <MenuItem on.click={add(Tube { ..workshop.tube, name: "{workshop.tube.title()} copy" })}>
@@ -45,10 +63,18 @@ view FrameMenu() {
       <Icon name={icons.trash}/>
       "Remove this tube"
     </MenuItem>
+    <hr/>
+    <MenuItem on.click={frame_files.download()}><Icon name={icons.download}/>"Save frame as a file"</MenuItem>
+    <MenuItem on.click={await choose_file()}><Icon name={icons.folder_open}/>"Open a saved frame"</MenuItem>
+    <MenuItem on.click={frame_files.restore_samples()}><Icon name={icons.rotate_ccw}/>"Go back to the samples"</MenuItem>
   </Menu>
 }
 
 fn add(new_tube: Tube) {
   workshop.add_tube(new_tube)
   Window.focus("code")
+}
+
+fn choose_file() {
+  if document.get_element_by_id("frame-file")?.as<HTMLElement>() is some(field) { await field.click() }
 }

@@ -1,0 +1,53 @@
+import test_tabs { BrowserTab, css, open_tab }
+import ./helpers { open_with, pick_from_menu, tubes_in }
+
+with test_tabs
+
+fn open_file(tab: BrowserTab, text: Str) {
+  tab.add_file("frame.json", "application/json", text.bytes)
+  tab.type(css("input[type=file]"), "frame.json")
+}
+
+fn saved_file(tab: BrowserTab) -> Text {
+  pick_from_menu(tab, "Save frame as a file")
+  tab.downloads().last()?.text() else panic("nothing was downloaded")
+}
+
+test "a saved frame opens in another browser, once that's confirmed" {
+  first = open_with("[±45]s")
+  first.type("Name", "Fork")
+  file = saved_file(first)
+
+  second = open_tab("/", browser: "laptop")
+  open_file(second, file)
+  second.click("Cancel")
+  expect tubes_in(second)[0] == "Down tube"
+  open_file(second, file)
+  second.click("Replace")
+  expect tubes_in(second)[0] == "Fork" and second.value("Layup code") == "[±45]s"
+}
+
+test "a file that isn't a sound frame changes nothing" {
+  tab = open_with("0x4")
+  file = saved_file(tab)
+  for text in ["hello", file.replace("620", "-620"), file.replace(`"code":"HM"`, `"code":"sm"`)] {
+    tab.reload()
+    open_file(tab, text)
+    expect tab.is_visible("That isn't a frame that was saved from this page.")
+    expect tab.value("Layup code") == "0x4"
+  }
+}
+
+test "the samples can be brought back" {
+  tab = open_with("0x4")
+  pick_from_menu(tab, "Go back to the samples")
+  tab.click("Replace")
+  expect tab.value("Layup code").starts_with("# The first ply")
+}
+
+test "work goes on when the browser can't save it, and can still be downloaded" {
+  tab = open_with("0")
+  tab.set_storage_full(true)
+  tab.type("Layup code", "0x4/90")
+  expect tab.count(css(".band")) == 5 and saved_file(tab).contains("0x4/90")
+}
