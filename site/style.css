@@ -21,10 +21,10 @@ h2 small { margin-inline-start: 0.4rem; color: var(--muted-foreground); font-siz
 .workspace section { gap: 0.6rem }
 .bench { gap: 1.5rem; padding: 1rem 1.25rem; background: var(--sidebar) }
 .preview { position: relative; padding: 1rem 1.5rem 3rem }
-.results { gap: 1.25rem; transition: opacity 0.15s }
+.results { gap: 1.25rem; transition: opacity 0.15s, filter 0.15s }
 
 /* The delay keeps the picture from flickering while a word is half typed. */
-.results[inert] { opacity: 0.35; transition-delay: 0.4s }
+.results[inert] { opacity: 0.8; filter: grayscale(1); transition-delay: 0.4s }
 
 .out-of-date {
   position: absolute;
@@ -75,7 +75,40 @@ h2 small { margin-inline-start: 0.4rem; color: var(--muted-foreground); font-siz
 }
 
 .workspace table { font-size: 0.9rem; font-variant-numeric: tabular-nums }
+.workspace tbody td { height: auto; padding-block: 0.35rem }
+.printed-heading { display: none }
 
-@media (min-width: 40rem) {
-  .workspace tbody td { height: auto; padding-block: 0.35rem }
+/* In one column, the preview comes straight after the code, and the settings after that. */
+@media screen and (max-width: 59.99rem) {
+  .bench { display: contents }
+  .bench > section { order: 1; padding: 1rem; background: var(--sidebar) }
+  .bench > .layup { order: 0 }
+  .preview { padding: 1rem 1rem 2rem }
+}
+
+@media (max-width: 40rem) {
+  .panel { margin-inline: -0.6rem; padding-inline: 0.6rem 0.9rem }
+  .workspace table :is(th, td) { padding-inline: 0.25rem; font-size: 0.8rem }
+}
+
+@media print {
+  .top-bar, .bench, .peeled, .results[inert] { display: none !important }
+  .workspace, .results { display: block }
+  .workspace .results > * { margin-block-end: 1rem }
+  .preview { padding: 0 }
+  .out-of-date { position: static; animation: none }
+  .printed-heading { display: block }
+  .printed-heading h2 { margin-block-end: 0.5rem; font-size: 1.4rem }
+  .printed-heading pre { white-space: pre-wrap }
+  .workspace table :is(th, td) { padding-inline: 0.2rem; font-size: 0.7rem }
+
+  .panel {
+    --foreground: #111;
+    --muted-foreground: #555;
+    padding-inline: 0 1rem;
+    border: 0;
+    background: none;
+    break-inside: avoid;
+    print-color-adjust: exact;
+  }
 }

@@ -2,7 +2,9 @@
 import widgets/dialog
 import widgets/tabs
 import widgets/toasts
+import widgets/tooltips
 import ./rules/report { Report }
+import ./rules/tube { Tube }
 import ./selection
 import ./views/cutting_list { CuttingList }
 import ./views/editor { Editor }
@@ -27,13 +29,14 @@ view Page() {
       </tabs.Panel>
     </main>
     <dialog.ConfirmDialog/>
+    <tooltips.Tooltips/>
     <toasts.ToastList/>
   </div>
 }
 
 view Bench() {
   <div class="bench">
-    <section>
+    <section class="layup">
       <h2>"Layup"</h2>
       <Editor/>
       <Faults/>
@@ -63,10 +66,19 @@ view OutOfDate() {
 
 view Results(report: Report) {
   <div class="results" inert={workshop.problem is not none}>
+    <PrintedHeading tube={report.tube}/>
     <Summary report={report}/>
     <Section report={report}/>
     if selection.zone is some(zone) { <PeeledZone zone={zone} plies={report.plies}/> }
     <CuttingList report={report}/>
     <ZoneTable report={report}/>
+  </div>
+}
+
+// A printout has no tabs and no editor, so this says which tube it's for.
+view PrintedHeading(tube: Tube) {
+  <div class="printed-heading">
+    <h2>"{tube.title()}, {tube.length} mm"</h2>
+    <pre>{tube.code}</pre>
   </div>
 }

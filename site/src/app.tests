@@ -52,3 +52,17 @@ test "a saved frame that has no tubes is set aside" {
   tab.reload()
   expect summary_of(tab)[1] == "20"
 }
+
+test "the page fits a phone, with the whole cutting list in sight" {
+  tab = open_tab("/")
+  tab.resize(390, 800)
+  tab.click("Ply 11")
+  expect not tab.overflows_horizontally(css("html"))
+  width = tab.bounding_box(css(".cutting tbody tr:first-child td:last-child"))
+  expect width.x + width.width <= 390.0
+}
+
+test "nothing that's clicked or typed at random makes it panic" {
+  set_time_limit(120s)
+  open_tab("/").run_random_steps(120)
+}

@@ -1,3 +1,15 @@
+.cutting { container-type: inline-size }
+.unit-note { display: none }
+
+@container (max-width: 44rem) {
+  .description { display: none }
+}
+
+@container (max-width: 32rem) {
+  .unit { display: none }
+  .unit-note { display: inline }
+}
+
 .angle { display: inline-flex; gap: 0.5rem; align-items: center }
 
 /* Its stripes turn to the ply's angle. */

@@ -31,7 +31,7 @@ pub view CuttingList(report: Report) {
 
   <section class="cutting">
     <header class="row">
-      <h2>"Cutting list"</h2>
+      <h2>"Cutting list" <small class="unit-note">"mm"</small></h2>
       <button class="ghost small end" on.click={download(report)}>
         <Icon name={icons.download}/>
         "Download CSV"
@@ -40,7 +40,12 @@ pub view CuttingList(report: Report) {
         <Icon name={icons.printer}/>"Print"
       </button>
     </header>
-    <data_table.Table table={@table} label="Cutting list" empty="There's nothing to cut yet.">
+    <data_table.Table
+      table={@table}
+      label="Cutting list"
+      cards={false}
+      empty="There's nothing to cut yet."
+    >
       view cell(row, field) {
         if report.plies.get(row.number - 1) is some(ply) {
           <Cell row={row} ply={ply} field={field}/>
@@ -77,12 +82,17 @@ view Cell(row: Row, ply: Ply, field: Str) {
       <span class="dial fiber-{shapes.direction(ply).name}" style.rotate="{-ply.angle}deg"></span>
     </span>
     "material" => <span>
-      <strong>{row.material}</strong> <span class="muted">" {ply.material.name}"</span>
+      <strong>{row.material}</strong> <span class="muted description">" {ply.material.name}"</span>
     </span>
-    "from" => "{words.extent(ply.extent)} mm"
-    "length" => "{row.length} mm"
-    else => <strong>"{row.width} mm"</strong>
+    "from" => <Millimeters figure={words.extent(ply.extent)}/>
+    "length" => <Millimeters figure="{row.length}"/>
+    else => <strong><Millimeters figure="{row.width}"/></strong>
   }
+}
+
+// A phone has no room for the unit, or it would push the widths out of sight.
+view Millimeters(figure: Str) {
+  <span>{figure} <span class="unit">" mm"</span></span>
 }
 
 fn download(report: Report) {

@@ -9,7 +9,7 @@
   direction: ltr;
 }
 
-.editor:focus-within { outline: 2px solid var(--ring); outline-offset: -1px }
+.editor:focus-within { border-color: var(--ring) }
 .sheet { position: relative; width: max-content; min-width: 100% }
 .sheet :global(.viewer-frame) { border: 0; border-radius: 0; outline: 0; box-shadow: none }
 

@@ -1,4 +1,4 @@
-.findings { display: grid; gap: 0.4rem; max-height: 16rem; overflow-y: auto }
+.findings { display: grid; grid-auto-rows: max-content; gap: 0.4rem; max-height: 16rem; overflow-y: auto }
 
 .finding {
   display: grid;

@@ -1,4 +1,6 @@
-svg { width: 100%; margin-block: auto; direction: ltr }
+/* On a phone it scrolls, since its labels would be too small to read. */
+.scroller { overflow-x: auto }
+svg { display: block; width: 100%; min-width: 33rem; max-height: 18rem; direction: ltr }
 .sleeve { cursor: pointer }
 .core { --fiber: #77828f }
 .side { fill: var(--fiber) }

@@ -18,17 +18,19 @@ pub view PeeledZone(zone: ZoneReport, plies: [Ply]) {
       "Zone {zone.name}, peeled back "
       <small>"{words.extent(zone.extent)} mm, {zone.wall.size.with_noun("ply", "plies")}"</small>
     </h2>
-    <svg
-      viewBox="0 0 {peel.width} {peel.height}"
-      role="group"
-      aria-label="Zone {zone.name}'s plies"
-    >
-      <Shading/>
-      for sleeve in @sleeves {
-        <PlySleeve sleeve={sleeve} is_unpartnered={zone.unpartnered.has(sleeve.index)}/>
-      }
-      <g class="core"><Solid shape={peel.mandrel(@sleeves)}/></g>
-    </svg>
+    <div class="scroller">
+      <svg
+        viewBox="0 0 {peel.width} {peel.height}"
+        role="group"
+        aria-label="Zone {zone.name}'s plies"
+      >
+        <Shading/>
+        for sleeve in @sleeves {
+          <PlySleeve sleeve={sleeve} is_unpartnered={zone.unpartnered.has(sleeve.index)}/>
+        }
+        <g class="core"><Solid shape={peel.mandrel(@sleeves)}/></g>
+      </svg>
+    </div>
   </section>
 }
 

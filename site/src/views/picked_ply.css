@@ -25,5 +25,5 @@ mark { padding: 0 2px; border-radius: 3px; background: var(--foreground); color:
 }
 
 @media print {
-  .picked-ply { display: none }
+  .picked-ply { height: 0; min-height: 0; visibility: hidden }
 }

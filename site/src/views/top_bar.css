@@ -13,7 +13,7 @@
 }
 
 h1 { display: flex; gap: 0.5rem; align-items: center; margin: 0; font-size: 1.15rem }
-h1 svg { color: #f0b544 }
+h1 :global(svg) { color: #f0b544 }
 .actions { display: flex; gap: 0.25rem; margin-inline-start: auto }
 .tube-tabs { flex: 1 1 0; min-width: 0; margin: 0; border: 0; box-shadow: none; overflow-x: auto; white-space: nowrap }
 

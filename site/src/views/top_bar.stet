@@ -64,9 +64,15 @@ view FrameMenu() {
       "Remove this tube"
     </MenuItem>
     <hr/>
-    <MenuItem on.click={frame_files.download()}><Icon name={icons.download}/>"Save frame as a file"</MenuItem>
-    <MenuItem on.click={await choose_file()}><Icon name={icons.folder_open}/>"Open a saved frame"</MenuItem>
-    <MenuItem on.click={frame_files.restore_samples()}><Icon name={icons.rotate_ccw}/>"Go back to the samples"</MenuItem>
+    <MenuItem on.click={frame_files.download()}>
+      <Icon name={icons.download}/>"Save frame as a file"
+    </MenuItem>
+    <MenuItem on.click={await choose_file()}>
+      <Icon name={icons.folder_open}/>"Open a saved frame"
+    </MenuItem>
+    <MenuItem on.click={frame_files.restore_samples()}>
+      <Icon name={icons.rotate_ccw}/>"Go back to the samples"
+    </MenuItem>
   </Menu>
 }
 
@@ -76,5 +82,7 @@ fn add(new_tube: Tube) {
 }
 
 fn choose_file() {
-  if document.get_element_by_id("frame-file")?.as<HTMLElement>() is some(field) { await field.click() }
+  if document.get_element_by_id("frame-file")?.as<HTMLElement>() is some(field) {
+    await field.click()
+  }
 }

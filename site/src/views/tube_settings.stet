@@ -39,7 +39,7 @@ pub view TubeSettings() {
       <Setting label="Length, mm" name="length"/>
       <Setting label="Mandrel ⌀, mm" name="mandrel"/>
       <Setting label="Overlap, mm" name="overlap"/>
-      <Setting label="Most plies ending" name="most_ending"/>
+      <Setting label="Most ending" name="most_ending"/>
       <Setting label="Within, mm" name="ending_within"/>
     </div>
     <p class="footnote">

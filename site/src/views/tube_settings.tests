@@ -43,6 +43,6 @@ test "the shop's rule decides what's crowded" {
   expect tab.count(css(".underline")) == 0
   enter(tab, "Within, mm", "20")
   expect findings_of(tab) == ["3 plies end together at 100–120 mm."]
-  enter(tab, "Most plies ending", "3")
+  enter(tab, "Most ending", "3")
   expect tab.count(css(".underline")) == 0
 }

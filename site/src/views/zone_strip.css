@@ -41,3 +41,7 @@
 @container (max-width: 88px) { .word { display: none } }
 @container (max-width: 32px) { .figure { display: none } }
 @container (max-width: 12px) { .name span, .verdict :global(svg) { display: none } }
+
+@media print {
+  .strip { display: none }
+}

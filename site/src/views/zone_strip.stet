@@ -1,5 +1,6 @@
 // Each zone's figures, in a column that lines up with its stretch of the section.
 import icons { Icon }
+import markup
 import ../rules/balance { Balance }
 import ../rules/report { Report, ZoneReport }
 import ../selection
@@ -22,7 +23,7 @@ pub view ZoneStrip(report: Report) {
         class="plain zone"
         aria-label="Zone {zone.name}"
         aria-pressed={selection.is_open(zone)}
-        title="Zone {zone.name}, {words.extent(zone.extent)} mm"
+        data-tip={markup.attribute_text(tip_for(zone))}
         style.width="{F64(zone.extent.length()) * 100.0 / F64(report.tube.length)}%"
         on.click={selection.open_zone_at(zone.extent.from)}
       >
@@ -34,6 +35,10 @@ pub view ZoneStrip(report: Report) {
       </button>
     }
   </div>
+}
+
+fn tip_for(zone: ZoneReport) -> Text {
+  "Zone {zone.name}, {words.extent(zone.extent)} mm: {words.balance(zone.balance)}"
 }
 
 view Bar(value: F64, most: F64, places: u8) {

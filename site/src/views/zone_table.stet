@@ -45,6 +45,7 @@ pub view ZoneTable(report: Report) {
 
   live columns = [
     data_table.column("name", "Zone", sortable: false),
+    data_table.column("balance", "Balance"),
     data_table.column("from", "Span"),
     data_table.column("plies", "Plies"),
     data_table.column("microns", "Wall"),
@@ -53,7 +54,6 @@ pub view ZoneTable(report: Report) {
     data_table.column("stretching", "EA"),
     data_table.column("bending", "EI"),
     data_table.column("twisting", "GJ"),
-    data_table.column("balance", "Balance"),
   ]
   live table = data_table.table(
     report.zones.map(row_for),
@@ -65,7 +65,7 @@ pub view ZoneTable(report: Report) {
 
   <section class="zones">
     <h2>"Zones"</h2>
-    <data_table.Table table={@table} label="Zones" cell={Cell}/>
+    <data_table.Table table={@table} label="Zones" class="pin-first" cards={false} cell={Cell}/>
     <p class="footnote">
       "The modulus is the wall's, lengthwise. EA is the tube's stiffness in a lengthwise pull, EI in "
       "bending, and GJ in twisting. All are estimates, from laminate theory and your materials."

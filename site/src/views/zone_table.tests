@@ -16,9 +16,9 @@ fn row(tab: BrowserTab, name: Str) -> List<Text> {
 test "the table has each zone's figures" {
   tab = open_with(butted)
   expect row(tab, "A").join(" | ")
-    == "A | 0–155 mm | 8 | 1.000 mm | 33.9 g | 130.0 GPa | 17.56 MN | 4061 N·m² | 281 N·m² | Balanced"
+    == "A | Balanced | 0–155 mm | 8 | 1.000 mm | 33.9 g | 130.0 GPa | 17.56 MN | 4061 N·m² | 281 N·m²"
   expect row(tab, "B").join(" | ")
-    == "B | 155–620 mm | 4 | 0.500 mm | 50.2 g | 130.0 GPa | 8.68 MN | 1960 N·m² | 136 N·m² | Balanced"
+    == "B | Balanced | 155–620 mm | 4 | 0.500 mm | 50.2 g | 130.0 GPa | 8.68 MN | 1960 N·m² | 136 N·m²"
 }
 
 test "the strip has the same figures, under each zone's own stretch of the section" {
