@@ -14,14 +14,14 @@ pub fn list(plies: [Ply], tube: Tube) -> List<Cut> {
   // No piece is too narrow to close, with its whole overlap, anywhere along its length.
   claim every i, cut in result {
     every at in cut.ply.extent.from..cut.ply.extent.to {
-      closes(cut.width, cut.ply, microns_at(plies[..i], at), tube)
+      closes(cut.width, cut.ply, plies[..i], at, tube)
     }
   }
 
   // Nor is one a tenth of a millimeter wider than it has to be.
   claim every i, cut in result {
     any at in cut.ply.extent.from..cut.ply.extent.to {
-      not closes(cut.width - 1, cut.ply, microns_at(plies[..i], at), tube)
+      not closes(cut.width - 1, cut.ply, plies[..i], at, tube)
     }
   }
 
@@ -36,14 +36,18 @@ pub fn list(plies: [Ply], tube: Tube) -> List<Cut> {
 
 // Whether a piece goes round the middle of its own thickness, and has its overlap left. This takes
 // pi as 355/113, which is over by less than a millionth.
-spec fn closes(width: Int, ply: Ply, under: Int, tube: Tube) -> Bool {
+spec fn closes(width: Int, ply: Ply, beneath: [Ply], at: Int, tube: Tube) -> Bool {
+  under = beneath.sum(inner => {
+    if inner.extent.from <= at < inner.extent.to { inner.material.thickness.units } else { 0 }
+  })
+
   spare_microns = width * 100 - tube.overlap * 1000
   diameter = tube.mandrel.units + 2 * under + ply.material.thickness.units
   spare_microns * 113 >= diameter * 355
 }
 
 // The width that a ply needs where there are `under` microns of wall beneath it.
-pub fn width_over(under: Int, ply: Ply, tube: Tube) -> Int {
+fn width_over(under: Int, ply: Ply, tube: Tube) -> Int {
   (wrap_diameter(under, ply, tube) * 355).ceil_div(113 * 100) + tube.overlap * 10
 }
 
@@ -53,7 +57,7 @@ pub fn wrap_diameter(under: Int, ply: Ply, tube: Tube) -> Int {
 }
 
 // How thick these plies are together, in the millimeter that starts at `at`.
-pub fn microns_at(plies: [Ply], at: Int) -> Int {
+fn microns_at(plies: [Ply], at: Int) -> Int {
   plies.sum(ply => if ply.extent.covers(at) { ply.microns() } else { 0 })
 }
 

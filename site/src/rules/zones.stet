@@ -28,7 +28,7 @@ pub fn split(plies: [Ply], length: Position) -> List<Zone> {
   zones
 }
 
-pub spec fn is_true_to(zone: Zone, plies: [Ply]) -> Bool {
+spec fn is_true_to(zone: Zone, plies: [Ply]) -> Bool {
   every at in zone.extent.from..zone.extent.to {
     zone.plies == plies.filter(ply => ply.extent.from <= at and at < ply.extent.to)
   }
