@@ -51,6 +51,7 @@ test "a saved frame that has no tubes is set aside" {
   tab.store(:local, "frame", `{"tubes":[],"materials":[]}`)
   tab.reload()
   expect summary_of(tab)[1] == "20"
+  expect tab.is_visible("Your saved frame couldn't be read, so these are the samples.")
 }
 
 test "the page fits a phone, with the whole cutting list in sight" {

@@ -42,6 +42,12 @@ task remember_report {
   if @current is not none { @last_read = @current }
 }
 
+task warn_if_unreadable {
+  run while @saved.is_unreadable
+
+  toasts.show("Your saved frame couldn't be read, so these are the samples.", kind: :error, duration: 0s)
+}
+
 pub fn change_tube(change: pure fn(edit Tube)) {
   id = @tube.id
   @saved.change(frame => frame.change_tube(id, change))

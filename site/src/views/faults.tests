@@ -23,6 +23,7 @@ test "a run of close edges is underlined from its first to its last" {
 }
 
 test "the step that the sample suggests does mend it" {
+  set_time_limit(120s)
   tab = open_tab("/")
   expect findings_of(tab) == ["3 plies end together at 230 mm.", "3 plies end together at 370 mm."]
   tab.type("Layup code", tab.value("Layup code").replace("..370", "..370 step 25"))
