@@ -45,7 +45,11 @@ task remember_report {
 task warn_if_unreadable {
   run while @saved.is_unreadable
 
-  toasts.show("Your saved frame couldn't be read, so these are the samples.", kind: :error, duration: 0s)
+  toasts.show(
+    "Your saved frame couldn't be read, so these are the samples.",
+    kind: :error,
+    duration: 0s,
+  )
 }
 
 pub fn change_tube(change: pure fn(edit Tube)) {

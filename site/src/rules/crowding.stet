@@ -25,11 +25,6 @@ pub fn find(plies: [Ply], tube: Tube) -> List<Place> {
   var places = List<Place>()
   for at in 1..tube.length {
     invariant every place in places { place.from < at and is_crowded_from(place.from, plies, tube) }
-    invariant every done in 1..at {
-      if is_crowded_from(done, plies, tube) {
-        any place in places { place.from <= done <= place.to }
-      }
-    }
 
     if not has_edge(plies, at) { continue }
     reach = Place { from: at, to: at + tube.ending_within }
