@@ -21,9 +21,12 @@ test "a mistake is underlined and explained, and the last figures stay until it'
   expect tab.is_visible("Out of date. This is the last layup that could be read.")
   expect summary_of(tab)[1] == "4"
 
+  // An out-of-date cutting list mustn't be downloaded.
+  expect tab.count(css("[inert] .cutting")) == 1
+
   tab.type("Layup code", "±45\n0")
   expect tab.count(css(".out-of-date")) == 0 and tab.count(css(".is-marked")) == 0
-  expect summary_of(tab)[1] == "3"
+  expect summary_of(tab)[1] == "3" and tab.count(css("[inert] .cutting")) == 0
 }
 
 test "the code is saved as it's typed, even if it has a mistake" {

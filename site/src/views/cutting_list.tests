@@ -50,3 +50,8 @@ test "the largest layup is listed whole, with every one of its zones" {
 test "an empty list says so" {
   expect open_with("").is_visible("There's nothing to cut yet.")
 }
+
+// CSS turns things clockwise, and a positive ply rises to the right.
+test "a row's dial turns to its ply's angle" {
+  expect open_with("30").attribute(css(".dial"), "style") == "rotate: -30deg;"
+}

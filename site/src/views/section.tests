@@ -16,3 +16,16 @@ test "the scales fit the tube" {
   expect tab.texts(css(".level span")) == ["0 mm", "0.5 mm", "1 mm", "1.5 mm", "2 mm"]
   expect tab.texts(css(".ruler span")) == ["0", "100", "200", "300", "400", "500", "600"]
 }
+
+test "the scale's marks and a ply's label line up with the ply" {
+  tab = open_with("0x4/90 @100..300")
+  (ply, label) = (tab.bounding_box(css("#ply-5")), tab.bounding_box(css(".label", text: "90° SM")))
+  wall = tab.bounding_box(css(".wall"))
+  expect (label.y + label.height / 2.0 - ply.y - ply.height / 2.0).abs() < 1.0
+  expect (label.x - ply.x).abs() < 1.5 and (label.width - ply.width).abs() < 1.5
+
+  level = tab.bounding_box(css(".level", text: "0.6 mm"))
+  expect (level.y - wall.y - wall.height * 0.4).abs() < 1.5
+  tick = tab.bounding_box(css(".ruler span", text: "100"))
+  expect (tick.x + tick.width / 2.0 - ply.x).abs() < 1.5
+}

@@ -44,5 +44,6 @@ test "the shop's rule decides what's crowded" {
   enter(tab, "Within, mm", "20")
   expect findings_of(tab) == ["3 plies end together at 100–120 mm."]
   enter(tab, "Most ending", "3")
+  expect tab.is_visible("A place is underlined if more than 3 plies end within 20 mm.")
   expect tab.count(css(".underline")) == 0
 }

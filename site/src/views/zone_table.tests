@@ -40,3 +40,16 @@ test "zones can be sorted by a figure" {
   tab.click("Wall")
   expect tab.texts(css(".zones tbody strong")) == ["B", "A"]
 }
+
+// Zone B has 108.0 g/m to zone A's 218.5, and 8.68 MN to its 17.56.
+test "each bar is its zone's share of the largest" {
+  tab = open_with(butted)
+  for row in [3, 4] {
+    (full, half) = (
+      css(".zone:first-of-type > :nth-child({row})"),
+      css(".zone:last-of-type > :nth-child({row})"),
+    )
+    expect tab.attribute(full, "style") == "--share: 1;"
+    expect tab.attribute(half, "style") == "--share: 0.494;"
+  }
+}
