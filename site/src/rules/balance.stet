@@ -15,6 +15,7 @@ pub fn judge(wall: [Ply]) -> Balance {
     }
   }
 
+  claim (result == :unbalanced) == not all_pair_off(wall)
   claim if result == :unbalanced {
     any ply in wall {
       ply.angle % 90 != 0 and not pair_off(wall, ply.material, ply.angle)
@@ -32,6 +33,10 @@ pub fn judge(wall: [Ply]) -> Balance {
 
   if wall.is_empty() { return :bare }
   has_surplus = wall.any(ply => ply.is_slanted() and alike(wall, ply) != opposite(wall, ply))
+  prove every ply in wall {
+    if all_pair_off(wall) and ply.is_slanted() { pair_off(wall, ply.material, ply.angle.abs()) }
+  }
+
   if has_surplus { :unbalanced } else { :balanced }
 }
 

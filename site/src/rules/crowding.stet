@@ -12,15 +12,8 @@ pub fn ends_in(ply: Ply, place: Place, tube: Tube) -> Bool {
 }
 
 pub fn find(plies: [Ply], tube: Tube) -> List<Place> {
-  // Wherever too many plies end within reach of an edge, that edge is in one of the places.
-  claim every at in 1..tube.length {
-    if is_crowded_from(at, plies, tube) {
-      any place in result { place.from <= at <= place.to }
-    }
-  }
-
-  // There are no false alarms, since each place starts with too many.
-  claim every place in result { is_crowded_from(place.from, plies, tube) }
+  claim miss_nothing(result, plies, tube)
+  claim raise_no_false_alarm(result, plies, tube)
 
   var places = List<Place>()
   for at in 1..tube.length {
@@ -34,6 +27,20 @@ pub fn find(plies: [Ply], tube: Tube) -> List<Place> {
   }
 
   places
+}
+
+// Wherever too many plies end within reach of an edge, that edge is in one of the places.
+pub spec fn miss_nothing(places: [Place], plies: [Ply], tube: Tube) -> Bool {
+  every at in 1..tube.length {
+    if is_crowded_from(at, plies, tube) {
+      any place in places { place.from <= at <= place.to }
+    }
+  }
+}
+
+// Each place starts with too many.
+pub spec fn raise_no_false_alarm(places: [Place], plies: [Ply], tube: Tube) -> Bool {
+  every place in places { is_crowded_from(place.from, plies, tube) }
 }
 
 spec fn is_crowded_from(start: Int, plies: [Ply], tube: Tube) -> Bool {

@@ -7,23 +7,9 @@ import ./zones
 pub data Cut { number: Int, ply: Ply, width: Int }
 
 pub fn list(plies: [Ply], tube: Tube) -> List<Cut> {
-  // Every ply is listed once, in the order that it's laid.
-  claim result.size == plies.size
-  claim every i, cut in result { cut.number == i + 1 and cut.ply == plies[i] }
-
-  // No piece is too narrow to close, with its whole overlap, anywhere along its length.
-  claim every i, cut in result {
-    every at in cut.ply.extent.from..cut.ply.extent.to {
-      closes(cut.width, cut.ply, plies[..i], at, tube)
-    }
-  }
-
-  // Nor is one a tenth of a millimeter wider than it has to be.
-  claim every i, cut in result {
-    any at in cut.ply.extent.from..cut.ply.extent.to {
-      not closes(cut.width - 1, cut.ply, plies[..i], at, tube)
-    }
-  }
+  claim lists_once(result, plies)
+  claim are_wide_enough(result, plies, tube)
+  claim waste_nothing(result, plies, tube)
 
   var cuts = List<Cut>()
   for i, ply in plies {
@@ -32,6 +18,29 @@ pub fn list(plies: [Ply], tube: Tube) -> List<Cut> {
   }
 
   cuts
+}
+
+// Every ply is listed once, in the order that it's laid.
+pub spec fn lists_once(cuts: [Cut], plies: [Ply]) -> Bool {
+  cuts.size == plies.size and every i, cut in cuts { cut.number == i + 1 and cut.ply == plies[i] }
+}
+
+// No piece is too narrow to close, with its whole overlap, anywhere along its length.
+pub spec fn are_wide_enough(cuts: [Cut], plies: [Ply], tube: Tube) -> Bool {
+  cuts.size == plies.size and every i, cut in cuts {
+    every at in cut.ply.extent.from..cut.ply.extent.to {
+      closes(cut.width, cut.ply, plies[..i], at, tube)
+    }
+  }
+}
+
+// Nor is one a tenth of a millimeter wider than it has to be.
+pub spec fn waste_nothing(cuts: [Cut], plies: [Ply], tube: Tube) -> Bool {
+  cuts.size == plies.size and every i, cut in cuts {
+    any at in cut.ply.extent.from..cut.ply.extent.to {
+      not closes(cut.width - 1, cut.ply, plies[..i], at, tube)
+    }
+  }
 }
 
 // Whether a piece goes round the middle of its own thickness, and has its overlap left. This takes

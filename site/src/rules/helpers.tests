@@ -13,8 +13,8 @@ pub fn plies_of(code: Str) -> List<Ply> {
   stack.expand(notation.parse(code, material.stock, test_tube.extent()))
 }
 
-pub fn report_for(code: Str) -> Report {
-  outcome = report.of(Tube { ..test_tube, code }, material.stock)
+pub fn report_for(code: Str, tube: Tube = test_tube) -> Report {
+  outcome = report.of(Tube { ..tube, code }, material.stock)
   :read(found) = outcome else panic("it can't be read")
   found
 }

@@ -12,28 +12,59 @@ import ./tube { Tube }
 import ./weight
 import ./zones { Zone }
 
-pub data Report {
-  tube: Tube,
-  plies: List<Ply>,
-  zones: List<ZoneReport>,
-  cuts: List<Cut>,
-  crowded: List<Place>,
+// The rules are claims on the type, so they hold of any report that a view is given, whichever code
+// made it.
+pub type Report {
+  pub readonly tube: Tube,
+  pub readonly plies: List<Ply>,
+  pub readonly zones: List<ZoneReport>,
+  pub readonly cuts: List<Cut>,
+  pub readonly crowded: List<Place>,
 }
+  claim @cuts.map(cut => cut.ply) == @plies
+  claim cutting.lists_once(@cuts, @plies)
+  claim cutting.are_wide_enough(@cuts, @plies, @tube)
+  claim cutting.waste_nothing(@cuts, @plies, @tube)
+  claim zones.cover(@zones.map(zone => zone.extent), @tube.length)
+  claim every zone in @zones { zones.is_wall_along(zone.wall, zone.extent, @plies) }
+  claim crowding.miss_nothing(@crowded, @plies, @tube)
+  claim crowding.raise_no_false_alarm(@crowded, @plies, @tube)
 
-pub data ZoneReport {
-  key name: Text,
-  extent: Extent,
-  wall: List<Ply>,
-  balance: Balance,
+  // A zone is only called balanced if its slanted plies pair off, at every millimeter of it.
+  claim every zone in @zones {
+    if zone.balance == :balanced {
+      every at in zone.extent.from..zone.extent.to {
+        balance.all_pair_off(@plies.filter(ply => ply.extent.from <= at and at < ply.extent.to))
+      }
+    }
+  }
+
+pub type ZoneReport {
+  pub readonly key name: Text,
+  pub readonly extent: Extent,
+  pub readonly wall: List<Ply>,
+  pub readonly balance: Balance,
   // These are indexes into the whole tube's plies.
-  unpartnered: List<Size>,
-  grams: F64,
-  stiffness: Stiffness,
+  pub readonly unpartnered: List<Size>,
+  pub readonly grams: F64,
+  pub readonly stiffness: Stiffness,
 }
+  claim (@balance == :bare) == @wall.is_empty()
+  claim (@balance == :unbalanced) == not balance.all_pair_off(@wall)
 
 pub type Outcome = read(Report) | unreadable(Problem)
 
 pub fn of(tube: Tube, materials: [Material]) -> Outcome {
+  // The report is about this very tube, and has the plies that its code was read as.
+  claim if notation.parse(tube.code, materials, Extent { from: 0, to: tube.length }) returns layup {
+    result is :read(report) and report.tube == tube and report.plies == stack.written_order(layup)
+  }
+
+  // A code that can't be read has no report.
+  claim if notation.parse(tube.code, materials, Extent { from: 0, to: tube.length }) fails problem {
+    result is :unreadable(shown) and shown == problem
+  }
+
   layup = notation.parse(tube.code, materials, tube.extent()) catch problem {
     return :unreadable(problem)
   }
@@ -42,20 +73,7 @@ pub fn of(tube: Tube, materials: [Material]) -> Outcome {
 }
 
 fn study(layup: Stack, tube: Tube) -> Report {
-  // The cutting list is the written order, with every ply once.
-  claim result.plies == stack.written_order(layup)
-  claim result.cuts.map(cut => cut.ply) == result.plies
-
-  // A zone is only called balanced if its slanted plies pair off, at every millimeter of it.
-  claim every zone in result.zones {
-    if zone.balance == :balanced {
-      every at in zone.extent.from..zone.extent.to {
-        balance.all_pair_off(
-          result.plies.filter(ply => ply.extent.from <= at and at < ply.extent.to)
-        )
-      }
-    }
-  }
+  claim result.tube == tube and result.plies == stack.written_order(layup)
 
   plies = stack.expand(layup)
   var reports = List<ZoneReport>()

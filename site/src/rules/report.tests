@@ -1,4 +1,4 @@
-import ./helpers { report_for }
+import ./helpers { report_for, test_tube }
 
 // The full ply is wrapped at 30.125 mm, and the patch at 30.35 mm. With their overlaps, they're
 // 99.640 and 100.347 mm wide, and weigh 19.430 and 16.056 g for each meter.
@@ -20,4 +20,13 @@ test "zones stretch as springs in a row" {
 test "each zone is judged by itself" {
   report = report_for("45 @0..400/-45 @0..200")
   expect report.zones.map(zone => zone.balance) == [:balanced, :unbalanced, :bare]
+}
+
+// One wrap at 300.125 mm is 942.87 mm, and each ply over it needs 0.785 mm more.
+test "the longest and widest tube is reported to its far end, with its whole overlap" {
+  largest = Tube { ..test_tube, length: 3000, mandrel: 300, overlap: 100 }
+  report = report_for("0/0x3 @2999..end", tube: largest)
+  expect report.cuts.map(cut => cut.width) == [10_429, 10_437, 10_445, 10_453]
+  expect report.zones.map(zone => zone.extent.to) == [2999, 3000]
+  expect report.crowded == [Place { from: 2999, to: 2999 }]
 }

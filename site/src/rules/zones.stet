@@ -7,16 +7,8 @@ pub data Zone { extent: Extent, plies: List<Ply> }
 pub fn wall_at(plies: [Ply], at: Int) -> List<Ply> { plies.filter(ply => ply.extent.covers(at)) }
 
 pub fn split(plies: [Ply], length: Position) -> List<Zone> {
-  // The zones run from one end of the tube to the other, with no gap and no overlap.
-  claim result.is_empty() == (length == 0)
-  claim if length > 0 {
-    result[0].extent.from == 0 and result[result.size - 1].extent.to == length
-  }
-
-  claim every i in 1..result.size { result[i].extent.from == result[i - 1].extent.to }
-
-  // Each has just the plies that are there, in their order, at every millimeter of it.
-  claim every zone in result { is_true_to(zone, plies) }
+  claim cover(result.map(zone => zone.extent), length)
+  claim every zone in result { is_wall_along(zone.plies, zone.extent, plies) }
 
   var zones = List<Zone>(), from: Position = 0
   while from < length {
@@ -28,9 +20,18 @@ pub fn split(plies: [Ply], length: Position) -> List<Zone> {
   zones
 }
 
-spec fn is_true_to(zone: Zone, plies: [Ply]) -> Bool {
-  every at in zone.extent.from..zone.extent.to {
-    zone.plies == plies.filter(ply => ply.extent.from <= at and at < ply.extent.to)
+// They run from one end of the tube to the other, with no gap and no overlap.
+pub spec fn cover(extents: [Extent], length: Int) -> Bool {
+  if extents.is_empty() { return length == 0 }
+  extents[0].from == 0
+    and extents[extents.size - 1].to == length
+    and every i in 1..extents.size { extents[i].from == extents[i - 1].to }
+}
+
+// It has just the plies that are there, in their order, at every millimeter of the extent.
+pub spec fn is_wall_along(wall: [Ply], extent: Extent, plies: [Ply]) -> Bool {
+  every at in extent.from..extent.to {
+    wall == plies.filter(ply => ply.extent.from <= at and at < ply.extent.to)
   }
 }
 
