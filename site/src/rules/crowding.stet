@@ -14,10 +14,14 @@ pub fn ends_in(ply: Ply, place: Place, tube: Tube) -> Bool {
 pub fn find(plies: [Ply], tube: Tube) -> List<Place> {
   claim miss_nothing(result, plies, tube)
   claim raise_no_false_alarm(result, plies, tube)
+  claim are_apart(result)
 
   var places = List<Place>()
   for at in 1..tube.length {
-    invariant every place in places { place.from < at and is_crowded_from(place.from, plies, tube) }
+    invariant every place in places { place.from < at }
+    invariant every start in 1..at { is_handled(start, places, plies, tube) }
+    invariant raise_no_false_alarm(places, plies, tube)
+    invariant are_apart(places)
 
     if not has_edge(plies, at) { continue }
     reach = Place { from: at, to: at + tube.ending_within }
@@ -29,25 +33,76 @@ pub fn find(plies: [Ply], tube: Tube) -> List<Place> {
   places
 }
 
-// Wherever too many plies end within reach of an edge, that edge is in one of the places.
+// Wherever too many plies end within reach of an edge, one place has that edge and all the others
+// that are in its reach.
 pub spec fn miss_nothing(places: [Place], plies: [Ply], tube: Tube) -> Bool {
-  every at in 1..tube.length {
-    if is_crowded_from(at, plies, tube) {
-      any place in places { place.from <= at <= place.to }
-    }
+  every start in 1..tube.length { is_handled(start, places, plies, tube) }
+}
+
+spec fn is_handled(start: Int, places: [Place], plies: [Ply], tube: Tube) -> Bool {
+  if not is_crowded_from(start, plies, tube) { return true }
+  any place in places { holds_reach(place, start, plies, tube) }
+}
+
+spec fn holds_reach(place: Place, start: Int, plies: [Ply], tube: Tube) -> Bool {
+  place.from <= start <= place.to and every at in start..tube.length {
+    if is_edge(at, plies) and is_near(at, start, tube) { at <= place.to }
   }
 }
 
-// Each place starts with too many.
+// Each place starts with too many and stops at an edge, and all of it is in reach of too many.
 pub spec fn raise_no_false_alarm(places: [Place], plies: [Ply], tube: Tube) -> Bool {
-  every place in places { is_crowded_from(place.from, plies, tube) }
+  every place in places {
+    0 < place.from <= place.to < tube.length
+      and is_crowded_from(place.from, plies, tube)
+      and is_edge(place.to, plies)
+      and every at in place.from..=place.to { is_in_a_crowd(at, plies, tube) }
+  }
+}
+
+// They're in order along the tube, and no edge is in two of them.
+pub spec fn are_apart(places: [Place]) -> Bool {
+  every later in 0..places.size {
+    every earlier in 0..later { places[earlier].to < places[later].from }
+  }
+}
+
+// The harm would be a sharp step that nobody is told of. So lay a ruler of the shop's distance
+// anywhere on the tube. If too many plies end along it, each of those edges is in a place.
+pub proof fn no_step_is_hidden(start: Int, places: [Place], plies: [Ply], tube: Tube) {
+  require miss_nothing(places, plies, tube) and start > 0
+  require count_near(start, plies, tube) > tube.most_ending
+  claim every at in start..tube.length {
+    if at <= start + tube.ending_within and is_edge(at, plies) {
+      any place in places { place.from <= at <= place.to }
+    }
+  }
+
+  decreases tube.length - start
+
+  if is_edge(start, plies) {
+    prove is_handled(start, places, plies, tube)
+  } else {
+    no_step_is_hidden(start + 1, places, plies, tube)
+  }
+}
+
+spec fn is_in_a_crowd(at: Int, plies: [Ply], tube: Tube) -> Bool {
+  any start in 1..tube.length {
+    is_crowded_from(start, plies, tube) and is_near(at, start, tube)
+  }
 }
 
 spec fn is_crowded_from(start: Int, plies: [Ply], tube: Tube) -> Bool {
-  (any ply in plies { ply.extent.from == start or ply.extent.to == start })
-    and plies.count(
-      ply => is_near(ply.extent.from, start, tube) or is_near(ply.extent.to, start, tube)
-    ) > tube.most_ending
+  is_edge(start, plies) and count_near(start, plies, tube) > tube.most_ending
+}
+
+spec fn count_near(start: Int, plies: [Ply], tube: Tube) -> Int {
+  plies.count(ply => is_near(ply.extent.from, start, tube) or is_near(ply.extent.to, start, tube))
+}
+
+spec fn is_edge(at: Int, plies: [Ply]) -> Bool {
+  any ply in plies { ply.extent.from == at or ply.extent.to == at }
 }
 
 spec fn is_near(at: Int, start: Int, tube: Tube) -> Bool {

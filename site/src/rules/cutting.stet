@@ -43,6 +43,15 @@ pub spec fn waste_nothing(cuts: [Cut], plies: [Ply], tube: Tube) -> Bool {
   }
 }
 
+// Widths grow as the wall thickens: no piece is narrower than one that it wholly covers.
+pub proof fn widths_grow(cuts: [Cut], plies: [Ply], tube: Tube, inner: Size, outer: Size) {
+  require lists_once(cuts, plies) and inner < outer < cuts.size
+  require are_wide_enough(cuts, plies, tube) and waste_nothing(cuts, plies, tube)
+  require plies[outer].extent.from <= plies[inner].extent.from
+  require plies[inner].extent.to <= plies[outer].extent.to
+  claim cuts[inner].width <= cuts[outer].width
+}
+
 // Whether a piece goes round the middle of its own thickness, and has its overlap left. This takes
 // pi as 355/113, which is over by less than a millionth.
 spec fn closes(width: Int, ply: Ply, beneath: [Ply], at: Int, tube: Tube) -> Bool {

@@ -27,8 +27,10 @@ pub type Report {
   claim cutting.waste_nothing(@cuts, @plies, @tube)
   claim zones.cover(@zones.map(zone => zone.extent), @tube.length)
   claim every zone in @zones { zones.is_wall_along(zone.wall, zone.extent, @plies) }
+  claim every zone in @zones { zones.stops_at_an_edge(zone.extent, @plies, @tube.length) }
   claim crowding.miss_nothing(@crowded, @plies, @tube)
   claim crowding.raise_no_false_alarm(@crowded, @plies, @tube)
+  claim crowding.are_apart(@crowded)
 
   // A zone is only called balanced if its slanted plies pair off, at every millimeter of it.
   claim every zone in @zones {
@@ -102,7 +104,11 @@ fn study_zone(zone: Zone, name: Str, plies: [Ply], tube: Tube) -> ZoneReport {
   }
 }
 
-pub fn ZoneReport.microns(self) -> Int { @wall.sum(ply => ply.microns()) }
+pub fn ZoneReport.microns(self) -> Int {
+  claim result == @wall.sum(ply => ply.material.thickness.units)
+
+  @wall.sum(ply => ply.microns())
+}
 
 pub fn ZoneReport.grams_per_meter(self) -> F64 { @grams * 1000.0 / F64(@extent.length()) }
 

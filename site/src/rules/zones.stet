@@ -10,6 +10,9 @@ pub fn split(plies: [Ply], length: Position) -> List<Zone> {
   claim cover(result.map(zone => zone.extent), length)
   claim every zone in result { is_wall_along(zone.plies, zone.extent, plies) }
 
+  // A stretch of the same wall is never split in two.
+  claim every zone in result { stops_at_an_edge(zone.extent, plies, length) }
+
   var zones = List<Zone>(), from: Position = 0
   while from < length {
     to = next_edge(plies, from, length)
@@ -35,10 +38,16 @@ pub spec fn is_wall_along(wall: [Ply], extent: Extent, plies: [Ply]) -> Bool {
   }
 }
 
+pub spec fn stops_at_an_edge(extent: Extent, plies: [Ply], length: Int) -> Bool {
+  extent.to == length
+    or any ply in plies { ply.extent.from == extent.to or ply.extent.to == extent.to }
+}
+
 // The first place past `after` where a ply starts or stops, or else `limit`.
 pub fn next_edge(plies: [Ply], after: Position, limit: Position) -> Position {
   require after < limit
   claim after < result <= limit
+  claim result == limit or any ply in plies { ply.extent.from == result or ply.extent.to == result }
   claim every ply in plies {
     not (after < ply.extent.from < result) and not (after < ply.extent.to < result)
   }
