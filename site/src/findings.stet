@@ -1,6 +1,6 @@
 // Puts a layup's faults into words, and finds the code that causes them.
 import ./rules/crowding { Place }
-import ./rules/ply { Span }
+import ./rules/ply { Ply, Span }
 import ./rules/report { Report, ZoneReport }
 import ./words
 
@@ -10,6 +10,19 @@ pub type Kind = crowded | unbalanced | bare
 pub data Finding { kind: Kind, text: Text, at: Int, ply: Size? = none }
 
 pub fn of(report: Report) -> List<Finding> {
+  // With no findings, the page says that every zone is balanced and no edge is crowded.
+  claim if not report.plies.is_empty() {
+    result.is_empty()
+      == (report.crowded.is_empty() and every zone in report.zones { zone.balance == :balanced })
+  }
+
+  // Each fault is listed once, with where it starts.
+  claim if not report.plies.is_empty() {
+    result.map(finding => finding.at)
+      == report.crowded.map(place => place.from)
+        + report.zones.filter(zone => zone.balance != :balanced).map(zone => Int(zone.extent.from))
+  }
+
   if report.plies.is_empty() { return [] }
   report.crowded.map(place => crowded(place, report))
     + report.zones.filter_map(zone => in_zone(zone, report))
@@ -17,6 +30,14 @@ pub fn of(report: Report) -> List<Finding> {
 
 // The patches to underline, each of them once.
 pub fn crowded_code(report: Report) -> List<Span> {
+  claim every ply in report.plies {
+    if ply.patch_code is some(patch) and ends_in_a_crowd(ply, report) { result.has(patch) }
+  }
+
+  claim every span in result {
+    any ply in report.plies { ply.patch_code == span and ends_in_a_crowd(ply, report) }
+  }
+
   var spans = List<Span>()
   for ply in report.plies {
     patch = ply.patch_code else continue
@@ -27,7 +48,19 @@ pub fn crowded_code(report: Report) -> List<Span> {
   spans
 }
 
+spec fn ends_in_a_crowd(ply: Ply, report: Report) -> Bool {
+  any place in report.crowded { has_edge_in(ply, place) }
+}
+
+spec fn has_edge_in(ply: Ply, place: Place) -> Bool {
+  place.from <= ply.extent.from <= place.to or place.from <= ply.extent.to <= place.to
+}
+
 pub fn count_ending(place: Place, report: Report) -> Int {
+  claim if report.crowded.has(place) {
+    result == report.plies.count(ply => has_edge_in(ply, place))
+  }
+
   report.plies.count(ply => crowding.ends_in(ply, place, report.tube))
 }
 

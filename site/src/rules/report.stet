@@ -28,6 +28,9 @@ pub type Report {
   claim zones.cover(@zones.map(zone => zone.extent), @tube.length)
   claim every zone in @zones { zones.is_wall_along(zone.wall, zone.extent, @plies) }
   claim every zone in @zones { zones.stops_at_an_edge(zone.extent, @plies, @tube.length) }
+  claim every zone in @zones {
+    zone.unpartnered == balance.left_over_at(@plies, zone.extent.from)
+  }
   claim crowding.miss_nothing(@crowded, @plies, @tube)
   claim crowding.raise_no_false_alarm(@crowded, @plies, @tube)
   claim crowding.are_apart(@crowded)
@@ -53,6 +56,7 @@ pub type ZoneReport {
 }
   claim (@balance == :bare) == @wall.is_empty()
   claim (@balance == :unbalanced) == not balance.all_pair_off(@wall)
+  claim (@balance == :unbalanced) == not @unpartnered.is_empty()
 
 pub type Outcome = read(Report) | unreadable(Problem)
 
@@ -93,6 +97,8 @@ fn study(layup: Stack, tube: Tube) -> Report {
 }
 
 fn study_zone(zone: Zone, name: Str, plies: [Ply], tube: Tube) -> ZoneReport {
+  proved require zones.is_wall_along(zone.plies, zone.extent, plies)
+
   ZoneReport {
     name,
     extent: zone.extent,

@@ -50,3 +50,18 @@ test "a gap in the tube is reported, and an empty code gets a hint that works" {
   tab.type("Layup code", "[0/+-45/90]s")
   expect tab.count(css(".band")) == 8
 }
+
+test "a crowded place leads to its first ply, and a gap to its zone and no ply" {
+  tab = open_with("0 @0..600\n[90/±45] @200..300 step 2")
+  expect findings_of(tab) == [
+    "3 plies end together at 200–204 mm.",
+    "3 plies end together at 296–300 mm.",
+    "Zone C (202–204 mm) is unbalanced. Ply 3 (+45° SM) has no partner.",
+    "Zone E (296–298 mm) is unbalanced. Ply 3 (+45° SM) has no partner.",
+    "Zone H (600–620 mm) has no plies.",
+  ]
+  tab.click(findings_of(tab)[1])
+  expect picked_in(tab) == "ply-2" and tab.attribute("Zone E", "aria-pressed") == "true"
+  tab.click(findings_of(tab)[4])
+  expect picked_in(tab) is none and tab.attribute("Zone H", "aria-pressed") == "true"
+}
