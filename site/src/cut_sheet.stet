@@ -22,9 +22,7 @@ pub data Usage { key material: Text, pieces: Int, square_meters: F64 }
 
 pub fn rows(cuts: [Cut]) -> List<Row> {
   claim result.size == cuts.size
-  claim every i, row in result {
-    row.number == cuts[i].number and row.width.units == cuts[i].width
-  }
+  claim every i, row in result { is_row_for(row, cuts[i]) }
 
   cuts.map(cut => Row {
     number: cut.number,
@@ -35,6 +33,16 @@ pub fn rows(cuts: [Cut]) -> List<Row> {
     length: cut.ply.extent.length(),
     width: Tenths.units(cut.width),
   })
+}
+
+spec fn is_row_for(row: Row, cut: Cut) -> Bool {
+  row.number == cut.number
+    and row.material == cut.ply.material.code
+    and row.angle == cut.ply.angle
+    and row.from == cut.ply.extent.from
+    and row.to == cut.ply.extent.to
+    and row.length == row.to - row.from
+    and row.width.units == cut.width
 }
 
 pub fn usage(cuts: [Cut]) -> List<Usage> {
@@ -53,9 +61,24 @@ pub fn usage(cuts: [Cut]) -> List<Usage> {
   totals.values()
 }
 
+const headings: List<Text> = [
+  "Ply", "Material", "Angle", "From mm", "To mm", "Length mm", "Width mm",
+]
+
 pub fn as_csv(cuts: [Cut]) -> Text {
+  // The writer is given the headings, and then each piece once, in order.
+  claim csv.Writer.write_row.calls.size == cuts.size + 1
+  claim before csv.Writer.write_row(_, cells) {
+    written = csv.Writer.write_row.calls.size
+    if written == 0 {
+      cells == headings
+    } else {
+      cuts.get(written - 1) is some(cut) and are_cells_for(cells, cut)
+    }
+  }
+
   var sheet = csv.Writer.for_people(',')
-  sheet.write_row(["Ply", "Material", "Angle", "From mm", "To mm", "Length mm", "Width mm"])
+  sheet.write_row(headings)
   for row in rows(cuts) {
     sheet.write_row([
       "{row.number}",
@@ -69,4 +92,16 @@ pub fn as_csv(cuts: [Cut]) -> Text {
   }
 
   sheet.take_text()
+}
+
+spec fn are_cells_for(cells: [Text], cut: Cut) -> Bool {
+  (from, to) = (cut.ply.extent.from, cut.ply.extent.to)
+  cells.size == 7
+    and cells[0] == "{cut.number}"
+    and cells[1] == cut.ply.material.code
+    and cells[2] == "{cut.ply.angle}"
+    and cells[3] == "{from}"
+    and cells[4] == "{to}"
+    and cells[5] == "{to - from}"
+    and cells[6] == "{Tenths.units(cut.width)}"
 }

@@ -5,6 +5,12 @@ import ./rules/ply { Extent, Ply }
 
 // As in "+45°", "−30°" or "90°".
 pub fn angle(ply: Ply) -> Text {
+  claim result == match ply.angle {
+    0 | 90 => "{ply.angle}°"
+    1..=89 => "+{ply.angle}°"
+    else => "−{-ply.angle}°"
+  }
+
   sign = if not ply.is_slanted() { "" } else if ply.angle > 0 { "+" } else { "−" }
   "{sign}{ply.angle.abs()}°"
 }
@@ -19,6 +25,8 @@ pub table balance(balance: Balance) -> Str {
   :unbalanced => "Unbalanced"
   :bare       => "Bare"
 }
+
+claim every verdict: Balance { (balance(verdict) == "Balanced") == (verdict == :balanced) }
 
 pub fn millimeters(microns: Int) -> Text { without_zeros("{Millimeters.units(microns)}") }
 

@@ -55,3 +55,11 @@ test "an empty list says so" {
 test "a row's dial turns to its ply's angle" {
   expect open_with("30").attribute(css(".dial"), "style") == "rotate: -30deg;"
 }
+
+test "every direction is listed and downloaded as it's written" {
+  tab = open_with("0/90/-90/89/-89/1")
+  expect tab.texts(css(".cutting .angle")) == ["0°", "90°", "90°", "+89°", "−89°", "+1°"]
+  tab.click("Download CSV")
+  sheet = csv.rows(tab.downloads()[0].text(), ',')
+  expect sheet.map(cells => cells[2]) == ["Angle", "0", "90", "90", "89", "-89", "1"]
+}
