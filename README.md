@@ -19,18 +19,21 @@ ply to find its code, or a zone to see it peeled back. The cutting list can be p
 | Code | Means |
 |-|-|
 | `0/45/90` | Plies, from the mandrel outward. A comma or a new line works as `/` does |
-| `±45` or `+-45` | +45 and then −45. `∓45` or `-+45` is the other way round |
-| `0x3`, `[0/90]2` | Repeats |
+| `±45`, `+-45` or `+/-45` | +45 and then −45 |
+| `∓45`, `-+45` or `-/+45` | −45 and then +45 |
+| `0x3`, `[0/90]2` | Repeats. `×`, `*` or `_` works as `x` does, and a count with none has to touch its bracket |
 | `[0/45]s` | A mirror: 0/45/45/0 |
 | `[0/45/90]o` | A mirror about the last ply: 0/45/90/45/0 |
 | `[0/90]2s` | Shorthand applies from left to right, so this repeats and then mirrors |
 | `HM [0/90]` | A material, for one ply or group. Otherwise it's the first in the list |
-| `[±45]2 @40..120` | A patch of one ply or group, in mm. `mid` and `end` work too, as in `@end-80..end` |
+| `[±45]2 @40..120` | A patch of one ply or group, in mm. `mid` and `end` work too, as in `@end-80..end`. `mid` rounds down, so it's 300 on a tube of 601 mm |
 | `0x3 @0..90 step 15` | Each ply is 15 mm shorter at any edge that isn't an end of the tube. `step 15 per 2` goes two at a time, and `step -15` grows |
 | `# note` | A comment |
 
-Angles and positions are whole numbers, and an angle is measured from the tube's axis. A tube may
-have 200 plies and be 3 m long. One patch can't be inside another.
+Angles and positions are whole numbers, and an angle is measured from the tube's axis. −90 is read as
+90. A tube may have 200 plies and be 3 m long, and brackets may go 12 deep. One patch can't be
+inside another. Capitals don't matter, `( )` work as `[ ]` do, and `−` as a lone `-` does. An angle
+may end in `°`, and a material in `:`.
 
 ## Its rules
 

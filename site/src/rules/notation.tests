@@ -14,6 +14,11 @@ test "a pair is two plies, in the order of its signs" {
   expect angles("+-45/-+30/+/-15") == "45 -45 -30 30 15 -15"
 }
 
+test "every spelling of a pair keeps the order of its signs" {
+  for plus_first in ["±", "+-", "+/-"] { expect angles("0/{plus_first}45") == "0 45 -45" }
+  for minus_first in ["∓", "-+", "-/+"] { expect angles("0/{minus_first}45") == "0 -45 45" }
+}
+
 expect angles("-90/-0") == "90 0"
 
 test "repeats and mirrors apply from left to right" {

@@ -1,4 +1,5 @@
-import ./helpers { plies_of, problem_in }
+import ./helpers { plies_of, problem_in, report_for, test_tube }
+import ./tube { Tube }
 
 fn extents(code: Str) -> Text {
   plies_of(code).map(ply => "{ply.extent.from}..{ply.extent.to}").join(" ")
@@ -11,6 +12,13 @@ test "a patch cuts short only the ply or the group that it follows" {
 
 test "a place can be measured from the middle or the far end" {
   expect extents("0 @end-80..end/0 @mid - 25..mid+40") == "520..600 275..340"
+}
+
+test "on a tube of odd length, mid is rounded down" {
+  report =
+    report_for("0 @0..mid/0 @mid..end/0 @mid-1..mid+1", tube: Tube { ..test_tube, length: 601 })
+  expect report.plies.map(ply => (ply.extent.from, ply.extent.to))
+    == [(0, 300), (300, 601), (299, 301)]
 }
 
 test "a step moves each edge that isn't at an end of the tube" {
