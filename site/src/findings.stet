@@ -31,7 +31,7 @@ pub fn of(report: Report) -> List<Finding> {
 // The patches to underline, each of them once.
 pub fn crowded_code(report: Report) -> List<Span> {
   claim every ply in report.plies {
-    if ply.patch_code is some(patch) and ends_in_a_crowd(ply, report) { result.has(patch) }
+    if ends_in_a_crowd(ply, report) { ply.patch_code is some(patch) and result.has(patch) }
   }
 
   claim every span in result {

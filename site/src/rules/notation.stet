@@ -22,6 +22,7 @@ type Defaults { material: Material, extent: Extent, depth: Int = 0 }
 // Plies that name no material are of the first one.
 pub fn parse(code: Str, materials: [Material], tube: Extent) -> Stack {
   require not materials.is_empty()
+  claim if succeeds { can_be_laid(result, materials, tube) }
 
   var input = Reader(code)
   layup = read_layup(edit input, materials, Defaults { material: materials[0], extent: tube })
@@ -29,11 +30,28 @@ pub fn parse(code: Str, materials: [Material], tube: Extent) -> Stack {
   layup
 }
 
+pub spec fn can_be_laid(layup: Stack, materials: [Material], tube: Extent) -> Bool {
+  stack.written_order(layup).size <= max_plies and every ply in stack.written_order(layup) {
+    materials.has(ply.material) and lies_on(ply, tube)
+  }
+}
+
+// No ply hangs off the tube, and only a patch stops short of an end.
+pub spec fn lies_on(ply: Ply, tube: Extent) -> Bool {
+  ply.extent.to <= tube.to and (ply.extent == tube or ply.patch_code is not none)
+}
+
 // Reads up to a closing bracket, or to the end.
 fn read_layup(edit input: Reader, materials: [Material], defaults: Defaults) -> Stack {
+  proved require materials.has(defaults.material)
+  claim if succeeds { can_be_laid(result, materials, defaults.extent) }
+
   var items = List<Stack>(), plies = 0
   input.skip_blank_lines()
   while not is_at_close(input) {
+    invariant plies == items.flat_map(part => stack.written_order(part)).size
+    invariant can_be_laid(:sequence(items), materials, defaults.extent)
+
     start = input.offset()
     item = read_item(edit input, materials, defaults)
     plies += stack.expand(item).size
@@ -64,6 +82,9 @@ fn read_separator(edit input: Reader) {
 }
 
 fn read_item(edit input: Reader, materials: [Material], outer: Defaults) -> Stack {
+  proved require materials.has(outer.material)
+  claim if succeeds { can_be_laid(result, materials, outer.extent) }
+
   start = input.offset()
   defaults = Defaults {
     ..outer,
@@ -92,6 +113,9 @@ fn read_material(edit input: Reader, materials: [Material]) -> Material? {
 }
 
 fn read_group(edit input: Reader, materials: [Material], defaults: Defaults) -> Stack {
+  proved require materials.has(defaults.material)
+  claim if succeeds { can_be_laid(result, materials, defaults.extent) }
+
   closer: Str = if input.sees(["["]) { "]" } else { ")" }
   _ = input.eat(["[", "("])
   opener = input.last_token()
@@ -137,8 +161,12 @@ fn read_signs(edit input: Reader) -> List<Int> {
 
 // Each repeat or mirror applies to all that's on its left.
 fn read_shorthand(edit input: Reader, take written: Stack, start: Size) -> Stack {
+  claim if succeeds { only_rearranges(result, old written) }
+
   var item = written
   while not input.sees(["step"]) {
+    invariant only_rearranges(item, old written)
+
     if input.eat(["x", "×", "*", "_"]) {
       item = read_repeat(edit input, item, start)
     } else if input.eat(["s"]) {
@@ -160,6 +188,8 @@ fn read_shorthand(edit input: Reader, take written: Stack, start: Size) -> Stack
 }
 
 fn read_repeat(edit input: Reader, take item: Stack, start: Size) -> Stack {
+  claim if succeeds { only_rearranges(result, old item) }
+
   times = input.whole_number("Expected how many times to repeat, as in 0x3.")
   if times == 0 {
     fail reader.problem("A repeat has to be 1 or more.", input.last_token())
@@ -167,6 +197,12 @@ fn read_repeat(edit input: Reader, take item: Stack, start: Size) -> Stack {
 
   if stack.expand(item).size * times > max_plies { fail too_many(input, start) }
   if times == 1 { item } else { :repeat(item, times) }
+}
+
+// It has no ply that the part hasn't, and hasn't grown past the limit.
+spec fn only_rearranges(whole: Stack, part: Stack) -> Bool {
+  stack.written_order(whole).size <= max(max_plies, stack.written_order(part).size)
+    and every ply in stack.written_order(whole) { stack.written_order(part).has(ply) }
 }
 
 fn too_many(input: Reader, start: Size) -> reader.Problem {

@@ -1,13 +1,21 @@
 // Reads the part of a code that cuts plies short, such as `@0..120 step 15 per 2`.
-import ./ply { Extent }
+import ./ply { Extent, Span }
 import ./reader { Reader }
 import ./stack { Stack }
 
 // After every `per` plies, the patch gets shorter by `millimeters` at each of its free edges.
-type Step { millimeters: Int = 0, per: Size = 1 }
+type Step { millimeters: Int = 0, per: Size = 1 } where per > 0
 
 // The next token is the "@".
 pub fn read(edit input: Reader, take part: Stack, tube: Extent) -> Stack {
+  // Each of the part's plies is given an extent, on the tube.
+  claim if succeeds {
+    result is :patch(inner, extents, _)
+      and inner == old part
+      and extents.size == stack.written_order(inner).size
+      and every extent in extents { extent.to <= tube.to }
+  }
+
   start = input.offset()
   _ = input.eat(["@"])
   first = read_extent(edit input, tube)
@@ -24,8 +32,26 @@ pub fn read(edit input: Reader, take part: Stack, tube: Extent) -> Stack {
     fail reader.problem("This patch has another one inside it.", code)
   }
 
+  extents = stepped(first, step, plies.size, tube, code)
+  :patch(part, extents, code)
+}
+
+// The extent of each of a patch's plies. A problem is put on `code`.
+fn stepped(first: Extent, step: Step, count: Size, tube: Extent, code: Span) -> List<Extent> {
+  // It's refused just when a ply would have no length, or would hang off the tube.
+  claim succeeds == every i in 0..count {
+    0 <= left_edge(i, first, step, tube) < right_edge(i, first, step, tube) <= tube.to
+  }
+
+  claim if succeeds {
+    result.size == count and every i, extent in result {
+      extent.from == left_edge(i, first, step, tube)
+        and extent.to == right_edge(i, first, step, tube)
+    }
+  }
+
   var extents = List<Extent>()
-  for i in 0..plies.size {
+  for i in 0..count {
     (from, to) = inset(first, step.millimeters * (i / step.per), tube)
     if from >= to {
       fail reader.problem("These steps leave nothing of its ply {i + 1}.", code)
@@ -38,7 +64,17 @@ pub fn read(edit input: Reader, take part: Stack, tube: Extent) -> Stack {
     extents.push(Extent { from, to })
   }
 
-  :patch(part, extents, code)
+  extents
+}
+
+spec fn left_edge(index: Int, first: Extent, step: Step, tube: Extent) -> Int {
+  if first.from == tube.from { return first.from }
+  first.from + index / step.per * step.millimeters
+}
+
+spec fn right_edge(index: Int, first: Extent, step: Step, tube: Extent) -> Int {
+  if first.to == tube.to { return first.to }
+  first.to - index / step.per * step.millimeters
 }
 
 // An edge that's at an end of the tube stays there.

@@ -28,6 +28,11 @@ test "a step moves each edge that isn't at an end of the tube" {
   expect extents("0x2 @200..300 step -10") == "200..300 190..310"
 }
 
+test "an edge that's a millimeter from an end is still stepped" {
+  expect extents("0x2 @1..599 step 10") == "1..599 11..589"
+  expect extents("0x2 @1..599 step -1") == "1..599 0..600"
+}
+
 test "plies can be stepped in pairs" {
   expect extents("[±45]2 @0..120 step 20 per 2") == "0..120 0..120 0..100 0..100"
 }

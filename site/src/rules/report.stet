@@ -21,6 +21,7 @@ pub type Report {
   pub readonly cuts: List<Cut>,
   pub readonly crowded: List<Place>,
 }
+  claim every ply in @plies { notation.lies_on(ply, Extent { from: 0, to: @tube.length }) }
   claim @cuts.map(cut => cut.ply) == @plies
   claim cutting.lists_once(@cuts, @plies)
   claim cutting.are_wide_enough(@cuts, @plies, @tube)
@@ -66,6 +67,11 @@ pub fn of(tube: Tube, materials: [Material]) -> Outcome {
     result is :read(report) and report.tube == tube and report.plies == stack.written_order(layup)
   }
 
+  claim if result is :read(report) {
+    report.plies.size <= notation.max_plies
+      and every ply in report.plies { materials.has(ply.material) }
+  }
+
   // A code that can't be read has no report.
   claim if notation.parse(tube.code, materials, Extent { from: 0, to: tube.length }) fails problem {
     result is :unreadable(shown) and shown == problem
@@ -79,6 +85,7 @@ pub fn of(tube: Tube, materials: [Material]) -> Outcome {
 }
 
 fn study(layup: Stack, tube: Tube) -> Report {
+  proved require every ply in stack.written_order(layup) { notation.lies_on(ply, tube.extent()) }
   claim result.tube == tube and result.plies == stack.written_order(layup)
 
   plies = stack.expand(layup)

@@ -32,6 +32,9 @@ pub spec fn written_order(stack: Stack) -> [Ply] {
 }
 
 spec fn copies(plies: [Ply], times: Int) -> [Ply] {
+  claim result.size == plies.size * max(times, 0)
+  claim every ply in result { plies.has(ply) }
+
   if times <= 0 { [] } else { copies(plies, times - 1) + plies }
 }
 
