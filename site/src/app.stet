@@ -19,6 +19,9 @@ import ./views/tube_settings { TubeSettings }
 import ./views/zone_table { ZoneTable }
 import ./workshop
 
+// Nothing undoes the loss of a whole frame, so the builder is always asked first.
+claim before workshop.replace_frame(_) { dialog.confirm returned true }
+
 view Page() {
   <div class="app">
     <TopBar/>

@@ -1,0 +1,27 @@
+import ./helpers { Few, test_tube }
+import ./samples
+
+type Step = insert(Few) | rename(Few) | remove(Few) | put(Few, material.Thickness) | take_out(Few)
+
+// Some of these differ only in their capitals.
+const codes: List<Text> = ["SM", "sm", "HM", "T8", "t8", "GL"]
+
+// A change that broke the frame's `where` would panic here.
+test "after any changes, a frame is sound, and reads back as it was saved" (steps: List<Step>) {
+  var frame = samples.starting_frame
+  for step in steps[..min(steps.size, 30)] {
+    match step {
+      :insert(index) => _ = frame.insert_tube(test_tube, index)
+      :rename(id) => {
+        frame.change_tube(id, (edit it) => it.name = "“Tube” {id}")
+        expect frame.tubes.all(it => (it.name == "“Tube” {id}") == (it.id == id))
+      }
+      :remove(id) => frame.remove_tube(id)
+      :put(code, thickness) =>
+        frame.put_material(Material { ..material.twill, code: codes[code], thickness })
+      :take_out(code) => frame.remove_material(codes[code])
+    }
+  }
+
+  expect json.try_decode<Frame>(json.encode(frame)) == frame
+}
