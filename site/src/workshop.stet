@@ -36,10 +36,11 @@ pub live shown: Report? = if @current is none and @last_read?.tube.id == @tube.i
 
 var last_read: Report? = none
 
+// It's forgotten when another tube is opened, since a removed tube's id is given out again.
 task remember_report {
-  restart on @current
+  restart on @current, @tube.id
 
-  if @current is not none { @last_read = @current }
+  if @current is not none or @last_read?.tube.id != @tube.id { @last_read = @current }
 }
 
 task warn_if_unreadable {

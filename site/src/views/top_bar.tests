@@ -71,3 +71,14 @@ test "two tabs can work on different tubes, and one can remove the other's" {
   second.click("More")
   expect second.is_disabled("Remove this tube")
 }
+
+test "a removed tube's picture isn't shown for the tube that takes its id" {
+  tab = open_tab("/")
+  tab.click("Top tube")
+  tab.type("Layup code", "[0")
+  tab.click("Down tube")
+  pick_from_menu(tab, "Remove this tube")
+  pick_from_menu(tab, "Duplicate this tube")
+  expect tubes_in(tab) == ["Top tube", "Top tube copy", "Chainstay"]
+  expect summary_of(tab) == [] and tab.is_visible("Mend the code to see this tube.")
+}
