@@ -1,5 +1,5 @@
 import test_tabs { css, open_tab }
-import ./helpers { findings_of, open_with, summary_of }
+import ./helpers { cuts_in, findings_of, open_with, summary_of }
 
 with test_tabs
 
@@ -69,4 +69,20 @@ test "the page fits a phone, with the whole cutting list in sight" {
 test "nothing that's clicked or typed at random makes it panic" {
   set_time_limit(120s)
   open_tab("/").run_random_steps(120)
+}
+
+test "a printout names its tube, and has the whole cutting list" {
+  tab = open_with("[0/90]s")
+  on_screen = cuts_in(tab)
+  tab.set_printing(true)
+  expect tab.texts(css(".printed-heading > *")) == ["Down tube, 620 mm", "[0/90]s"]
+  expect cuts_in(tab) == on_screen and on_screen.size == 4
+}
+
+test "an out-of-date cutting list is never printed" {
+  tab = open_with("[0/90]s")
+  tab.type("Layup code", "[0/90]s/")
+  expect cuts_in(tab).size == 4
+  tab.set_printing(true)
+  expect cuts_in(tab) == []
 }

@@ -51,3 +51,10 @@ test "work goes on when the browser can't save it, and can still be downloaded" 
   tab.type("Layup code", "0x4/90")
   expect tab.count(css(".band")) == 5 and saved_file(tab).contains("0x4/90")
 }
+
+test "the old frame's picture isn't shown for an opened tube that can't be read" {
+  tab = open_with("0x4")
+  open_file(tab, saved_file(tab).replace("0x4", "[0"))
+  tab.click("Replace")
+  expect tab.is_visible("Mend the code to see this tube.") and tab.count(css(".band")) == 0
+}

@@ -66,6 +66,13 @@ test "a layup may have 200 plies, and no more" {
   expect problem_in("[".repeat(5000)) == "[ → Brackets can only go 12 deep."
 }
 
+test "an angle may be 90 and brackets may go 12 deep, and no further" {
+  expect problem_in("91") == "91 → Angles go from -90 to 90."
+  expect problem_in("-91") == "-91 → Angles go from -90 to 90."
+  expect angles("{"[".repeat(12)}90{"]".repeat(12)}") == "90"
+  expect problem_in("{"[".repeat(13)}90{"]".repeat(13)}") == "[ → Brackets can only go 12 deep."
+}
+
 // Each of these changes a code, and does the same to a plain list of its angles.
 type Edit = add(Angle) | add_pair(Degrees) | twice | mirror | odd_mirror | put_first(Angle)
 type Degrees = Int where 1 <= it <= 89

@@ -18,3 +18,8 @@ test "a stretch with no plies is a zone too" {
 }
 
 expect [name(0), name(25), name(26), name(27), name(52)] == ["A", "Z", "AA", "AB", "BA"]
+
+// The page finds the open zone by its name.
+test "no two of the 401 zones that a tube can have share a name" {
+  expect Set.of(List.filled_by(401, index => name(index))).size == 401
+}

@@ -65,3 +65,8 @@ test "a crowded place leads to its first ply, and a gap to its zone and no ply" 
   tab.click(findings_of(tab)[4])
   expect picked_in(tab) is none and tab.attribute("Zone H", "aria-pressed") == "true"
 }
+
+test "all the plies that have no partner are counted" {
+  expect findings_of(open_with("±45/45x3/-30"))
+    == ["Zone A (0–620 mm) is unbalanced. Ply 3 (+45° SM) and 3 others have no partner."]
+}

@@ -1,5 +1,7 @@
+import json
 import test_tabs { BrowserTab, css }
 import ../helpers { cuts_in, findings_of, open_with, summary_of }
+import ../rules/frame { Frame }
 
 with test_tabs
 
@@ -72,4 +74,40 @@ test "removing a material that's in use is reported, and can be undone" {
 
   tab.click("Edit SM")
   expect not tab.is_visible("Remove")
+}
+
+test "each field is saved as the figure that its label names" {
+  tab = open_with("0")
+  tab.click("Edit GL")
+  tab.type("Description", "Flax")
+  tab.type("Thickness, mm", "0.21")
+  tab.type("Weight, g/m²", "275")
+  tab.type("Poisson's ratio", "0.41")
+  tab.type("Along, E₁ GPa", "35")
+  tab.type("Across, E₂ GPa", "4.6")
+  tab.type("Shear, G₁₂ GPa", "0.45")
+  tab.click("Save")
+  saved = json.decode<Frame>(tab.stored(:local, "frame") else panic("nothing was saved"))
+  expect saved.materials[3] == Material {
+    code: "GL",
+    name: "Flax",
+    thickness: 0.21,
+    grams_per_square_meter: 275,
+    along: 35,
+    across: 4.6,
+    shear: 0.45,
+    poisson: 0.41,
+  }
+}
+
+test "Undo doesn't overwrite a material that has taken the removed one's code" {
+  tab = open_with("HM 0")
+  tab.click("Edit HM")
+  tab.click("Remove")
+  tab.click("Add material")
+  tab.type("Code", "hm")
+  tab.type("Description", "New stock")
+  tab.click("Save")
+  tab.click("Undo")
+  expect cuts_in(tab) == ["1 | 0° | hm New stock | 0–620 mm | 620 mm | 137.4 mm"]
 }

@@ -29,3 +29,7 @@ test "the scale's marks and a ply's label line up with the ply" {
   tick = tab.bounding_box(css(".ruler span", text: "100"))
   expect (tick.x + tick.width / 2.0 - ply.x).abs() < 1.5
 }
+
+test "each ply of a thick wall is still tall enough to click" {
+  expect open_with("0x100").bounding_box(css("#ply-50")).height >= 3.9
+}

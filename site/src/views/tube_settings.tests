@@ -1,5 +1,5 @@
 import test_tabs { BrowserTab, css }
-import ../helpers { cuts_in, findings_of, open_with, summary_of }
+import ../helpers { cuts_in, findings_of, open_with, pick_from_menu, summary_of }
 
 with test_tabs
 
@@ -46,4 +46,20 @@ test "the shop's rule decides what's crowded" {
   enter(tab, "Most ending", "3")
   expect tab.is_visible("A place is underlined if more than 3 plies end within 20 mm.")
   expect tab.count(css(".underline")) == 0
+}
+
+test "the largest settings are saved whole, and a copy of the tube has them too" {
+  tab = open_with("0")
+  largest: List<(Text, Text)> = [
+    ("Length, mm", "3000"),
+    ("Mandrel ⌀, mm", "299.999"),
+    ("Overlap, mm", "100"),
+    ("Most ending", "50"),
+    ("Within, mm", "99"),
+  ]
+  for (field, text) in largest { enter(tab, field, text) }
+  pick_from_menu(tab, "Duplicate this tube")
+  tab.reload()
+  expect tab.value("Name") == "Down tube copy"
+  for (field, text) in largest { expect tab.value(field) == text }
 }

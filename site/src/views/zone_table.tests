@@ -53,3 +53,13 @@ test "each bar is its zone's share of the largest" {
     expect tab.attribute(half, "style") == "--share: 0.494;"
   }
 }
+
+// In a narrow zone, the color and the icon are all that say whether it's balanced.
+test "only a balanced zone is green and ticked" {
+  tab = open_with("45 @0..400/-45 @0..200")
+  expect ["success", "warning", "danger"].map(tone => tab.texts(css(".zones .{tone}")).join(" "))
+    == ["Balanced", "Unbalanced", "Bare"]
+
+  tick = "path[d='M20 6 9 17l-5-5']"
+  expect tab.count(css(".verdict {tick}")) == 1 and tab.count(css(".verdict.balanced {tick}")) == 1
+}
