@@ -26,7 +26,12 @@ pub fn find(plies: [Ply], tube: Tube) -> List<Place> {
     if not has_edge(plies, at) { continue }
     reach = Place { from: at, to: at + tube.ending_within }
     if plies.count(ply => ends_in(ply, reach, tube)) > tube.most_ending {
-      add_place(edit places, Place { from: at, to: last_edge(plies, reach, tube) })
+      place = Place { from: at, to: last_edge(plies, reach, tube) }
+
+      // The new place is sound by itself, so the proof only has to follow how it's joined.
+      prove is_crowded_from(at, plies, tube) and holds_reach(place, at, plies, tube)
+      prove is_sound(place, plies, tube)
+      add_place(edit places, place)
     }
   }
 
@@ -50,14 +55,16 @@ spec fn holds_reach(place: Place, start: Int, plies: [Ply], tube: Tube) -> Bool 
   }
 }
 
-// Each place starts with too many and stops at an edge, and all of it is in reach of too many.
 pub spec fn raise_no_false_alarm(places: [Place], plies: [Ply], tube: Tube) -> Bool {
-  every place in places {
-    0 < place.from <= place.to < tube.length
-      and is_crowded_from(place.from, plies, tube)
-      and is_edge(place.to, plies)
-      and every at in place.from..=place.to { is_in_a_crowd(at, plies, tube) }
-  }
+  every place in places { is_sound(place, plies, tube) }
+}
+
+// It starts with too many and stops at an edge, and all of it is in reach of too many.
+spec fn is_sound(place: Place, plies: [Ply], tube: Tube) -> Bool {
+  0 < place.from <= place.to < tube.length
+    and is_crowded_from(place.from, plies, tube)
+    and is_edge(place.to, plies)
+    and every at in place.from..=place.to { is_in_a_crowd(at, plies, tube) }
 }
 
 // They're in order along the tube, and no edge is in two of them.
@@ -80,11 +87,8 @@ pub proof fn no_step_is_hidden(start: Int, places: [Place], plies: [Ply], tube: 
 
   decreases tube.length - start
 
-  if is_edge(start, plies) {
-    prove is_handled(start, places, plies, tube)
-  } else {
-    no_step_is_hidden(start + 1, places, plies, tube)
-  }
+  // Slide the ruler along until it starts at an edge, which loses none of the others.
+  if not is_edge(start, plies) { no_step_is_hidden(start + 1, places, plies, tube) }
 }
 
 spec fn is_in_a_crowd(at: Int, plies: [Ply], tube: Tube) -> Bool {

@@ -50,7 +50,6 @@ fn read_layup(edit input: Reader, materials: [Material], defaults: Defaults) -> 
   input.skip_blank_lines()
   while not is_at_close(input) {
     invariant plies == items.flat_map(part => stack.written_order(part)).size
-    invariant can_be_laid(:sequence(items), materials, defaults.extent)
 
     start = input.offset()
     item = read_item(edit input, materials, defaults)

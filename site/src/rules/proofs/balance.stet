@@ -8,7 +8,6 @@ proof fn pairs_leave_none(plies: [Ply], at: Int) {
   if all_pair_off(wall) {
     prove every i in 0..plies.size { not is_left_over(i, plies, at) } by {
       if plies[i].angle % 90 != 0 {
-        prove pair_off(wall, plies[i].material, plies[i].angle.abs())
         prove count_at(plies[..i + 1], at, plies[i].material, plies[i].angle)
           <= count_at(plies, at, plies[i].material, plies[i].angle)
       }
@@ -21,7 +20,6 @@ proof fn none_left_means_pairs(plies: [Ply], at: Int) {
   claim if left_over_at(plies, at).is_empty() { all_pair_off(wall) }
 
   if left_over_at(plies, at).is_empty() {
-    prove every i in 0..plies.size { not is_left_over(i, plies, at) }
     prove every material: Material {
       every angle in 1..90 { pair_off(wall, material, angle) }
     } by {
@@ -37,8 +35,5 @@ proof fn has_partners(plies: [Ply], inner: Int, at: Int, material: Material, ang
   require every i in 0..plies.size { not is_left_over(i, plies, at) }
   claim count_at(plies[..inner], at, material, angle) <= count_at(plies, at, material, -angle)
 
-  if inner > 0 {
-    has_partners(plies, inner - 1, at, material, angle)
-    prove not is_left_over(inner - 1, plies, at)
-  }
+  if inner > 0 { has_partners(plies, inner - 1, at, material, angle) }
 }
