@@ -37,26 +37,57 @@ may end in `°`, and a material in `:`.
 
 ## Its rules
 
-**Proved,** for every layup once its code has been read:
+Every view draws a `Report`. The rules on widths, zones, balance and crowded edges are claims on that
+type, so no code can make a report that breaks them. (`report.stet`)
 
-- Repeats and mirrors expand to exactly the written order. (`stack.stet`)
+**Proved,** for every tube and all materials:
+
+- If a code is read, its report is of that very tube, and has the plies that the code was read as.
+  If it's refused, no report is made. (`report.stet`)
+- Whatever is read has at most 200 plies, each of a listed material and on the tube. Only a patch
+  stops short of an end. (`notation.stet`)
+- Once they've been read, repeats and mirrors expand to exactly the written order. (`stack.stet`)
+- Once a patch's numbers have been read, its steps move just the edges that aren't at an end of the
+  tube, by the given distance. They're refused just when a ply would have no length or would hang
+  off the tube. (`patch.stet`)
 - Every ply is in the cutting list once, in that order. Its width goes round the tube, with the
-  whole overlap, everywhere along its length, and a tenth of a millimeter less wouldn't.
-  (`cutting.stet`, `report.stet`)
-- Zones cover the tube with no gap or overlap, and each has just the plies that are there.
-  (`zones.stet`)
+  whole overlap, everywhere along its length, and a tenth of a millimeter less wouldn't. No piece is
+  narrower than one that it wholly covers. (`cutting.stet`)
+- Each of the list's rows has its piece's number, material, angle, place, length and width. The CSV
+  writer is given the headings and then those cells, once for each piece. (`cut_sheet.stet`)
+- Zones cover the tube with no gap or overlap, and only divide where a ply starts or stops. Each has
+  just the plies that are there, and its thickness is the sum of theirs. (`zones.stet`)
 - A zone is called balanced only if its slanted plies pair off, one to one, with plies of the
-  opposite angle and the same material, at every millimeter of it. It's called unbalanced only if
-  they don't. (`balance.stet`, `report.stet`)
-- If too many plies end within the set distance after an edge, that edge is in a crowded place.
-  Every crowded place starts at such an edge. (`crowding.stet`)
+  opposite angle and the same material, at every millimeter of it. It's called unbalanced just when
+  they don't, and the plies that are left over are the outermost of their kind. (`balance.stet`)
+- If too many plies end within the set distance, anywhere on the tube, each of those edges is in a
+  crowded place. A place runs from an edge to an edge, all of it is in such a stretch, and no two
+  overlap. The code to underline is just the patches of the plies that end in one.
+  (`crowding.stet`, `findings.stet`)
+- A tube that has plies gets one fault for each crowded place, and for each zone that's unbalanced
+  or bare. So it has none only if every zone is balanced and no edge is crowded. (`findings.stet`)
+- A change to one tube or material leaves the others as they were, and the first material is never
+  removed. (`frame.stet`)
+- Opening a file, or going back to the samples, replaces the frame only after a yes. (`app.stet`)
+
+These are about calls that return. That the page doesn't panic or hang is only tested. The claim
+about a yes relies on Stet's experimental model of a page.
 
 **Only tested:**
 
-- Reading the code, which includes working out a patch's steps, and the messages about mistakes.
-- Weight and stiffness, against sums done by hand and the textbook formula for one slanted ply.
-- How far a crowded place runs, and which ply is named as having no partner.
-- All that the page draws, lists, underlines, saves and downloads. The printout's layout has no test.
+- Reading the code: which plies, repeats and numbers a text stands for, which codes are refused,
+  and where each ply is written. Generated layups in the spellings above are compared with plies
+  laid by hand (`spellings.tests`), and the messages about mistakes have examples.
+- Weight and stiffness, against sums done by hand, the textbook formula for one slanted ply, and a
+  ply-by-ply model on generated materials and tubes (`estimates.tests`). No real tube was measured.
+- The summary's figures, each material's total, the wording of faults, and the CSV file's own text.
+- That the page asks for the open tube's report, and all that it draws, lists, underlines, saves and
+  prints. `read_back.tests` compares the list, the zones and the faults with one long tube's report.
+  A printout's contents are tested, but not how it falls on sheets of paper.
+
+**Checked as it runs:** a typed figure, a saved frame or an opened file is refused if a number is
+out of range. A frame is checked, as it's read or changed, to have a tube and a material, and no id
+or code twice.
 
 ## Where the brief was silent
 
