@@ -30,10 +30,10 @@ ply to find its code, or a zone to see it peeled back. The cutting list can be p
 | `0x3 @0..90 step 15` | Each ply is 15 mm shorter at any edge that isn't an end of the tube. `step 15 per 2` goes two at a time, and `step -15` grows |
 | `# note` | A comment |
 
-Angles and positions are whole numbers, and an angle is measured from the tube's axis. −90 is read as
-90. A tube may have 200 plies and be 3 m long, and brackets may go 12 deep. One patch can't be
-inside another. Capitals don't matter, `( )` work as `[ ]` do, and `−` as a lone `-` does. An angle
-may end in `°`, and a material in `:`.
+Angles and positions are whole numbers. An angle is measured from the tube's axis, and −90 is read
+as 90. A tube may have 200 plies and be 3 m long, and brackets may go 12 deep. One patch can't be
+inside another. Capitals don't matter, `( )` work as `[ ]` do, and a lone `-` may be written `−`.
+An angle may end in `°`, and a material in `:`.
 
 ## Its rules
 
