@@ -33,3 +33,11 @@ test "the scale's marks and a ply's label line up with the ply" {
 test "each ply of a thick wall is still tall enough to click" {
   expect open_with("0x100").bounding_box(css("#ply-50")).height >= 3.9
 }
+
+test "a thin veil among thicker plies is still tall enough to see and to click" {
+  tab = open_with("[0/±45/90]3/GL 0/[0/±45/90]3")
+  tab.click("Edit GL")
+  tab.type("Thickness, mm", "0.02")
+  tab.click("Save")
+  expect tab.bounding_box(css("#ply-13")).height >= 3.9
+}
