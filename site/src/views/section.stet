@@ -11,6 +11,7 @@ import ./zone_strip { ZoneStrip }
 
 // These are in pixels.
 const usual_height = 230
+const most_height = 2000
 const least_ply_height = 4
 const least_label_height = 10.0
 
@@ -26,14 +27,25 @@ fn Scale.up(self, microns: F64) -> F64 { (microns * 100.0 / F64(@top)).round_to(
 
 fn Scale.pixels(self, microns: Int) -> F64 { F64(microns * @height) / F64(@top) }
 
+fn scale_for(report: Report, highest: Int) -> Scale {
+  claim usual_height <= result.height <= most_height
+
+  // Every ply can be seen and clicked, unless the drawing is already as tall as it may be.
+  claim result.height == most_height or every ply in report.plies {
+    ply.material.thickness.units * result.height >= least_ply_height * result.top
+  }
+
+  deepest = report.zones.map(zone => zone.wall.size).max() else 0
+  Scale {
+    length: report.tube.length,
+    top: max(highest, least_top),
+    height: (deepest * least_ply_height).clamp(usual_height, most_height),
+  }
+}
+
 pub view Section(report: Report) {
   live wall = profile.of(report)
-  live deepest = report.zones.map(zone => zone.wall.size).max() else 0
-  live scale = Scale {
-    length: report.tube.length,
-    top: max(@wall.top, least_top),
-    height: max(usual_height, @deepest * least_ply_height),
-  }
+  live scale = scale_for(report, @wall.top)
 
   <figure class="panel dark">
     <figcaption>
