@@ -35,12 +35,13 @@ fn scale_for(report: Report, highest: Int) -> Scale {
     ply.material.thickness.units * result.height >= least_ply_height * result.top
   }
 
-  deepest = report.zones.map(zone => zone.wall.size).max() else 0
-  Scale {
-    length: report.tube.length,
-    top: max(highest, least_top),
-    height: (deepest * least_ply_height).clamp(usual_height, most_height),
+  top = max(highest, least_top)
+  var height = usual_height
+  for ply in report.plies {
+    height = max(height, (least_ply_height * top).ceil_div(ply.microns()))
   }
+
+  Scale { length: report.tube.length, top, height: min(height, most_height) }
 }
 
 pub view Section(report: Report) {
