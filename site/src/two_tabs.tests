@@ -1,6 +1,6 @@
 // The frame is shared by all of a browser's tabs, and what's done in one mustn't spoil another's
 // work.
-import test_tabs { css, open_tab }
+import test_tabs { BrowserTab, css, open_tab }
 import ./helpers { open_with }
 
 with test_tabs
@@ -15,4 +15,42 @@ test "a form that was left open doesn't put back a figure that another tab has c
   first.type("Description", "Mine")
   first.click("Save")
   expect second.texts(css(".material"))[0] == "SM Mine 0.3 mm, 195 g/m², 130 GPa"
+}
+
+// Each of a material's fields, with something that HM doesn't have there.
+const new_figures: List<(Text, Text)> = [
+  ("Description", "Flax"),
+  ("Thickness, mm", "0.21"),
+  ("Weight, g/m²", "275"),
+  ("Poisson's ratio", "0.41"),
+  ("Along, E₁ GPa", "35"),
+  ("Across, E₂ GPa", "4.6"),
+  ("Shear, G₁₂ GPa", "0.45"),
+]
+
+fn figures_of_hm(tab: BrowserTab) -> List<(Text, Text)> {
+  tab.click("Edit HM")
+  new_figures.map(((field, _)) => (Text(field), tab.value(field)))
+}
+
+test "each of a material's figures is kept, whichever of two open forms it's typed in" {
+  set_time_limit(120s)
+  turn = each(0, 1)
+  tabs = [open_with("0"), open_tab("/")]
+  for tab in tabs { tab.click("Edit HM") }
+  for i, (field, text) in new_figures { tabs[(i + turn) % 2].type(field, text) }
+  for tab in tabs { tab.click("Save") }
+  expect figures_of_hm(tabs[0]) == new_figures
+}
+
+test "Undo brings back a material as it was last saved, in whichever tab" {
+  set_time_limit(120s)
+  (first, second) = (open_with("0"), open_tab("/"))
+  first.click("Edit HM")
+  second.click("Edit HM")
+  for (field, text) in new_figures { second.type(field, text) }
+  second.click("Save")
+  first.click("Remove")
+  first.click("Undo")
+  expect figures_of_hm(second) == new_figures
 }
