@@ -2,7 +2,7 @@
 import fields { Fields }
 import ./words
 
-pub type Entry { texts: Map<Text, Text> = Map() }
+pub type Entry { texts: Map<Text, Text>, typed_in: Set<Text> = Set() }
 
 pub fn Entry.of<T: Fields>(record: T) -> Entry {
   texts = Map.of(
@@ -17,7 +17,17 @@ pub fn Entry.of<T: Fields>(record: T) -> Entry {
 
 pub fn Entry.text(self, name: Str) -> Str { @texts.get(name) else "" }
 
-pub fn Entry.set(edit self, name: Str, text: Str) { @texts[name] = text }
+pub fn Entry.set(edit self, name: Str, text: Str) {
+  @texts[name] = text
+  @typed_in.add(name)
+}
+
+// Takes the record's figures for the fields that haven't been typed in.
+pub fn Entry.follow<T: Fields>(edit self, record: T) {
+  for name, text in Entry.of(record).texts {
+    if not @typed_in.has(name) { @texts[name] = text }
+  }
+}
 
 pub fn Entry.read<T: Fields + Owned>(self) -> T? { fields.read<T>(@respelled<T>()) }
 

@@ -58,16 +58,21 @@ pub fn change_tube(change: pure fn(edit Tube)) {
   @saved.change(frame => frame.change_tube(id, change))
 }
 
+pub fn material_called(code: Str) -> Material? {
+  @materials.first_where(known => known.has_code(code))
+}
+
 pub fn put_material(material: Material) { @saved.change(frame => frame.put_material(material)) }
 
-pub action remove_material(material: Material) {
+pub action remove_material(code: Text) {
   overlap if running
 
-  @saved.change(frame => frame.remove_material(material.code))
-  if not await toasts.show_with_button("Removed {material.code}.", "Undo") { return }
+  removed = material_called(code) else return
+  @saved.change(frame => frame.remove_material(code))
+  if not await toasts.show_with_button("Removed {removed.code}.", "Undo") { return }
 
   // Its code may have been given to a new material meanwhile.
-  if not @materials.any(known => known.has_code(material.code)) { put_material(material) }
+  if material_called(code) is none { put_material(removed) }
 }
 
 pub fn open_tube(id: Int) { @open_id.set(id) }

@@ -63,6 +63,14 @@ view MaterialDialog(subject: Editing, on.close) {
 
   live problems = if @has_tried { problems_with(@typed, subject) } else { Map<Text, Text>() }
 
+  live saved = if subject is :existing(known) { workshop.material_called(known.code) } else { none }
+
+  task follow_other_tabs {
+    restart on @saved
+
+    if @saved is some(latest) { @typed.follow(latest) }
+  }
+
   fn save() {
     @has_tried = true
     if @problems.is_empty() and @typed.read<Material>() is some(valid) {
@@ -103,7 +111,7 @@ view MaterialDialog(subject: Editing, on.close) {
             type="button"
             class="ghost danger remove"
             on.click={
-              workshop.remove_material(known)
+              workshop.remove_material(known.code)
               on.close()
             }
           >
