@@ -1,7 +1,7 @@
 // The frame is shared by all of a browser's tabs, and what's done in one mustn't spoil another's
 // work.
-import test_tabs { BrowserTab, css, open_tab }
-import ./helpers { open_with }
+import test_tabs { BrowserTab, css, open_tab, role }
+import ./helpers { open_with, pick_from_menu }
 
 with test_tabs
 
@@ -53,4 +53,16 @@ test "Undo brings back a material as it was last saved, in whichever tab" {
   first.click("Remove")
   first.click("Undo")
   expect figures_of_hm(second) == new_figures
+}
+
+test "a tab isn't moved to the new tube that takes a removed one's id, and keeps its form" {
+  set_time_limit(120s)
+  (first, second) = (open_tab("/"), open_tab("/"))
+  for tab in [first, second] { tab.click("Top tube") }
+  pick_from_menu(second, "Remove this tube")
+  first.click("Add material")
+  first.type("Code", "T8")
+  second.click(role(:button, "New tube"))
+  expect first.texts(css("[role=tab][aria-selected=true]")) == ["Down tube"]
+  expect first.value("Code") == "T8"
 }
