@@ -1,7 +1,13 @@
 // The frame is shared by all of a browser's tabs, and what's done in one mustn't spoil another's
 // work.
+import json
+import random
 import test_tabs { BrowserTab, css, open_tab, role }
 import ./helpers { open_with, pick_from_menu }
+import ./rules/frame { Frame }
+import ./rules/helpers as rules
+import ./rules/material
+import ./rules/tube { Tube }
 
 with test_tabs
 
@@ -65,4 +71,42 @@ test "a tab isn't moved to the new tube that takes a removed one's id, and keeps
   second.click(role(:button, "New tube"))
   expect first.texts(css("[role=tab][aria-selected=true]")) == ["Down tube"]
   expect first.value("Code") == "T8"
+}
+
+// Some of the ids 1 to 3, in any order. Each tube has `plies` plies, or else a mistake.
+fn drawn_frame(plies: Int) -> Frame {
+  var dice = random.new(plies), ids: List<Int> = [1, 2, 3]
+  dice.shuffle(edit ids)
+  var tubes = List<Tube>()
+  for id in ids[..1 + dice.below(3)] {
+    code = if dice.below(2) == 0 { "0x{plies}" } else { "[0x{plies}" }
+    tubes.push(Tube { ..rules.test_tube, id, name: "Tube {id}", code })
+  }
+
+  Frame { tubes, materials: material.stock }
+}
+
+// The page hears this as another tab's save.
+fn save_elsewhere(tab: BrowserTab, saved: Frame) { tab.store(:local, "frame", json.encode(saved)) }
+
+test "whatever another tab saves, the open tube stays open for as long as it's there" {
+  set_time_limit(120s)
+  tab = open_tab("/")
+  var open_id = 1
+  for saved in List.filled_by(25, i => drawn_frame(i + 1)) {
+    save_elsewhere(tab, saved)
+    if not saved.tubes.any(it => it.id == open_id) { open_id = saved.tubes[0].id }
+    expect tab.value("Name") == "Tube {open_id}"
+  }
+}
+
+test "whatever another tab saves, a material's form keeps what's been typed" {
+  set_time_limit(120s)
+  tab = open_tab("/")
+  tab.click("Add material")
+  tab.type("Code", "T8")
+  for plies in 1..=25 {
+    save_elsewhere(tab, drawn_frame(plies))
+    expect tab.is_visible("New material") and tab.value("Code") == "T8"
+  }
 }
