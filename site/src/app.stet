@@ -27,7 +27,7 @@ view Page() {
     <TopBar/>
     <main>
       <tabs.Panel id="tubes" class="workspace">
-        <Bench key={workshop.tube.id}/>
+        <Bench/>
         <Preview/>
       </tabs.Panel>
     </main>
@@ -41,11 +41,11 @@ view Bench() {
   <div class="bench">
     <section class="layup">
       <h2>"Layup"</h2>
-      <Editor/>
+      <Editor key={workshop.tube.id}/>
       <Faults/>
       <Guide/>
     </section>
-    <TubeSettings/>
+    <TubeSettings key={workshop.tube.id}/>
     <Materials/>
   </div>
 }

@@ -15,10 +15,17 @@ pub live materials = @saved.value.materials
 pub live tubes = @saved.value.tubes
 
 // Each of the browser's tabs has its own open tube. If that has been removed, the first is shown.
-live open_id = storage.slot("open tube", 0, area: :session)
+live open_id = storage.slot("open tube", 0, area: :session, shows_notice: false)
 live position = @tubes.find_where(it => it.id == @open_id.value) else 0
 
 pub live tube = @tubes[@position]
+
+// A removed tube's id is given out again, so a tab mustn't go on waiting for it.
+task stay_on_tube {
+  restart on @tube.id
+
+  open_tube(@tube.id)
+}
 
 pub live outcome = report.of(@tube, @materials)
 
