@@ -1,5 +1,5 @@
 import test_tabs { BrowserTab, css, open_tab }
-import ./helpers { open_with, pick_from_menu, tubes_in }
+import ./helpers { open_with, pick_from_menu, summary_of, tubes_in }
 
 with test_tabs
 
@@ -57,4 +57,12 @@ test "the old frame's picture isn't shown for an opened tube that can't be read"
   open_file(tab, saved_file(tab).replace("0x4", "[0"))
   tab.click("Replace")
   expect tab.is_visible("Mend the code to see this tube.") and tab.count(css(".band")) == 0
+}
+
+test "nor is the old frame's picture shown for that tube in another tab" {
+  set_time_limit(120s)
+  (first, second) = (open_with("0x4"), open_tab("/"))
+  open_file(first, saved_file(first).replace("0x4", "[0").replace("Down tube", "Fork"))
+  first.click("Replace")
+  expect second.value("Name") == "Fork" and summary_of(second) == []
 }
