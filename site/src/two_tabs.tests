@@ -3,7 +3,7 @@
 import json
 import random
 import test_tabs { BrowserTab, css, open_tab, role }
-import ./helpers { open_with, pick_from_menu }
+import ./helpers { open_with, pick_from_menu, summary_of }
 import ./rules/frame { Frame }
 import ./rules/helpers as rules
 import ./rules/material
@@ -109,4 +109,23 @@ test "whatever another tab saves, a material's form keeps what's been typed" {
     save_elsewhere(tab, drawn_frame(plies))
     expect tab.is_visible("New material") and tab.value("Code") == "T8"
   }
+}
+
+test "whatever another tab saves, the only plies drawn are the open tube's own" {
+  set_time_limit(120s)
+  tab = open_tab("/")
+  for plies in 1..=25 {
+    save_elsewhere(tab, drawn_frame(plies))
+    has_mistake = tab.value("Layup code").starts_with("[")
+    expect tab.count(css(".band")) == if has_mistake { 0 } else { plies }
+  }
+}
+
+test "after another tab's save, a mistake that's typed here still leaves the last picture up" {
+  set_time_limit(120s)
+  (first, second) = (open_with("0x4"), open_tab("/"))
+  second.click("Top tube")
+  second.type("Layup code", "90")
+  first.type("Layup code", "0x4/")
+  expect summary_of(first)[1] == "4"
 }
