@@ -8,7 +8,8 @@ import ./rules/report { Report }
 import ./rules/samples
 import ./rules/tube { Tube }
 
-live saved = storage.slot("frame", samples.starting_frame)
+// Another tab may have replaced the frame, and then an id no longer means the same tube.
+live saved = storage.slot("frame", samples.starting_frame, on.outside_change: @last_read = @current)
 
 pub live whole_frame = @saved.value
 pub live materials = @saved.value.materials
