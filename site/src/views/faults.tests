@@ -70,3 +70,9 @@ test "all the plies that have no partner are counted" {
   expect findings_of(open_with("±45/45x3/-30"))
     == ["Zone A (0–620 mm) is unbalanced. Ply 3 (+45° SM) and 3 others have no partner."]
 }
+
+test "a place where plies stop leads to the zone beside it, and not to where they start" {
+  tab = open_with("0/0 @0..50/0 @200..300/0x3 @0..500")
+  tab.click("3 plies end together at 500 mm.")
+  expect tab.texts(css(".peeled h2")) == ["Zone D, peeled back 300–500 mm, 4 plies"]
+}
