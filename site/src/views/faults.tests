@@ -1,5 +1,8 @@
+import random
 import test_tabs { BrowserTab, css, open_tab }
 import ../helpers { findings_of, found_in, open_with, picked_in }
+import ../rules/helpers as rules
+import ../rules/samples
 
 with test_tabs
 
@@ -75,4 +78,30 @@ test "a place where plies stop leads to the zone beside it, and not to where the
   tab = open_with("0/0 @0..50/0 @200..300/0x3 @0..500")
   tab.click("3 plies end together at 500 mm.")
   expect tab.texts(css(".peeled h2")) == ["Zone D, peeled back 300–500 mm, 4 plies"]
+}
+
+test "any crowded place leads to a zone that touches it" {
+  set_time_limit(120s)
+  tab = open_tab("/")
+  var dice = random.new(1), tried = 0
+  for _ in 0..8 {
+    code = rules.code_from(List.filled_by(9, _ => rules.Sketch {
+      angle: 0,
+      material: 0,
+      from: dice.below(6),
+      length: dice.below(6),
+    }))
+
+    tab.type("Layup code", code)
+    found = rules.report_for(code, tube: samples.starting_frame.tubes[0])
+    for i, place in found.crowded {
+      tab.click(css(".finding:nth-child({i + 1})"))
+      beside =
+        found.zones.filter(zone => zone.extent.from <= place.to and place.from <= zone.extent.to)
+      expect beside.any(zone => tab.attribute("Zone {zone.name}", "aria-pressed") == "true")
+      tried += 1
+    }
+  }
+
+  expect tried >= 10
 }
