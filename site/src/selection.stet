@@ -59,10 +59,10 @@ fn is_written_at(ply: Ply, offset: Int) -> Bool {
   spans_of(ply).any(span => span.start <= offset <= span.end)
 }
 
-// Opens a zone that has the picked ply, unless the open one does.
+// Opens the nearest zone that has the picked ply.
 fn show_picked() {
   extent = @cut?.ply.extent else return
-  if not extent.covers(@place) { @place = extent.from }
+  @place = @place.clamp(extent.from, extent.to - 1)
 }
 
 pub fn spans_of(ply: Ply) -> List<Span> {
