@@ -66,3 +66,9 @@ test "nor is the old frame's picture shown for that tube in another tab" {
   first.click("Replace")
   expect second.value("Name") == "Fork" and summary_of(second) == []
 }
+
+test "a file that doesn't give a tube's mandrel is refused" {
+  tab = open_with("0x4")
+  open_file(tab, saved_file(tab).replace("mandrel", "mandril"))
+  expect tab.is_visible("That isn't a frame that was saved from this page.")
+}
