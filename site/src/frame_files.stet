@@ -14,7 +14,7 @@ pub fn download() {
 pub action open(file: File) {
   queue if running
 
-  if await Files.read_text(file) is some(text) and json.try_decode<Frame>(text) is some(opened) {
+  if await Files.read_text(file) is some(text) and Frame.from_file(text) is some(opened) {
     await replace_if_sure(opened, "Open this frame?")
   } else {
     toasts.show("That isn't a frame that was saved from this page.", kind: :error)

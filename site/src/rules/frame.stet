@@ -15,6 +15,8 @@ fn are_distinct<T: Equal>(keys: [T]) -> Bool {
   keys.all(key => keys.count(other => other == key) == 1)
 }
 
+pub fn Frame.from_file(text: Str) -> Frame? { json.try_decode<Frame>(text) }
+
 // Does nothing if the tube has gone, as when another tab has removed it.
 pub fn Frame.change_tube(edit self, id: Int, change: fn(edit Tube)) {
   claim @materials == old @materials and @tubes.size == old @tubes.size

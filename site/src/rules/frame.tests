@@ -24,4 +24,14 @@ test "after any changes, a frame is sound, and reads back as it was saved" (step
   }
 
   expect json.try_decode<Frame>(json.encode(frame)) == frame
+  expect Frame.from_file(json.encode(frame)) == frame
+}
+
+test "nothing is made up: a file that lacks any one field can't be read" {
+  parts = json.encode(samples.starting_frame).split_text(`":`).list()
+  expect parts.size > 50
+  for i in 1..parts.size {
+    misspelled = parts[..i].join(`":`) + `_":` + parts[i..].join(`":`)
+    expect Frame.from_file(misspelled) is none
+  }
 }
