@@ -15,7 +15,17 @@ fn are_distinct<T: Equal>(keys: [T]) -> Bool {
   keys.all(key => keys.count(other => other == key) == 1)
 }
 
-pub fn Frame.from_file(text: Str) -> Frame? { json.try_decode<Frame>(text) }
+// A file has to give these figures, or Tube's defaults would be taken for the builder's own.
+data Given { tubes: List<Figures> }
+data Figures { length: Int, mandrel: F64, overlap: Int, most_ending: Int, ending_within: Int }
+
+Given is Json
+Figures is Json
+
+pub fn Frame.from_file(text: Str) -> Frame? {
+  if json.try_decode<Given>(text) is none { return none }
+  json.try_decode<Frame>(text)
+}
 
 // Does nothing if the tube has gone, as when another tab has removed it.
 pub fn Frame.change_tube(edit self, id: Int, change: fn(edit Tube)) {
