@@ -72,3 +72,10 @@ test "a file that doesn't give a tube's mandrel is refused" {
   open_file(tab, saved_file(tab).replace("mandrel", "mandril"))
   expect tab.is_visible("That isn't a frame that was saved from this page.")
 }
+
+test "each line of an opened code is laid, whatever it ends with" {
+  tab = open_with("0x4")
+  open_file(tab, saved_file(tab).replace("0x4", `# Hoop first\r90\n0`))
+  tab.click("Replace")
+  expect tab.value("Layup code") == "# Hoop first\n90\n0" and summary_of(tab)[1] == "2"
+}
