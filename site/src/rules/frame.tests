@@ -35,3 +35,22 @@ test "nothing is made up: a file that lacks any one field can't be read" {
     expect Frame.from_file(misspelled) is none
   }
 }
+
+table LineEnd | spelling: Str {
+  unix        | "\n"
+  windows     | "\r\n"
+  old_mac     | "\r"
+}
+
+test "a file's codes have the lines that a text field gives them, however they end" (ends: List<LineEnd>) {
+  var written = samples.starting_frame, shown = samples.starting_frame
+  for known in samples.starting_frame.tubes {
+    written.change_tube(
+      known.id,
+      (edit it) => it.code = ends.map(end => "±45{end.spelling}").join(""),
+    )
+    shown.change_tube(known.id, (edit it) => it.code = "±45\n".repeat(ends.size))
+  }
+
+  expect Frame.from_file(json.encode(written)) == shown
+}
