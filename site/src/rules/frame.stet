@@ -24,7 +24,14 @@ Figures is Json
 
 pub fn Frame.from_file(text: Str) -> Frame? {
   if json.try_decode<Given>(text) is none { return none }
-  json.try_decode<Frame>(text)
+  var frame = try json.try_decode<Frame>(text)
+
+  // The editor's field ends every line with \n, and the reader has to see the same code.
+  for edit known in frame.tubes {
+    known.code = known.code.replace("\r\n", "\n").replace("\r", "\n")
+  }
+
+  frame
 }
 
 // Does nothing if the tube has gone, as when another tab has removed it.

@@ -42,7 +42,9 @@ table LineEnd | spelling: Str {
   old_mac     | "\r"
 }
 
-test "a file's codes have the lines that a text field gives them, however they end" (ends: List<LineEnd>) {
+test "a file's codes have the lines that a text field gives them, however they end" (
+  ends: List<LineEnd>,
+) {
   var written = samples.starting_frame, shown = samples.starting_frame
   for known in samples.starting_frame.tubes {
     written.change_tube(
