@@ -22,6 +22,12 @@ import ./workshop
 // Nothing undoes the loss of a whole frame, so the builder is always asked first.
 claim before workshop.replace_frame(_) { dialog.confirm returned true }
 
+// Nor can new code save a frame by some other way, and so go round that question.
+claim never uses Storage.set except [
+  workshop.replace_frame, workshop.change_tube, workshop.add_tube, workshop.remove_open_tube,
+  workshop.put_material, workshop.remove_material, workshop.open_tube,
+]
+
 view Page() {
   <div class="app">
     <TopBar/>
