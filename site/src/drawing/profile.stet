@@ -27,7 +27,8 @@ pub fn of(report: Report) -> Profile {
     for edit surface in surfaces[first..end] { surface.raise(ply.microns()) }
   }
 
-  Profile { bands, top: surfaces.map(surface => max(surface.left, surface.right)).max() else 0 }
+  heights = surfaces.map(surface => max(surface.left, surface.right))
+  Profile { bands, top: heights.max() else panic("a tube has a zone") }
 }
 
 // Where a ply crosses from one zone to the next, it rests on the higher of them.

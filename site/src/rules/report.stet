@@ -127,9 +127,13 @@ pub fn ZoneReport.grams_per_meter(self) -> F64 { @grams * 1000.0 / F64(@extent.l
 
 pub fn Report.grams(self) -> F64 { @zones.sum(zone => zone.grams) }
 
-pub fn Report.thinnest(self) -> Int { @zones.map(zone => zone.microns()).min() else 0 }
+pub fn Report.thinnest(self) -> Int {
+  @zones.map(zone => zone.microns()).min() else panic("a tube has a zone")
+}
 
-pub fn Report.thickest(self) -> Int { @zones.map(zone => zone.microns()).max() else 0 }
+pub fn Report.thickest(self) -> Int {
+  @zones.map(zone => zone.microns()).max() else panic("a tube has a zone")
+}
 
 // The kN that stretch the whole tube by a millimeter, with its zones as springs in a row. It's none
 // if a bare zone leaves the tube in pieces.

@@ -15,7 +15,7 @@ pub view Faults() {
 }
 
 view Mistake(problem: Problem) {
-  line = code_lines.excerpts(workshop.tube.code, problem.code).first()?.line else 1
+  line = code_lines.excerpts(workshop.tube.code, problem.code)[0].line
 
   <p class="finding mistake"><Icon name={icons.circle_x}/>"Line {line}: {problem.message}"</p>
 }

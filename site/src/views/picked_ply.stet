@@ -33,7 +33,7 @@ view Description(cut: Cut) {
 }
 
 view Source(cut: Cut) {
-  part = code_lines.excerpts(workshop.tube.code, cut.ply.code).first() else return
+  part = code_lines.excerpts(workshop.tube.code, cut.ply.code)[0]
 
   <button
     class="ghost small"

@@ -7,8 +7,10 @@ import ../selection
 import ../words
 
 pub view ZoneStrip(report: Report) {
-  live heaviest = report.zones.map(zone => zone.grams_per_meter()).max() else 0.0
-  live stiffest = report.zones.map(zone => zone.stiffness.stretching).max() else 0.0
+  live heaviest =
+    report.zones.map(zone => zone.grams_per_meter()).max() else panic("a tube has a zone")
+  live stiffest =
+    report.zones.map(zone => zone.stiffness.stretching).max() else panic("a tube has a zone")
 
   <div class="strip">
     <div class="names" aria-hidden="true">
