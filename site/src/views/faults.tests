@@ -92,7 +92,9 @@ test "any crowded place leads to a zone that touches it" {
       length: dice.below(6),
     }))
 
-    tab.type("Layup code", code)
+    tab.press_in("Layup code", "ctrl+a")
+    tab.paste("Layup code", code)
+    expect tab.value("Layup code") == code
     found = rules.report_for(code, tube: samples.starting_frame.tubes[0])
     for i, place in found.crowded {
       tab.click(css(".finding:nth-child({i + 1})"))
