@@ -11,6 +11,27 @@ lengthwise section, each zone's thickness, weight, stiffness and balance, and a 
 It has no server. Tubes and materials are saved in the browser, and the ⋯ menu saves them as a file.
 It's written in Stet, whose pages are experimental, and it has only been tried in Chromium.
 
+## Questions for the owner
+
+The brief doesn't settle these. The first two can give a wrong cutting list, so answer them before
+a release.
+
+1. **Should a code that can be read two ways be refused?** A comma always separates plies, so `±22,5`
+   is ±22° and a 5° ply, `step 7,5` adds a 5° ply, and `@0..1,000` is a 1 mm patch and a 0° ply. Yet
+   the forms take `31,75` as a fraction. And `[02/90]s`, which is how `[0₂/90]s` often pastes, has a
+   2° ply. Refusing a comma between digits, and a leading zero, would stop these, but also `0,45,90`.
+2. **Should a refused size stop a printout or a download?** If a mandrel of `31,750` is refused, its
+   field says so, but the cutting list is still offered for the last mandrel. It could be marked out
+   of date, as it is for a mistake in the code.
+3. **Must work outlast a crash?** A browser that's killed can lose the last minute's changes. Stet's
+   `:unsent` storage would keep them, but saved frames would have to move there, out of an older
+   release's sight. A size that's typed is also lost if the page is closed before its field is left.
+4. **Is ten seconds of Undo enough?** After that, or a reload, a removed tube or material is gone,
+   and nothing asked first. The editor's own undo ends when another tube is opened. The page could
+   ask, or keep a history.
+5. **Should a saved frame that can't be read be offered as a download?** The samples are shown, with
+   a warning, and the next change moves the old text to "frame.unread" in the browser's storage.
+
 ## Using it
 
 Type a code, set the tube's size, and enter the figures from your materials' data sheets. Click a
@@ -68,7 +89,10 @@ type, so no code can make a report that breaks them. (`report.stet`)
   or bare. So it has none only if every zone is balanced and no edge is crowded. (`findings.stet`)
 - A change to one tube or material leaves the others as they were, and the first material is never
   removed. (`frame.stet`)
-- Opening a file, or going back to the samples, replaces the frame only after a yes. (`app.stet`)
+- Opening a file, or going back to the samples, replaces the frame only after a yes. The only other
+  code that can save is the workshop's, for one tube or one material. (`app.stet`)
+- The section's scale gives every ply at least 4 pixels, unless the section is at its limit of 2000.
+  That it's drawn to that scale is only tested. (`section.stet`)
 
 These are about calls that return. That the page doesn't panic or hang is only tested. The claim
 about a yes relies on Stet's experimental model of a page.
@@ -81,13 +105,17 @@ about a yes relies on Stet's experimental model of a page.
 - Weight and stiffness, against sums done by hand, the textbook formula for one slanted ply, and a
   ply-by-ply model on generated materials and tubes (`estimates.tests`). No real tube was measured.
 - The summary's figures, each material's total, the wording of faults, and the CSV file's own text.
+- That what's typed is saved, and to the open tube. The claims only say that the others are left
+  alone.
+- That one of the browser's tabs doesn't spoil another's work (`two_tabs.tests`).
+- The guide's wording, which is kept beside the plies that each example lays (`guide.tests`).
 - That the page asks for the open tube's report, and all that it draws, lists, underlines, saves and
   prints. `read_back.tests` compares the list, the zones and the faults with one long tube's report.
   A printout's contents are tested, but not how it falls on sheets of paper.
 
 **Checked as it runs:** a typed figure, a saved frame or an opened file is refused if a number is
-out of range. A frame is checked, as it's read or changed, to have a tube and a material, and no id
-or code twice.
+out of range, and so is a file that leaves a figure out. A frame is checked, as it's read or changed,
+to have a tube and a material, and no id or code twice.
 
 ## Where the brief was silent
 
@@ -100,6 +128,8 @@ or code twice.
 - **Weight** is for plies trimmed to one wrap and the overlap. **Stiffness** is from classical
   laminate theory, for a straight, round, thin tube, and leaves out the seams. Neither says anything
   about strength, and the materials that come with the page have typical figures only.
+- **A browser's tabs** share the frame, and each keeps its own open tube. A material's form follows
+  another tab's changes, except in the fields that have been typed in.
 
 ## The code
 
