@@ -63,3 +63,10 @@ test "the largest settings are saved whole, and a copy of the tube has them too"
   expect tab.value("Name") == "Down tube copy"
   for (field, text) in largest { expect tab.value(field) == text }
 }
+
+test "a click that leaves a refused size still lands" {
+  tab = open_with("0")
+  tab.type("Length, mm", "5")
+  tab.click("Edit SM")
+  expect tab.value("Code") == "SM"
+}
