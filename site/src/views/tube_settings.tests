@@ -70,3 +70,17 @@ test "a click that leaves a refused size still lands" {
   tab.click("Edit SM")
   expect tab.value("Code") == "SM"
 }
+
+test "no setting's message moves the page as its field is left, by coming or by going" {
+  set_time_limit(120s)
+  tab = open_with("0")
+  for field in ["Length, mm", "Mandrel ⌀, mm", "Overlap, mm", "Most ending", "Within, mm"] {
+    texts: List<Text> = ["9999", "x", tab.value(field)]
+    for text in texts {
+      tab.type(field, text)
+      height = tab.bounding_box(css(".fields")).height
+      tab.press("tab")
+      expect tab.bounding_box(css(".fields")).height == height
+    }
+  }
+}
