@@ -25,12 +25,15 @@ a release.
    of date, as it is for a mistake in the code.
 3. **Must work outlast a crash?** A browser that's killed can lose the last minute's changes. Stet's
    `:unsent` storage would keep them, but saved frames would have to move there, out of an older
-   release's sight. A size that's typed is also lost if the page is closed before its field is left.
+   release's sight.
 4. **Is ten seconds of Undo enough?** After that, or a reload, a removed tube or material is gone,
    and nothing asked first. The editor's own undo ends when another tube is opened. The page could
    ask, or keep a history.
 5. **Should a saved frame that can't be read be offered as a download?** The samples are shown, with
    a warning, and the next change moves the old text to "frame.unread" in the browser's storage.
+6. **Should a size be saved as it's typed?** It's saved as its field is left, so it's lost if the page
+   is closed first. If it changes the list of faults, a click that leaves the field can miss, as the
+   materials move. Saving each key would mend both, but would make the tube 45 mm on the way to 450.
 
 ## Using it
 

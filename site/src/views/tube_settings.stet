@@ -52,19 +52,19 @@ pub view TubeSettings() {
 // Each has its own entry, so that a mistake in one doesn't keep the others from being saved.
 view Setting(label: Str, name: Str) {
   var typed = Entry.of(@saved)
-  var problems = Map<Text, Text>()
+
+  // A message that waited until the field was left would move the page under a click.
+  live changed = with_field(@saved, name, @typed.text(name))
+  live problems = @changed.problems<Numbers>()
 
   task follow_saved {
     restart on Entry.of(@saved).text(name)
 
-    (@typed, @problems) = (Entry.of(@saved), Map())
+    @typed = Entry.of(@saved)
   }
 
   fn submit() {
-    var changed = Entry.of(@saved)
-    changed.set(name, @typed.text(name))
-    @problems = changed.problems<Numbers>()
-    if changed.read<Numbers>() is some(numbers) { save(numbers) }
+    if @changed.read<Numbers>() is some(numbers) { save(numbers) }
   }
 
   <Field
@@ -75,6 +75,12 @@ view Setting(label: Str, name: Str) {
     inputmode="decimal"
     on.change={submit()}
   />
+}
+
+fn with_field(numbers: Numbers, name: Str, text: Str) -> Entry {
+  var changed = Entry.of(numbers)
+  changed.set(name, text)
+  changed
 }
 
 fn save(numbers: Numbers) {
