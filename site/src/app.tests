@@ -1,5 +1,5 @@
 import test_tabs { css, open_tab }
-import ./helpers { cuts_in, findings_of, open_with, summary_of }
+import ./helpers { cuts_in, findings_of, open_with, summary_of, widths_in }
 
 with test_tabs
 
@@ -27,6 +27,17 @@ test "a mistake is underlined and explained, and the last figures stay until it'
   tab.type("Layup code", "±45\n0")
   expect tab.count(css(".out-of-date")) == 0 and tab.count(css(".is-marked")) == 0
   expect summary_of(tab)[1] == "3" and tab.count(css("[inert] .cutting")) == 0
+}
+
+test "a comma in a number is a mistake, and one before a space separates plies" {
+  tab = open_with("0x3 @0..120 step 12,5")
+  expect findings_of(tab)
+    == ["Line 1: Numbers are whole. Separate plies with /, or with a comma and a space."]
+  expect tab.texts(css(".is-marked")) == [","] and tab.count(css("[inert] .cutting")) == 1
+
+  tab.type("Layup code", "0, 45, 90")
+  expect tab.texts(css(".cutting .angle")) == ["0°", "+45°", "90°"]
+  expect widths_in(tab) == ["137.4 mm", "138.2 mm", "139.0 mm"]
 }
 
 test "the code is saved as it's typed, even if it has a mistake" {

@@ -1,5 +1,7 @@
+import json
 import test_tabs { BrowserTab, css, open_tab }
-import ./helpers { open_with, pick_from_menu, summary_of, tubes_in }
+import ./helpers { open_with, pick_from_menu, summary_of, tubes_in, widths_in }
+import ./rules/tube { Tube }
 
 with test_tabs
 
@@ -78,4 +80,27 @@ test "each line of an opened code is laid, whatever it ends with" {
   open_file(tab, saved_file(tab).replace("0x4", `# Hoop first\r90\n0`))
   tab.click("Replace")
   expect tab.value("Layup code") == "# Hoop first\n90\n0" and summary_of(tab)[1] == "2"
+}
+
+test "a frame with a misread code opens with its text untouched, and that tube shows the mistake" {
+  set_time_limit(120s)
+  (code, underlined) = ("0,45,90", ",")
+  down_tube = samples.starting_frame.tubes[0]
+  tubes: List<Tube> = [
+    Tube { ..down_tube, code },
+    Tube { ..down_tube, id: 2, name: "Sound", code: "0/90" },
+  ]
+  tab = open_tab("/")
+  open_file(tab, json.encode(Frame { ..samples.starting_frame, tubes }))
+  tab.click("Replace")
+
+  // It's read from the file, and then from the browser's storage.
+  for _ in 0..2 {
+    expect tab.value("Layup code") == code and tab.texts(css(".is-marked")) == [underlined]
+    expect tab.is_visible("Mend the code to see this tube.") and widths_in(tab) == []
+    tab.click("Sound")
+    expect widths_in(tab) == ["137.4 mm", "138.2 mm"]
+    tab.click("Down tube")
+    tab.reload()
+  }
 }

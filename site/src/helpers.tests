@@ -24,6 +24,8 @@ pub fn cuts_in(tab: BrowserTab) -> List<Text> {
   tab.texts(css(".cutting tbody td")).chunks(6).map(cells => cells.join(" | "))
 }
 
+pub fn widths_in(tab: BrowserTab) -> List<Text> { tab.texts(css(".cutting tbody td:last-child")) }
+
 pub fn tubes_in(tab: BrowserTab) -> List<Text> { tab.texts(css("[role=tab]")) }
 
 pub fn pick_from_menu(tab: BrowserTab, item: Str) {

@@ -1,6 +1,6 @@
 import ./material
 import ./notation
-import ./ply { Ply }
+import ./ply { Ply, Span }
 import ./reader { Problem }
 import ./report { Report }
 import ./stack
@@ -19,13 +19,22 @@ pub fn report_for(code: Str, tube: Tube = test_tube) -> Report {
   found
 }
 
+pub fn mistake_in(code: Str) -> Problem? {
+  _ = plies_of(code) catch Problem(found) { return found }
+  none
+}
+
 // The text that's underlined in a code that can't be read, and what's said about it.
 pub fn problem_in(code: Str) -> Text {
-  _ = plies_of(code) catch Problem(found) {
-    return "{code[found.code.start..found.code.end]} → {found.message}"
-  }
+  found = mistake_in(code) else return "no problem"
+  "{code[found.code.start..found.code.end]} → {found.message}"
+}
 
-  "no problem"
+pub fn comma_mistake(at: Size) -> Problem {
+  Problem {
+    message: "Numbers are whole. Separate plies with /, or with a comma and a space.",
+    code: Span { start: at, end: at + 1 },
+  }
 }
 
 // A generated ply. It has few angles, materials and edges, so that plies often share them.

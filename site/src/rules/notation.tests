@@ -1,4 +1,4 @@
-import ./helpers { plies_of, problem_in }
+import ./helpers { comma_mistake, mistake_in, plies_of, problem_in }
 
 fn angles(code: Str) -> Text { plies_of(code).map(ply => "{ply.angle}").join(" ") }
 
@@ -56,6 +56,29 @@ test "a mistake is explained, at the place where it is" {
   expect problem_in("45x") == "x → Expected how many times to repeat, as in 0x3."
   expect problem_in("45o") == "o → An odd mirror needs at least two plies."
   expect problem_in("T8 0") == "T8 → There's no material called T8. You have SM, HM, TW, GL."
+}
+
+test "a comma between digits is refused, and the first one is underlined" {
+  cases: List<(Text, Text)> = [
+    ("±22", "5"),
+    ("0x3 @0..120 step 12", "5"),
+    ("0 @0..1", "000"),
+    ("0x2", "45"),
+    ("0", "45,90"),
+    // The digits before these commas would be a mistake of another kind.
+    ("0 @100..1", "000"),
+    ("0 @1", "000..end"),
+    ("0x0", "5"),
+  ]
+  for (before, after) in cases {
+    expect mistake_in("{before},{after}") == comma_mistake(before.size)
+  }
+}
+
+test "any other comma separates plies, or is part of a comment" {
+  expect angles("0, 45, 90") == "0 45 90" and angles("0 ,45°,90") == "0 45 90"
+  expect angles("0,-45,+45") == "0 -45 45" and angles("[0/90],45") == "0 90 45"
+  expect angles("0 # 22,5 and 02") == "0"
 }
 
 test "a layup may have 200 plies, and no more" {
