@@ -1,5 +1,6 @@
 // Writes out a generated layup, in any of the spellings that README.md gives, and lays its plies by
 // hand as it goes. It shares no code with the reader, and has to agree with it on every ply.
+import ./helpers { comma_mistake, mistake_in, test_tube }
 import ./material
 import ./notation
 import ./ply { Extent }
@@ -80,6 +81,7 @@ fn Builder.write(edit self, token: Str) -> ignorable Int {
   @code += @gap.spelling
   start = @code.size
   @code += if @in_capitals { token.upper_ascii() } else { token.lower_ascii() }
+  if @code.bytes[max(start - 2, 0)..] is ['0'..='9', ',', '0'..='9', ..] { @is_refused = true }
   start
 }
 
@@ -242,4 +244,38 @@ test "any layup, in any spelling, is read as it's laid by hand" (
   } else {
     expect read_back(builder.code, length) == by_hand
   }
+}
+
+// A layup that can be read on the test tube. Items that would make it a mistake are left out.
+fn sound_code(items: [Item], gap: Gap) -> Text {
+  var code = "# 45/[±30] @"
+  for item in items[..min(items.size, 4)] {
+    var builder = Builder { length: test_tube.length, gap, in_capitals: true, code: "{code}\n" }
+    if builder.lay(item, "SM", 0).size <= 50 and not builder.is_refused { code = builder.code }
+  }
+
+  code
+}
+
+test "a comma in any number of any layup is underlined, and one in a comment changes nothing" (
+  items: List<Item>,
+  gap: Gap,
+  fraction: u8,
+) {
+  code = sound_code(items, gap)
+  for at in 1..=code.size {
+    if not code.bytes[at - 1].is_digit() { continue }
+    written = "{code[..at]},{fraction}{code[at..]}"
+    if code[..at].split('\n').list().last()?.has('#') == true {
+      expect plies_in(written) == plies_in(code)
+    } else {
+      expect mistake_in(written) == comma_mistake(at)
+    }
+  }
+}
+
+// Leaves out where each ply is written.
+fn plies_in(code: Str) -> List<(Int, Text, Int, Int)> {
+  plies = read_back(code, test_tube.length) else panic("it can't be read")
+  plies.map(ply => (ply.angle, Text(ply.material), ply.from, ply.to))
 }
