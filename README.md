@@ -16,10 +16,8 @@ It's written in Stet, whose pages are experimental, and it has only been tried i
 The brief doesn't settle these. The first two can give a wrong cutting list, so answer them before
 a release.
 
-1. **Should a code that can be read two ways be refused?** A comma always separates plies, so `±22,5`
-   is ±22° and a 5° ply, `step 7,5` adds a 5° ply, and `@0..1,000` is a 1 mm patch and a 0° ply. Yet
-   the forms take `31,75` as a fraction. And `[02/90]s`, which is how `[0₂/90]s` often pastes, has a
-   2° ply. Refusing a comma between digits, and a leading zero, would stop these, but also `0,45,90`.
+1. **Should a code that can be read two ways be refused?** `[02/90]s`, which is how `[0₂/90]s` often
+   pastes, has a 2° ply. Refusing a leading zero would stop this.
 2. **Should a refused size stop a printout or a download?** If a mandrel of `31,750` is refused, its
    field says so, but the cutting list is still offered for the last mandrel. It could be marked out
    of date, as it is for a mistake in the code.
@@ -42,7 +40,7 @@ ply to find its code, or a zone to see it peeled back. The cutting list can be p
 
 | Code | Means |
 |-|-|
-| `0/45/90` | Plies, from the mandrel outward. A comma or a new line works as `/` does |
+| `0/45/90` | Plies, from the mandrel outward. A comma and a space, or a new line, works as `/` does |
 | `±45`, `+-45` or `+/-45` | +45 and then −45 |
 | `∓45`, `-+45` or `-/+45` | −45 and then +45 |
 | `0x3`, `[0/90]2` | Repeats. `×`, `*` or `_` works as `x` does, and a count with none has to touch its bracket |
@@ -58,6 +56,10 @@ Angles and positions are whole numbers. An angle is measured from the tube's axi
 as 90. A tube may have 200 plies and be 3 m long, and brackets may go 12 deep. One patch can't be
 inside another. Capitals don't matter, `( )` work as `[ ]` do, and a lone `-` may be written `−`.
 An angle may end in `°`, and a material in `:`.
+
+Outside a comment, a comma with a digit directly on each side is refused, since it could be part of a
+number, as in `±22,5` or `@0..1,000`. So `0,45,90` has to be written `0, 45, 90` or `0/45/90`. Any
+other comma separates plies.
 
 ## Its rules
 

@@ -5,6 +5,8 @@
 //     angle    = ("+" | "-" | "±" | "∓")? degrees
 //     patch    = "@" position ".." position ("step" distance ("per" count)?)?
 //     position = millimeters | ("mid" | "end") (("+" | "-") millimeters)?
+//
+// A "," can't have a digit directly on each side.
 import ./material { Material }
 import ./patch
 import ./ply { Angle, Extent, Ply }

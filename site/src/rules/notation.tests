@@ -114,7 +114,7 @@ test "any nesting of shorthand gives what writing it out by hand does" (edits: L
         by_hand.extend([Int(angle), -angle])
       }
       :put_first(angle) => {
-        code = "{angle},{code}"
+        code = "{angle}, {code}"
         by_hand.insert(0, angle)
       }
       :twice => {

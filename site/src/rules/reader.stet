@@ -59,6 +59,10 @@ pub fn Reader.eat_name(edit self) -> Text? {
 pub fn Reader.whole_number(edit self, if_missing: Str) -> Size {
   start = @offset()
   written: Text = @scanner.eat_while(digits)
+  if @is_at_comma_in_number() {
+    fail @problem_here("Numbers are whole. Separate plies with /, or with a comma and a space.")
+  }
+
   if written.is_empty() { fail @problem_here(if_missing) }
   if @sees(["."]) and not @sees([".."]) {
     _ = @scanner.eat(".")
@@ -86,6 +90,11 @@ pub fn Reader.problem_here(self, message: Str) -> Problem {
 
 pub fn Reader.problem_since(self, start: Size, message: Str) -> Problem {
   problem(message, @span_since(start))
+}
+
+// A comma between digits could as well mark a fraction or thousands as separate two plies.
+fn Reader.is_at_comma_in_number(self) -> Bool {
+  @offset() > 0 and @code.bytes[@offset() - 1..] is ['0'..='9', ',', '0'..='9', ..]
 }
 
 // Returns the size of the first spelling that's next.
