@@ -84,7 +84,7 @@ test "each line of an opened code is laid, whatever it ends with" {
 
 test "a frame with a misread code opens with its text untouched, and that tube shows the mistake" {
   set_time_limit(120s)
-  (code, underlined) = ("0,45,90", ",")
+  (code, underlined) = each(("0,45,90", ","), ("[02/90]s", "02"))
   down_tube = samples.starting_frame.tubes[0]
   tubes: List<Tube> = [
     Tube { ..down_tube, code },

@@ -1,4 +1,5 @@
 import ./helpers { comma_mistake, mistake_in, plies_of, problem_in }
+import ./ply { Extent }
 
 fn angles(code: Str) -> Text { plies_of(code).map(ply => "{ply.angle}").join(" ") }
 
@@ -79,6 +80,21 @@ test "any other comma separates plies, or is part of a comment" {
   expect angles("0, 45, 90") == "0 45 90" and angles("0 ,45°,90") == "0 45 90"
   expect angles("0,-45,+45") == "0 -45 45" and angles("[0/90],45") == "0 90 45"
   expect angles("0 # 22,5 and 02") == "0"
+}
+
+test "an angle that starts with a needless 0 is refused, as a pasted subscript would be" {
+  advice = "An angle can't have a leading 0. Write a repeat as in 0x2."
+  expect problem_in("[02/90]s") == "02 → {advice}"
+  for angle in ["00", "-05", "±045", "02°", "0100"] {
+    expect problem_in(angle) == "{angle} → {advice}"
+  }
+
+  expect angles("[0x2/90]s") == "0 0 90 90 0 0"
+}
+
+test "a count or a position may start with 0" {
+  expect plies_of("0 @040..120").map(ply => ply.extent) == [Extent { from: 40, to: 120 }]
+  expect angles("0x02/[90]02") == "0 0 90 90"
 }
 
 test "a layup may have 200 plies, and no more" {
