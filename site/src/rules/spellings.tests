@@ -1,9 +1,9 @@
 // Writes out a generated layup, in any of the spellings that README.md gives, and lays its plies by
 // hand as it goes. It shares no code with the reader, and has to agree with it on every ply.
-import ./helpers { comma_mistake, mistake_in, test_tube }
+import ./helpers { comma_mistake, mistake_in, plies_of, problem_in, test_tube }
 import ./material
 import ./notation
-import ./ply { Extent }
+import ./ply { Extent, Span }
 import ./stack
 import ./tube { Length }
 
@@ -270,6 +270,25 @@ test "a comma in any number of any layup is underlined, and one in a comment cha
       expect plies_in(written) == plies_in(code)
     } else {
       expect mistake_in(written) == comma_mistake(at)
+    }
+  }
+}
+
+test "zeros before any angle of any layup are underlined, and before other numbers change nothing" (
+  items: List<Item>,
+  gap: Gap,
+  zeros: Count,
+) {
+  code = sound_code(items, gap)
+  angles = plies_of(code).map(ply => ply.code)
+  for at in 1..code.size {
+    if code.bytes[at - 1].is_digit() or not code.bytes[at].is_digit() { continue }
+    written = "{code[..at]}{"0".repeat(zeros)}{code[at..]}"
+    if angles.first_where(span => span.start <= at < span.end) is some(angle) {
+      expect mistake_in(written)?.code == Span { start: angle.start, end: angle.end + zeros }
+      expect problem_in(written).ends_with("Write a repeat as in 0x2.")
+    } else {
+      expect plies_in(written) == plies_in(code)
     }
   }
 }
