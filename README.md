@@ -13,23 +13,21 @@ It's written in Stet, whose pages are experimental, and it has only been tried i
 
 ## Questions for the owner
 
-The brief doesn't settle these. The first two can give a wrong cutting list, so answer them before
-a release.
+The brief doesn't settle these. The first can give a wrong cutting list, so answer it before a
+release.
 
-1. **Should a code that can be read two ways be refused?** `[02/90]s`, which is how `[0₂/90]s` often
-   pastes, has a 2° ply. Refusing a leading zero would stop this.
-2. **Should a refused size stop a printout or a download?** If a mandrel of `31,750` is refused, its
+1. **Should a refused size stop a printout or a download?** If a mandrel of `31,750` is refused, its
    field says so, but the cutting list is still offered for the last mandrel. It could be marked out
    of date, as it is for a mistake in the code.
-3. **Must work outlast a crash?** A browser that's killed can lose the last minute's changes. Stet's
+2. **Must work outlast a crash?** A browser that's killed can lose the last minute's changes. Stet's
    `:unsent` storage would keep them, but saved frames would have to move there, out of an older
    release's sight.
-4. **Is ten seconds of Undo enough?** After that, or a reload, a removed tube or material is gone,
+3. **Is ten seconds of Undo enough?** After that, or a reload, a removed tube or material is gone,
    and nothing asked first. The editor's own undo ends when another tube is opened. The page could
    ask, or keep a history.
-5. **Should a saved frame that can't be read be offered as a download?** The samples are shown, with
+4. **Should a saved frame that can't be read be offered as a download?** The samples are shown, with
    a warning, and the next change moves the old text to "frame.unread" in the browser's storage.
-6. **Should a size be saved as it's typed?** It's saved as its field is left, so it's lost if the page
+5. **Should a size be saved as it's typed?** It's saved as its field is left, so it's lost if the page
    is closed first. If it changes the list of faults, a click that leaves the field can miss, as the
    materials move. Saving each key would mend both, but would make the tube 45 mm on the way to 450.
 
@@ -60,6 +58,10 @@ An angle may end in `°`, and a material in `:`.
 Outside a comment, a comma with a digit directly on each side is refused, since it could be part of a
 number, as in `±22,5` or `@0..1,000`. So `0,45,90` has to be written `0, 45, 90` or `0/45/90`. Any
 other comma separates plies.
+
+An angle of two or more digits that begins with 0 is refused, with or without a sign, since `[0₂/90]s`
+often pastes as `[02/90]s`. Write `[0x2/90]s`. Counts and positions may begin with 0. A saved frame or
+a file that has either kind of code still opens, and that tube shows the mistake.
 
 ## Its rules
 

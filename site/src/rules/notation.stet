@@ -6,7 +6,7 @@
 //     patch    = "@" position ".." position ("step" distance ("per" count)?)?
 //     position = millimeters | ("mid" | "end") (("+" | "-") millimeters)?
 //
-// A "," can't have a digit directly on each side.
+// A "," can't have a digit directly on each side, and degrees can't have a leading 0.
 import ./material { Material }
 import ./patch
 import ./ply { Angle, Extent, Ply }
@@ -140,8 +140,15 @@ fn read_group(edit input: Reader, materials: [Material], defaults: Defaults) -> 
 fn read_angle(edit input: Reader, defaults: Defaults) -> Stack {
   start = input.offset()
   signs = read_signs(edit input)
+  has_leading_zero = input.sees_leading_zero()
   degrees = input.whole_number("Expected an angle, such as 0, -45 or ±30.")
   _ = input.eat(["°"])
+
+  // A subscript often pastes as a plain digit, which turns 0₂ into 02.
+  if has_leading_zero {
+    fail input.problem_since(start, "An angle can't have a leading 0. Write a repeat as in 0x2.")
+  }
+
   if degrees > 90 { fail input.problem_since(start, "Angles go from -90 to 90.") }
 
   code = input.span_since(start)

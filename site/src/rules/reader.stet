@@ -37,6 +37,9 @@ pub fn Reader.touches_digit(self) -> Bool {
   @offset() == @last.end and @scanner.peek_byte() is some('0'..='9')
 }
 
+// Whether the next number has two or more digits, and starts with 0.
+pub fn Reader.sees_leading_zero(self) -> Bool { @scanner.rest.bytes is ['0', '0'..='9', ..] }
+
 // Whether one of these spellings is next, in capitals or not.
 pub fn Reader.sees(self, spellings: [Str]) -> Bool { @next_of(spellings) is not none }
 
