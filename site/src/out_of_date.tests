@@ -1,7 +1,13 @@
 // A cutting list that's printed or downloaded is for the code and the sizes that the page shows.
 import csv
-import test_tabs { BrowserTab, css, wait }
+import json
+import random
+import test_tabs { BrowserTab, css, open_tab, wait }
 import ./helpers { open_with, widths_in }
+import ./rules/frame { Frame }
+import ./rules/helpers as rules
+import ./rules/material { Millimeters }
+import ./rules/tube { Tube }
 
 with test_tabs
 
@@ -79,4 +85,74 @@ test "the mark moves nothing as it comes and goes, in two columns or in one" {
   expect mark_in(tab).size == 1 and tab.bounding_boxes(parts) == places
   tab.type("Mandrel ⌀, mm", "31,75")
   expect mark_in(tab) == [] and tab.bounding_boxes(parts) == places
+}
+
+const number_fields: List<Text> = [
+  "Length, mm", "Mandrel ⌀, mm", "Overlap, mm", "Most ending", "Within, mm",
+]
+
+// Any of the fields takes the first texts, and refuses the second.
+const sound_sizes: List<Text> = ["12", "30", "47"]
+const refused_sizes: List<Text> = ["", "31,750", "7.5555", "9999", "-1", "x"]
+
+// The second can't be read.
+const codes: List<Text> = ["0/90", "0/90/", "±45/0 @5..end"]
+
+fn frame_with(mandrel: tube.Diameter) -> Text {
+  tubes = List.filled_by(2, i => Tube { id: i + 1, name: "Tube {i + 1}", code: codes[0], mandrel })
+  json.encode(Frame { tubes, materials: material.stock })
+}
+
+// The pieces for what's in the page's fields, or none if one of them has a mistake.
+fn pieces_for_fields(tab: BrowserTab) -> List<Text>? {
+  (code, texts) = (tab.value("Layup code"), number_fields.map(field => tab.value(field)))
+  if code == codes[1] or texts.any(text => refused_sizes.has(text)) { return none }
+  shown = Tube {
+    ..rules.test_tube,
+    length: texts[0].to_int() else panic("it's a sound length"),
+    mandrel: Millimeters.read(texts[1]) else panic("it's a sound mandrel"),
+    overlap: texts[2].to_int() else panic("it's a sound overlap"),
+  }
+
+  rules.report_for(code, tube: shown).cuts
+    .map(cut => "{cut.ply.extent.length()} × {cut.width / 10}.{cut.width % 10}")
+}
+
+fn take_a_step(tab: BrowserTab, edit dice: random.Rng) {
+  field = number_fields[dice.below(5)]
+  match dice.below(10) {
+    0 | 1 => {
+      tab.type(field, refused_sizes[dice.below(refused_sizes.size)])
+      if dice.below(2) == 0 { tab.press("tab") }
+    }
+    2 => tab.type("Layup code", codes[dice.below(codes.size)])
+    3 => tab.click("Tube {1 + dice.below(2)}")
+    // The page hears this as another tab's save.
+    4 => tab.store(:local, "frame", frame_with(Millimeters.units(50_000 + dice.below(9000))))
+    else => {
+      refused = number_fields.first_where(it => refused_sizes.has(tab.value(it)))
+      tab.type(refused else field, sound_sizes[dice.below(sound_sizes.size)])
+      tab.press("tab")
+    }
+  }
+}
+
+test "whatever is typed, opened or saved elsewhere, a list is on offer just for what the fields show" {
+  set_time_limit(120s)
+  var dice = random.new(each(1..=3)), offered = 0, withheld = 0
+  tab = open_tab("/")
+  tab.store(:local, "frame", frame_with(42))
+  for _ in 0..30 {
+    take_a_step(tab, edit dice)
+    if pieces_for_fields(tab) is some(pieces) {
+      expect mark_in(tab) == [] and printed_by(tab) == pieces
+      if dice.below(3) == 0 { expect downloaded_by(tab) == pieces }
+      offered += 1
+    } else {
+      expect mark_in(tab).size == 1 and offers_no_list(tab)
+      withheld += 1
+    }
+  }
+
+  expect offered >= 5 and withheld >= 5
 }
