@@ -13,21 +13,17 @@ It's written in Stet, whose pages are experimental, and it has only been tried i
 
 ## Questions for the owner
 
-The brief doesn't settle these. The first can give a wrong cutting list, so answer it before a
-release.
+The brief doesn't settle these.
 
-1. **Should a refused size stop a printout or a download?** If a mandrel of `31,750` is refused, its
-   field says so, but the cutting list is still offered for the last mandrel. It could be marked out
-   of date, as it is for a mistake in the code.
-2. **Must work outlast a crash?** A browser that's killed can lose the last minute's changes. Stet's
+1. **Must work outlast a crash?** A browser that's killed can lose the last minute's changes. Stet's
    `:unsent` storage would keep them, but saved frames would have to move there, out of an older
    release's sight.
-3. **Is ten seconds of Undo enough?** After that, or a reload, a removed tube or material is gone,
+2. **Is ten seconds of Undo enough?** After that, or a reload, a removed tube or material is gone,
    and nothing asked first. The editor's own undo ends when another tube is opened. The page could
    ask, or keep a history.
-4. **Should a saved frame that can't be read be offered as a download?** The samples are shown, with
+3. **Should a saved frame that can't be read be offered as a download?** The samples are shown, with
    a warning, and the next change moves the old text to "frame.unread" in the browser's storage.
-5. **Should a size be saved as it's typed?** It's saved as its field is left, so it's lost if the page
+4. **Should a size be saved as it's typed?** It's saved as its field is left, so it's lost if the page
    is closed first. If it changes the list of faults, a click that leaves the field can miss, as the
    materials move. Saving each key would mend both, but would make the tube 45 mm on the way to 450.
 
@@ -35,6 +31,10 @@ release.
 
 Type a code, set the tube's size, and enter the figures from your materials' data sheets. Click a
 ply to find its code, or a zone to see it peeled back. The cutting list can be printed or downloaded.
+
+While the code has a mistake, or one of the tube's five number fields is refused, the results are
+marked out of date. No cutting list can then be downloaded or printed, even by the browser's own Print.
+The mark names the first refused field. Opening another tube drops what was refused.
 
 | Code | Means |
 |-|-|
@@ -114,6 +114,8 @@ about a yes relies on Stet's experimental model of a page.
 - The summary's figures, each material's total, the wording of faults, and the CSV file's own text.
 - That what's typed is saved, and to the open tube. The claims only say that the others are left
   alone.
+- That a list is only printed or downloaded for the code and the sizes that the page shows
+  (`out_of_date.tests`).
 - That one of the browser's tabs doesn't spoil another's work (`two_tabs.tests`).
 - The guide's wording, which is kept beside the plies that each example lays (`guide.tests`).
 - That the page asks for the open tube's report, and all that it draws, lists, underlines, saves and
@@ -141,7 +143,7 @@ to have a tube and a material, and no id or code twice.
 ## The code
 
 site/src/rules has the rules, site/src/drawing the geometry, and site/src/views the views. The state
-is in workshop.stet and selection.stet.
+is in workshop.stet and selection.stet, and the sizes that are being typed in views/tube_settings.stet.
 
 The editor is extra/code_view's `CodeField`, the tables are extra/data_table, and the tabs, menu,
 dialogs, toasts and tooltips are Stet's widgets. These parts were left:

@@ -28,6 +28,9 @@ claim never uses Storage.set except [
   workshop.put_material, workshop.remove_material, workshop.open_tube,
 ]
 
+// The results are then inert, and the print styles leave them out.
+live is_out_of_date = workshop.problem is not none or tube_settings.refused is not none
+
 view Page() {
   <div class="app">
     <TopBar/>
@@ -58,7 +61,7 @@ view Bench() {
 
 view Preview() {
   <div class="preview">
-    if workshop.problem is not none { <OutOfDate/> }
+    if @is_out_of_date { <OutOfDate/> }
     if workshop.shown is some(report) { <Results report={report}/> }
   </div>
 }
@@ -67,6 +70,8 @@ view OutOfDate() {
   <p class="out-of-date">
     if workshop.shown is none {
       "Mend the code to see this tube."
+    } else if tube_settings.refused is some(setting) {
+      "Out of date. Mend the field “{setting.label}”."
     } else {
       "Out of date. This is the last layup that could be read."
     }
@@ -74,7 +79,7 @@ view OutOfDate() {
 }
 
 view Results(report: Report) {
-  <div class="results" inert={workshop.problem is not none}>
+  <div class="results" inert={@is_out_of_date}>
     <PrintedHeading tube={report.tube}/>
     <Summary report={report}/>
     <Section report={report}/>

@@ -15,6 +15,15 @@ data Numbers {
 
 Numbers is fields.Fields
 
+// Each is named as its field of Numbers is.
+pub table Setting | label: Str {
+  length          | "Length, mm"
+  mandrel         | "Mandrel ⌀, mm"
+  overlap         | "Overlap, mm"
+  most_ending     | "Most ending"
+  ending_within   | "Within, mm"
+}
+
 live saved = Numbers {
   length: workshop.tube.length,
   mandrel: workshop.tube.mandrel,
@@ -22,6 +31,15 @@ live saved = Numbers {
   most_ending: workshop.tube.most_ending,
   ending_within: workshop.tube.ending_within,
 }
+
+var typed = Entry.of(@saved)
+
+// A message that waited until the field was left would move the page under a click.
+live problems = @typed.problems<Numbers>()
+
+// The first field that can't be read. While there is one, the saved tube isn't the one that's
+// shown.
+pub live refused: Setting? = Setting.all.first_where(setting => @problems.has(setting.name))
 
 pub view TubeSettings() {
   <section>
@@ -36,11 +54,7 @@ pub view TubeSettings() {
           on.input={workshop.change_tube((edit it) => it.name = copy value)}
         />
       </label>
-      <Setting label="Length, mm" name="length"/>
-      <Setting label="Mandrel ⌀, mm" name="mandrel"/>
-      <Setting label="Overlap, mm" name="overlap"/>
-      <Setting label="Most ending" name="most_ending"/>
-      <Setting label="Within, mm" name="ending_within"/>
+      for setting in Setting.all { <SettingField setting={setting}/> }
     </div>
     <p class="footnote">
       "A place is underlined if more than {@saved.most_ending.with_noun("ply ends", "plies end")} "
@@ -49,38 +63,31 @@ pub view TubeSettings() {
   </section>
 }
 
-// Each has its own entry, so that a mistake in one doesn't keep the others from being saved.
-view Setting(label: Str, name: Str) {
-  var typed = Entry.of(@saved)
+view SettingField(setting: Setting) {
+  live saved_text: Text = Entry.of(@saved).text(setting.name)
 
-  // A message that waited until the field was left would move the page under a click.
-  live changed = with_field(@saved, name, @typed.text(name))
-  live problems = @changed.problems<Numbers>()
-
+  // This also runs as the field appears, which drops what was typed for the last tube.
   task follow_saved {
-    restart on Entry.of(@saved).text(name)
+    restart on @saved_text
 
-    @typed = Entry.of(@saved)
-  }
-
-  fn submit() {
-    if @changed.read<Numbers>() is some(numbers) { save(numbers) }
+    @typed.set(setting.name, @saved_text)
   }
 
   <Field
-    label={label}
-    name={name}
+    label={setting.label}
+    name={setting.name}
     entry={edit @typed}
     problems={@problems}
     inputmode="decimal"
-    on.change={submit()}
+    on.change={submit(setting)}
   />
 }
 
-fn with_field(numbers: Numbers, name: Str, text: Str) -> Entry {
-  var changed = Entry.of(numbers)
-  changed.set(name, text)
-  changed
+// Each is read by itself, so that a mistake in one doesn't keep the others from being saved.
+fn submit(setting: Setting) {
+  var changed = Entry.of(@saved)
+  changed.set(setting.name, @typed.text(setting.name))
+  if changed.read<Numbers>() is some(numbers) { save(numbers) }
 }
 
 fn save(numbers: Numbers) {
