@@ -23,6 +23,10 @@ fn printed_by(tab: BrowserTab) -> List<Text> {
 
 fn downloaded_by(tab: BrowserTab) -> List<Text> {
   tab.click("Download CSV")
+  last_download(tab)
+}
+
+fn last_download(tab: BrowserTab) -> List<Text> {
   file = tab.downloads().last() else panic("nothing was downloaded")
   csv.rows(file.text(), ',')[1..].map(row => "{row[5]} × {row[6]}")
 }
@@ -85,6 +89,15 @@ test "the mark moves nothing as it comes and goes, in two columns or in one" {
   expect mark_in(tab).size == 1 and tab.bounding_boxes(parts) == places
   tab.type("Mandrel ⌀, mm", "31,75")
   expect mark_in(tab) == [] and tab.bounding_boxes(parts) == places
+}
+
+// On some phones, a tap on a button leaves the focus where it was. test/paper.py does this for
+// Print.
+test "a size is in the download, though its field hasn't been left" {
+  tab = open_with("0/90")
+  tab.type("Mandrel ⌀, mm", "31,75")
+  tab.fire_event("Download CSV", "click")
+  expect last_download(tab) == ["620 × 105.2", "620 × 106.0"]
 }
 
 const number_fields: List<Text> = [
