@@ -145,7 +145,7 @@ fn take_a_step(tab: BrowserTab, edit dice: random.Rng) {
     else => {
       refused = number_fields.first_where(it => refused_sizes.has(tab.value(it)))
       tab.type(refused else field, sound_sizes[dice.below(sound_sizes.size)])
-      tab.press("tab")
+      if dice.below(2) == 0 { tab.press("tab") }
     }
   }
 }
@@ -158,8 +158,16 @@ test "whatever is typed, opened or saved elsewhere, a list is on offer just for 
   for _ in 0..30 {
     take_a_step(tab, edit dice)
     if pieces_for_fields(tab) is some(pieces) {
-      expect mark_in(tab) == [] and printed_by(tab) == pieces
-      if dice.below(3) == 0 { expect downloaded_by(tab) == pieces }
+      expect mark_in(tab) == []
+      match dice.below(4) {
+        0 => expect printed_by(tab) == pieces
+        1 => expect downloaded_by(tab) == pieces
+        else => {
+          tab.fire_event("Download CSV", "click")
+          expect last_download(tab) == pieces
+        }
+      }
+
       offered += 1
     } else {
       expect mark_in(tab).size == 1 and offers_no_list(tab)
