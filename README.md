@@ -5,6 +5,7 @@ lengthwise section, each zone's thickness, weight, stiffness and balance, and a 
 
     stet run --watch    # serves it at http://127.0.0.1:8080
     stet test           # needs Node 22.15 or later, and Chromium
+    stet test --scripts # also prints to PDF, and needs Python 3.10 or later
     stet prove
     stet release        # writes the site to site/dist
 
@@ -35,6 +36,7 @@ ply to find its code, or a zone to see it peeled back. The cutting list can be p
 While the code has a mistake, or one of the tube's five number fields is refused, the results are
 marked out of date. No cutting list can then be downloaded or printed, even by the browser's own Print.
 The mark names the first refused field. Opening another tube drops what was refused.
+Printing or downloading counts as leaving a field, so a size that's still being typed is saved and used.
 
 | Code | Means |
 |-|-|
@@ -115,7 +117,7 @@ about a yes relies on Stet's experimental model of a page.
 - That what's typed is saved, and to the open tube. The claims only say that the others are left
   alone.
 - That a list is only printed or downloaded for the code and the sizes that the page shows
-  (`out_of_date.tests`).
+  (`out_of_date.tests`, and test/paper.py for the browser's own Print).
 - That one of the browser's tabs doesn't spoil another's work (`two_tabs.tests`).
 - The guide's wording, which is kept beside the plies that each example lays (`guide.tests`).
 - That the page asks for the open tube's report, and all that it draws, lists, underlines, saves and

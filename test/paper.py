@@ -48,6 +48,7 @@ class Tab:
     def run(self, script):
         reply = self.call("Runtime.evaluate", expression=script, awaitPromise=True)
         assert "exceptionDetails" not in reply, reply
+        return reply["result"].get("value")
 
     def visit(self, address):
         self.call("Page.navigate", url=address)
@@ -145,3 +146,12 @@ with open_site() as tab:
     # This size can be read, but its field hasn't been left.
     tab.type("Mandrel ⌀, mm", "31,75")
     expect_rows(tab, ["1 0° 620 105.2", "2 90° 620 106.0"])
+
+    # The page's own Print makes no PDF here, so this looks at the list as the printout starts.
+    tab.type("Mandrel ⌀, mm", "42")
+    widths = tab.run("""new Promise(resolve => {
+        const all = selector => [...document.querySelectorAll(selector)]
+        onbeforeprint = () => resolve(all(".cutting td:last-child").map(it => it.textContent).join())
+        all("button").find(it => it.textContent == "Print").click()
+    })""")
+    assert widths == "137.4 mm,138.2 mm", widths

@@ -3,7 +3,7 @@ import csv
 import json
 import random
 import test_tabs { BrowserTab, css, open_tab, wait }
-import ./helpers { open_with, widths_in }
+import ./helpers { open_with, pick_from_menu, widths_in }
 import ./rules/frame { Frame }
 import ./rules/helpers as rules
 import ./rules/material { Millimeters }
@@ -21,13 +21,13 @@ fn printed_by(tab: BrowserTab) -> List<Text> {
   cells.chunks(6).map(row => "{row[4]} × {row[5]}".replace(" mm", ""))
 }
 
-fn downloaded_by(tab: BrowserTab) -> List<Text> {
-  tab.click("Download CSV")
-  last_download(tab)
-}
-
-fn last_download(tab: BrowserTab) -> List<Text> {
-  file = tab.downloads().last() else panic("nothing was downloaded")
+// On some phones, a tap on a button leaves the focus where it was.
+fn downloaded_by(tab: BrowserTab, keeps_focus: Bool = false) -> List<Text> {
+  // Chromium drops any downloads past the tenth in a second.
+  wait(1s)
+  earlier = tab.downloads().size
+  if keeps_focus { tab.fire_event("Download CSV", "click") } else { tab.click("Download CSV") }
+  [file] = tab.downloads()[earlier..] else panic("there should be one download")
   csv.rows(file.text(), ',')[1..].map(row => "{row[5]} × {row[6]}")
 }
 
@@ -43,7 +43,7 @@ test "a refused mandrel withholds the list, and one click downloads it once that
 
   tab.type("Mandrel ⌀, mm", "31,75")
   expect mark_in(tab) == []
-  expect downloaded_by(tab) == ["620 × 105.2", "620 × 106.0"] and tab.downloads().size == 1
+  expect downloaded_by(tab) == ["620 × 105.2", "620 × 106.0"]
 }
 
 test "the results are out of date until every refused field is mended" {
@@ -96,8 +96,31 @@ test "the mark moves nothing as it comes and goes, in two columns or in one" {
 test "a size is in the download, though its field hasn't been left" {
   tab = open_with("0/90")
   tab.type("Mandrel ⌀, mm", "31,75")
+  expect downloaded_by(tab, keeps_focus: true) == ["620 × 105.2", "620 × 106.0"]
+}
+
+test "nothing is downloaded if that size leaves a patch off the tube" {
+  tab = open_with("0/0 @500..600")
+  tab.type("Length, mm", "550")
   tab.fire_event("Download CSV", "click")
-  expect last_download(tab) == ["620 × 105.2", "620 × 106.0"]
+  expect tab.downloads() == [] and offers_no_list(tab)
+}
+
+test "a size that's typed back after a download is saved as its field is left" {
+  tab = open_with("0/90")
+  tab.type("Length, mm", "455")
+  expect downloaded_by(tab, keeps_focus: true)[0] == "455 × 137.4"
+  tab.type("Length, mm", "620")
+  tab.press("tab")
+  tab.reload()
+  expect tab.value("Length, mm") == "620"
+}
+
+test "a size that was typed for a tube that another tab removes isn't given to the next" {
+  (first, second) = (open_with("0/90"), open_tab("/"))
+  first.type("Length, mm", "455")
+  pick_from_menu(second, "Remove this tube")
+  expect downloaded_by(first)[0] == "540 × 106.0" and first.value("Length, mm") == "540"
 }
 
 const number_fields: List<Text> = [
@@ -162,10 +185,7 @@ test "whatever is typed, opened or saved elsewhere, a list is on offer just for 
       match dice.below(4) {
         0 => expect printed_by(tab) == pieces
         1 => expect downloaded_by(tab) == pieces
-        else => {
-          tab.fire_event("Download CSV", "click")
-          expect last_download(tab) == pieces
-        }
+        else => expect downloaded_by(tab, keeps_focus: true) == pieces
       }
 
       offered += 1

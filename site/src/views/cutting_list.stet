@@ -8,7 +8,9 @@ import ../rules/ply { Ply }
 import ../rules/report { Report }
 import ../selection
 import ../words
+import ../workshop
 import ./tables { one_page }
+import ./tube_settings
 
 pub view CuttingList(report: Report) {
   var query = one_page
@@ -32,11 +34,11 @@ pub view CuttingList(report: Report) {
   <section class="cutting">
     <header class="row">
       <h2>"Cutting list" <small class="unit-note">"mm"</small></h2>
-      <button class="ghost small end" on.click={download(report)}>
+      <button class="ghost small end" on.click={download()}>
         <Icon name={icons.download}/>
         "Download CSV"
       </button>
-      <button class="ghost small" on.click={Window.print()}>
+      <button class="ghost small" on.click={await print()}>
         <Icon name={icons.printer}/>"Print"
       </button>
     </header>
@@ -95,6 +97,17 @@ view Millimeters(figure: Str) {
   <span>{figure} <span class="unit">" mm"</span></span>
 }
 
-fn download(report: Report) {
+// The page doesn't hear a beforeprint that it causes until too late, so this saves the sizes itself.
+fn print() {
+  tube_settings.submit_all()
+  await next_draw()
+  Window.print()
+}
+
+fn download() {
+  tube_settings.submit_all()
+
+  // The size that has just been saved may have left a patch off the tube.
+  report = workshop.current else return
   Files.download(File([cut_sheet.as_csv(report.cuts)], "{report.tube.title()} cutting list.csv"))
 }

@@ -1,4 +1,5 @@
 // The tube's name and size, and the shop's rule for edges. A number is saved as its field is left.
+import browser
 import fields
 import ../entry { Entry }
 import ../rules/tube { Diameter, Gap, Length, PlyLimit }
@@ -42,7 +43,7 @@ live problems = @typed.problems<Numbers>()
 pub live refused: Setting? = Setting.all.first_where(setting => @problems.has(setting.name))
 
 pub view TubeSettings() {
-  <section>
+  <section on.mount={window.on_beforeprint(_ => submit_all())}>
     <h2>"Tube"</h2>
     <div class="fields">
       <label class="tube-name">
@@ -80,14 +81,21 @@ view SettingField(setting: Setting) {
     problems={@problems}
     inputmode="decimal"
     on.change={submit(setting)}
+    // There's no change if a size was saved for a printout, and has then been typed back.
+    on.blur={submit(setting)}
   />
+}
+
+// A list can be printed or downloaded without leaving a field, and has to be for what's in it.
+pub fn submit_all() {
+  for setting in Setting.all { submit(setting) }
 }
 
 // Each is read by itself, so that a mistake in one doesn't keep the others from being saved.
 fn submit(setting: Setting) {
   var changed = Entry.of(@saved)
   changed.set(setting.name, @typed.text(setting.name))
-  if changed.read<Numbers>() is some(numbers) { save(numbers) }
+  if changed.read<Numbers>() is some(numbers) and numbers != @saved { save(numbers) }
 }
 
 fn save(numbers: Numbers) {
