@@ -122,7 +122,9 @@ about a yes relies on Stet's experimental model of a page.
 - The guide's wording, which is kept beside the plies that each example lays (`guide.tests`).
 - That the page asks for the open tube's report, and all that it draws, lists, underlines, saves and
   prints. `read_back.tests` compares the list, the zones and the faults with one long tube's report.
-  A printout's contents are tested, but not how it falls on sheets of paper.
+- That every ply is on paper once. test/paper.py prints 200 plies to A4 sheets and reads each row back,
+  and `cutting_list.tests` checks that no box cuts a row off. How the rest of a printout falls on the
+  sheets isn't tested.
 
 **Checked as it runs:** a typed figure, a saved frame or an opened file is refused if a number is
 out of range, and so is a file that leaves a figure out. A frame is checked, as it's read or changed,

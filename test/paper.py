@@ -9,6 +9,7 @@ import contextlib
 import functools
 import http.server
 import json
+import math
 import os
 import re
 import shutil
@@ -147,11 +148,23 @@ with open_site() as tab:
     tab.type("Mandrel ⌀, mm", "31,75")
     expect_rows(tab, ["1 0° 620 105.2", "2 90° 620 106.0"])
 
-    # The page's own Print makes no PDF here, so this looks at the list as the printout starts.
+    # Each ply is 0.125 mm thick, and is wrapped at its middle, with 5 mm of overlap.
+    tab.type("Layup code", "[0/90]50s")
     tab.type("Mandrel ⌀, mm", "42")
+    largest = [
+        f"{i + 1} {angle}° 620 {math.ceil(10 * math.pi * (42.125 + 0.25 * i)) / 10 + 5:.1f}"
+        for i, angle in enumerate([0, 90] * 50 + [90, 0] * 50)
+    ]
+    assert largest[-1] == "200 0° 620 293.7"
+    expect_rows(tab, largest)
+
+    # The page's own Print makes no PDF here, so this looks at the list as the printout starts.
+    # It comes last, since nothing else can be printed until it's over.
+    tab.type("Layup code", "0/90")
+    tab.type("Mandrel ⌀, mm", "31,75")
     widths = tab.run("""new Promise(resolve => {
         const all = selector => [...document.querySelectorAll(selector)]
         onbeforeprint = () => resolve(all(".cutting td:last-child").map(it => it.textContent).join())
         all("button").find(it => it.textContent == "Print").click()
     })""")
-    assert widths == "137.4 mm,138.2 mm", widths
+    assert widths == "105.2 mm,106.0 mm", widths

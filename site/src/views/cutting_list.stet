@@ -97,7 +97,7 @@ view Millimeters(figure: Str) {
   <span>{figure} <span class="unit">" mm"</span></span>
 }
 
-// The page doesn't hear a beforeprint that it causes until too late, so this saves the sizes itself.
+// The page hears its own beforeprint too late, so the sizes are saved first.
 fn print() {
   tube_settings.submit_all()
   await next_draw()

@@ -1,5 +1,5 @@
 import csv
-import test_tabs { css }
+import test_tabs { BoundingBox, css }
 import ../helpers { cuts_in, found_in, open_with, picked_in }
 
 with test_tabs
@@ -45,6 +45,31 @@ test "the largest layup is listed whole, with every one of its zones" {
   tab = open_with("[±45]100 @1..619 step 1")
   expect tab.texts(css(".cutting tbody button")) == List.filled_by(200, i => "{i + 1}")
   expect tab.count(css(".zones tbody tr")) == 401
+}
+
+fn is_inside(inner: BoundingBox, outer: BoundingBox) -> Bool {
+  outer.x <= inner.x
+    and inner.x + inner.width <= outer.x + outer.width
+    and outer.y <= inner.y
+    and inner.y + inner.height <= outer.y + outer.height
+}
+
+// A row that's clipped still has its text, so this looks at where the rows are.
+test "a printout of the largest layup has every row, inside every box that's round the list" {
+  set_time_limit(120s)
+  tab = open_with("[0/90]50s")
+
+  // This is an A4 sheet, less its margins.
+  tab.resize(718, 1047)
+  tab.set_printing(true)
+  expect tab.texts(css(".cutting tbody button")) == List.filled_by(200, i => "{i + 1}")
+  expect cuts_in(tab).last()
+    == "200 | 0° | SM Standard modulus carbon | 0–620 mm | 620 mm | 293.7 mm"
+
+  rows = tab.bounding_boxes(css(".cutting tbody tr"))
+  for box in tab.bounding_boxes(css(":has(.cutting), .cutting, .cutting :has(tr td)")) {
+    expect rows.count(row => is_inside(row, box)) == 200
+  }
 }
 
 test "an empty list says so" {
