@@ -12,31 +12,15 @@ lengthwise section, each zone's thickness, weight, stiffness and balance, and a 
 It has no server. Tubes and materials are saved in the browser, and the ⋯ menu saves them as a file.
 It's written in Stet, whose pages are experimental, and it has only been tried in Chromium.
 
-## Questions for the owner
-
-The brief doesn't settle these.
-
-1. **Must work outlast a crash?** A browser that's killed can lose the last minute's changes. Stet's
-   `:unsent` storage would keep them, but saved frames would have to move there, out of an older
-   release's sight.
-2. **Is ten seconds of Undo enough?** After that, or a reload, a removed tube or material is gone,
-   and nothing asked first. The editor's own undo ends when another tube is opened. The page could
-   ask, or keep a history.
-3. **Should a saved frame that can't be read be offered as a download?** The samples are shown, with
-   a warning, and the next change moves the old text to "frame.unread" in the browser's storage.
-4. **Should a size be saved as it's typed?** It's saved as its field is left, so it's lost if the page
-   is closed first. If it changes the list of faults, a click that leaves the field can miss, as the
-   materials move. Saving each key would mend both, but would make the tube 45 mm on the way to 450.
-
 ## Using it
 
 Type a code, set the tube's size, and enter the figures from your materials' data sheets. Click a
 ply to find its code, or a zone to see it peeled back. The cutting list can be printed or downloaded.
 
 While the code has a mistake, or one of the tube's five number fields is refused, the results are
-marked out of date. No cutting list can then be downloaded or printed, even by the browser's own Print.
-The mark names the first refused field. Opening another tube drops what was refused.
-Printing or downloading counts as leaving a field, so a size that's still being typed is saved and used.
+marked out of date. No cutting list can then be downloaded or printed, even by the browser's own
+Print. The mark names the first refused field, and opening another tube drops what was refused.
+Printing or downloading counts as leaving a field, so a size that's being typed is saved and used.
 
 | Code | Means |
 |-|-|
@@ -57,13 +41,28 @@ as 90. A tube may have 200 plies and be 3 m long, and brackets may go 12 deep. O
 inside another. Capitals don't matter, `( )` work as `[ ]` do, and a lone `-` may be written `−`.
 An angle may end in `°`, and a material in `:`.
 
-Outside a comment, a comma with a digit directly on each side is refused, since it could be part of a
-number, as in `±22,5` or `@0..1,000`. So `0,45,90` has to be written `0, 45, 90` or `0/45/90`. Any
+Outside a comment, a comma with a digit directly on each side is refused, since it could be part of
+a number, as in `±22,5` or `@0..1,000`. So `0,45,90` has to be written `0, 45, 90` or `0/45/90`. Any
 other comma separates plies.
 
-An angle of two or more digits that begins with 0 is refused, with or without a sign, since `[0₂/90]s`
-often pastes as `[02/90]s`. Write `[0x2/90]s`. Counts and positions may begin with 0. A saved frame or
-a file that has either kind of code still opens, and that tube shows the mistake.
+An angle of two or more digits that begins with 0 is refused, with or without a sign, since
+`[0₂/90]s` often pastes as `[02/90]s`. Write `[0x2/90]s`. Counts and positions may begin with 0. A
+saved frame or a file that has either kind of code still opens, and that tube shows the mistake.
+
+## Limits
+
+- **A browser that's killed** can lose the last minute's changes.
+- **Undo lasts ten seconds.** After that, or a reload, a removed tube or material is gone. The
+  editor's own undo ends when another tube is opened.
+- **A saved frame that can't be read** isn't offered as a download. The samples are shown, with a
+  warning, and the next change moves the old text to "frame.unread" in the browser's storage.
+- **A size is saved as its field is left,** so it's lost if the page is closed first. If it changes
+  the list of faults, a click that leaves the field can miss, as the materials move.
+- **Balance is one to one.** One ply can't be the partner of two, and a woven ply at 45° needs a
+  −45° partner like any other. A stretch with no plies is called bare, and not balanced.
+- **Too many** is more than 2 plies within 5 mm, which can be changed for each tube. Plies that start
+  count as well as those that stop, and the tube's own ends don't count.
+- **The materials that come with the page** have typical figures only.
 
 ## Its rules
 
@@ -122,9 +121,9 @@ about a yes relies on Stet's experimental model of a page.
 - The guide's wording, which is kept beside the plies that each example lays (`guide.tests`).
 - That the page asks for the open tube's report, and all that it draws, lists, underlines, saves and
   prints. `read_back.tests` compares the list, the zones and the faults with one long tube's report.
-- That every ply is on paper once. test/paper.py prints 200 plies to A4 sheets and reads each row back,
-  and `cutting_list.tests` checks that no box cuts a row off. How the rest of a printout falls on the
-  sheets isn't tested.
+- That every ply is on paper once. test/paper.py prints 200 plies to A4 sheets and reads each row
+  back, and `cutting_list.tests` checks that no box cuts a row off. How the rest of a printout falls
+  on the sheets isn't tested.
 
 **Checked as it runs:** a typed figure, a saved frame or an opened file is refused if a number is
 out of range, and so is a file that leaves a figure out. A frame is checked, as it's read or changed,
@@ -132,22 +131,19 @@ to have a tube and a material, and no id or code twice.
 
 ## Where the brief was silent
 
-- **Balance is strict.** One ply can't be the partner of two, and a woven ply at 45° needs a −45°
-  partner like any other. A stretch with no plies is called bare, and not balanced.
-- **Too many** is more than 2 plies within 5 mm, which can be changed for each tube. Plies that start
-  count as well as those that stop, and the tube's own ends don't count.
 - **A width** is one wrap at the middle of the ply's thickness, over the thickest place beneath it,
   plus the overlap. So a patch on a thin stretch can be narrower than an earlier one on a thick one.
 - **Weight** is for plies trimmed to one wrap and the overlap. **Stiffness** is from classical
   laminate theory, for a straight, round, thin tube, and leaves out the seams. Neither says anything
-  about strength, and the materials that come with the page have typical figures only.
+  about strength.
 - **A browser's tabs** share the frame, and each keeps its own open tube. A material's form follows
   another tab's changes, except in the fields that have been typed in.
 
 ## The code
 
 site/src/rules has the rules, site/src/drawing the geometry, and site/src/views the views. The state
-is in workshop.stet and selection.stet, and the sizes that are being typed in views/tube_settings.stet.
+is in workshop.stet and selection.stet, and the sizes that are being typed in
+views/tube_settings.stet.
 
 The editor is extra/code_view's `CodeField`, the tables are extra/data_table, and the tabs, menu,
 dialogs, toasts and tooltips are Stet's widgets. These parts were left:
