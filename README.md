@@ -17,9 +17,10 @@ It's written in Stet, whose pages are experimental, and it has only been tried i
 Type a code, set the tube's size, and enter the figures from your materials' data sheets. Click a
 ply to find its code, or a zone to see it peeled back. The cutting list can be printed or downloaded.
 
-While the code has a mistake, or one of the tube's five number fields is refused, the results are
-marked out of date. No cutting list can then be downloaded or printed, even by the browser's own
-Print. The mark names the first refused field, and opening another tube drops what was refused.
+While the code has a mistake, one of the tube's eight number fields is refused, or its taper doesn't
+fit, the results are marked out of date. No cutting list can then be downloaded or printed, even by
+the browser's own Print. The mark names the first refused field, and opening another tube drops what
+was refused.
 Printing or downloading counts as leaving a field, so a size that's being typed is saved and used.
 
 | Code | Means |
@@ -49,8 +50,32 @@ An angle of two or more digits that begins with 0 is refused, with or without a 
 `[0₂/90]s` often pastes as `[02/90]s`. Write `[0x2/90]s`. Counts and positions may begin with 0. A
 saved frame or a file that has either kind of code still opens, and that tube shows the mistake.
 
+## A tapered mandrel
+
+The mandrel keeps its first diameter up to "Taper from", changes evenly until "Taper to", and has
+"End ⌀" after that. It may widen or narrow. A blank place means that end of the tube, and a place
+that isn't an end is a bend. If the end diameter is blank, or equals the first, the tube is straight
+and the places have no effect. Older files and saved frames open as straight tubes.
+
+- **It has to fit.** "From" must be before "to", "to" must be on the tube, and the diameter may change
+  by at most 1 mm in every 5 mm. Sizes that don't fit are still saved, and still open. The tube says
+  what's wrong beside the fields, and its results are withheld until that's mended.
+- **A piece has a width** at each of its ends, and at each bend strictly between them, with its
+  distance from the piece's own start. Each is for the mandrel's diameter there, over the thickest
+  wall anywhere beneath the piece. Center the widths on one line, and cut straight from each to the
+  next. The list sorts by a piece's greatest width, and a material's total is the area of the shapes.
+- **The CSV** has `At 1 mm,Width 1 mm` up to `At 4 mm,Width 4 mm` in place of `Width mm`, with the
+  unused ones empty. A straight tube's has its seven columns.
+- **A bend** starts no zone, and isn't a ply's ending. A zone's weight follows the diameter all along
+  it. The table gives EA, EI and GJ at its start and then at its end, or once if the diameter is the
+  same at both, and the strip shows the lower EA. The tube's lengthwise stiffness takes each short
+  stretch as a spring in a row, at its own diameter.
+- **Its outline** is drawn under the section, with its diameters and bends.
+
 ## Limits
 
+- **Lengths and angles are taken along the axis,** even on a taper. There's no allowance for how
+  fibers drift round a cone.
 - **A browser that's killed** can lose the last minute's changes.
 - **Undo lasts ten seconds.** After that, or a reload, a removed tube or material is gone. The
   editor's own undo ends when another tube is opened.
