@@ -56,3 +56,21 @@ test "a file's codes have the lines that a text field gives them, however they e
 
   expect Frame.from_file(json.encode(written)) == shown
 }
+
+test "a file keeps a taper as it was entered, whether or not it fits" (
+  end_diameter: tube.Diameter?,
+  taper_from: tube.Distance?,
+  taper_to: tube.Distance?,
+) {
+  tapered = Tube { ..test_tube, end_diameter, taper_from, taper_to }
+  frame = Frame { tubes: [tapered], materials: material.stock }
+  expect Frame.from_file(json.encode(frame)) == frame
+}
+
+test "a file whose taper has a number out of range is refused" {
+  file = json.encode(Frame { tubes: [helpers.head_tube], materials: material.stock })
+  expect Frame.from_file(file) is not none
+  for (sound, wrong) in [(":44", ":301"), (":40", ":-1"), (":120", ":3001"), (":120", ":120.5")] {
+    expect Frame.from_file(file.replace(sound, wrong)) is none
+  }
+}

@@ -8,6 +8,18 @@ import ./tube { Tube }
 
 pub const test_tube = Tube { id: 1, name: "Test", code: "", length: 600, mandrel: 30, overlap: 5 }
 
+pub const stay = Tube { ..test_tube, name: "Stay", length: 400, end_diameter: 16 }
+
+pub const head_tube = Tube {
+  ..test_tube,
+  name: "Head tube",
+  length: 160,
+  mandrel: 34,
+  end_diameter: 44,
+  taper_from: 40,
+  taper_to: 120,
+}
+
 // The plies of a 600 mm tube, in the stock materials.
 pub fn plies_of(code: Str) -> List<Ply> {
   stack.expand(notation.parse(code, material.stock, test_tube.extent()))
