@@ -29,7 +29,9 @@ claim never uses Storage.set except [
 ]
 
 // The results are then inert, and the print styles leave them out.
-live is_out_of_date = workshop.problem is not none or tube_settings.refused is not none
+live is_out_of_date = workshop.problem is not none
+  or tube_settings.refused is not none
+  or tube_settings.misfit is not none
 
 view Page() {
   <div class="app">
@@ -69,9 +71,11 @@ view Preview() {
 view OutOfDate() {
   <p class="out-of-date">
     if workshop.shown is none {
-      "Mend the code to see this tube."
+      "Mend the {if workshop.problem is none { "taper" } else { "code" }} to see this tube."
     } else if tube_settings.refused is some(setting) {
       "Out of date. Mend the field “{setting.label}”."
+    } else if tube_settings.misfit is not none {
+      "Out of date. Mend the taper."
     } else {
       "Out of date. This is the last layup that could be read."
     }

@@ -1,10 +1,26 @@
+import json
 import test_tabs { BrowserTab, css, open_tab }
+import ./rules/frame { Frame }
+import ./rules/material
+import ./rules/tube { Tube }
 
 // Opens the page on the sample down tube, which is 620 mm long on a 42 mm mandrel, and replaces
 // its code.
 pub fn open_with(code: Str) -> BrowserTab {
   tab = open_tab("/")
   tab.type("Layup code", code)
+  tab
+}
+
+// Saves a frame of just this tube, as another tab would.
+pub fn store_tube(tab: BrowserTab, only: Tube, code: Str) {
+  saved = Frame { tubes: [Tube { ..only, code }], materials: material.stock }
+  tab.store(:local, "frame", json.encode(saved))
+}
+
+pub fn open_on(only: Tube, code: Str) -> BrowserTab {
+  tab = open_tab("/")
+  store_tube(tab, only, code)
   tab
 }
 

@@ -3,7 +3,7 @@ import csv
 import json
 import random
 import test_tabs { BrowserTab, css, open_tab, wait }
-import ./helpers { open_with, pick_from_menu, widths_in }
+import ./helpers { findings_of, open_on, open_with, pick_from_menu, store_tube, widths_in }
 import ./rules/frame { Frame }
 import ./rules/helpers as rules
 import ./rules/material { Millimeters }
@@ -121,6 +121,28 @@ test "a size that was typed for a tube that another tab removes isn't given to t
   first.type("Length, mm", "455")
   pick_from_menu(second, "Remove this tube")
   expect downloaded_by(first)[0] == "540 × 106.0" and first.value("Length, mm") == "540"
+}
+
+test "a saved taper that doesn't fit has no list, even after a reload" {
+  tab = open_on(rules.head_tube, "0")
+  expect mark_in(tab) == [] and not offers_no_list(tab)
+  tab.type("Length, mm", "100")
+  tab.press("tab")
+  expect mark_in(tab) == ["Out of date. Mend the taper."] and offers_no_list(tab)
+  tab.reload()
+  expect mark_in(tab) == ["Mend the taper to see this tube."] and offers_no_list(tab)
+  expect tab.texts(css(".misfit"))
+    == ["The taper is off the tube. It has to end within the tube's length."]
+}
+
+test "the code's faults and mistakes are still shown while the taper doesn't fit" {
+  tab = open_on(Tube { ..rules.head_tube, taper_to: 89 }, "0")
+  tab.type("Layup code", "0/0x3 @0..50")
+  expect findings_of(tab) == ["3 plies end together at 50 mm."]
+  expect tab.texts(css(".is-marked")).join("") == "@0..50" and offers_no_list(tab)
+  tab.type("Layup code", "0/120")
+  expect findings_of(tab) == ["Line 1: Angles go from -90 to 90."]
+  expect tab.count(css(".misfit")) == 1
 }
 
 const number_fields: List<Text> = [

@@ -2,6 +2,7 @@
 import ./balance { Balance }
 import ./crowding { Place }
 import ./cutting { Cut }
+import ./mandrel { Mandrel, Misfit }
 import ./material { Material }
 import ./notation
 import ./ply { Extent, Ply }
@@ -16,11 +17,13 @@ import ./zones { Zone }
 // made it.
 pub type Report {
   pub readonly tube: Tube,
+  pub readonly mandrel: Mandrel,
   pub readonly plies: List<Ply>,
   pub readonly zones: List<ZoneReport>,
   pub readonly cuts: List<Cut>,
   pub readonly crowded: List<Place>,
 }
+  claim mandrel.fits(@tube) and mandrel.is_shape_of(@mandrel, @tube)
   claim every ply in @plies { notation.lies_on(ply, Extent { from: 0, to: @tube.length }) }
   claim @cuts.map(cut => cut.ply) == @plies
   claim cutting.lists_once(@cuts, @plies)
@@ -59,12 +62,17 @@ pub type ZoneReport {
   claim (@balance == :unbalanced) == not balance.all_pair_off(@wall)
   claim (@balance == :unbalanced) == not @unpartnered.is_empty()
 
-pub type Outcome = read(Report) | unreadable(Problem)
+pub type Outcome = read(Report) | unreadable(Problem) | misfit(Misfit)
 
 pub fn of(tube: Tube, materials: [Material]) -> Outcome {
-  // The report is about this very tube, and has the plies that its code was read as.
+  // The report is about this very tube, and has the plies that its code was read as. A taper that
+  // doesn't fit has no report.
   claim if notation.parse(tube.code, materials, Extent { from: 0, to: tube.length }) returns layup {
-    result is :read(report) and report.tube == tube and report.plies == stack.written_order(layup)
+    if mandrel.fits(tube) {
+      result is :read(report) and report.tube == tube and report.plies == stack.written_order(layup)
+    } else {
+      result is :misfit(_)
+    }
   }
 
   claim if result is :read(report) {
@@ -81,10 +89,12 @@ pub fn of(tube: Tube, materials: [Material]) -> Outcome {
     return :unreadable(problem)
   }
 
-  :read(study(layup, tube))
+  shape = mandrel.of(tube) catch misfit { return :misfit(misfit) }
+  :read(study(layup, tube, shape))
 }
 
-fn study(layup: Stack, tube: Tube) -> Report {
+fn study(layup: Stack, tube: Tube, shape: Mandrel) -> Report {
+  proved require mandrel.fits(tube) and mandrel.is_shape_of(shape, tube)
   proved require every ply in stack.written_order(layup) { notation.lies_on(ply, tube.extent()) }
   claim result.tube == tube and result.plies == stack.written_order(layup)
 
@@ -96,6 +106,7 @@ fn study(layup: Stack, tube: Tube) -> Report {
 
   Report {
     tube,
+    mandrel: shape,
     plies,
     zones: reports,
     cuts: cutting.list(plies, tube),

@@ -10,9 +10,10 @@ import ../workshop
 pub view Editor() {
   var code = workshop.tube.code
 
-  live underlined: List<Span> = match workshop.outcome {
-    :unreadable(problem) => [problem.code]
-    :read(report) => findings.crowded_code(report)
+  live underlined: List<Span> = if workshop.problem is some(problem) {
+    [problem.code]
+  } else {
+    workshop.checked.map(findings.crowded_code) else []
   }
 
   live line_count = @code.bytes.count(byte => byte == '\n') + 1

@@ -10,7 +10,7 @@ import ../workshop
 pub view Faults() {
   <div class="findings" role="status">
     if workshop.problem is some(problem) { <Mistake problem={problem}/> }
-    if workshop.current is some(report) { <Findings report={report}/> }
+    if workshop.checked is some(report) { <Findings report={report}/> }
   </div>
 }
 

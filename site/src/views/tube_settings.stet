@@ -2,6 +2,7 @@
 import browser
 import fields
 import ../entry { Entry }
+import ../rules/mandrel { Misfit }
 import ../rules/tube { Diameter, Gap, Length, PlyLimit }
 import ../workshop
 import ./field { Field }
@@ -42,6 +43,14 @@ live problems = @typed.problems<Numbers>()
 // shown.
 pub live refused: Setting? = Setting.all.first_where(setting => @problems.has(setting.name))
 
+pub live misfit: Misfit? = mandrel.misfit_of(workshop.tube)
+
+table explain(misfit: Misfit) -> Str {
+  :no_length    => "The taper has no length. It has to start before it ends."
+  :off_the_tube => "The taper is off the tube. It has to end within the tube's length."
+  :too_steep    => "The taper is too steep. The diameter may change by at most 1 mm in every 5 mm."
+}
+
 pub view TubeSettings() {
   <section on.mount={window.on_beforeprint(_ => submit_all())}>
     <h2>"Tube"</h2>
@@ -57,6 +66,7 @@ pub view TubeSettings() {
       </label>
       for setting in Setting.all { <SettingField setting={setting}/> }
     </div>
+    if @misfit is some(found) { <p class="misfit danger" role="alert">{explain(found)}</p> }
     <p class="footnote">
       "A place is underlined if more than {@saved.most_ending.with_noun("ply ends", "plies end")} "
       "within {@saved.ending_within} mm."
