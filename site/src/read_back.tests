@@ -81,8 +81,8 @@ test "the table, the strip and the summary have every zone of the report" {
       == [
         "{zone.name} | {verdict} | {zone.extent.from}–{zone.extent.to} mm | {zone.wall.size}",
         "{(F64(zone.microns()) / 1000.0).to_fixed(3)} mm | {zone.grams.to_fixed(1)} g",
-        "{zone.stiffness.modulus.to_fixed(1)} GPa | {(zone.stiffness.stretching / 1000.0).to_fixed(2)} MN",
-        "{zone.stiffness.bending.to_fixed(0)} N·m² | {zone.stiffness.twisting.to_fixed(0)} N·m²",
+        "{zone.at_start.modulus.to_fixed(1)} GPa | {(zone.at_start.stretching / 1000.0).to_fixed(2)} MN",
+        "{zone.at_start.bending.to_fixed(0)} N·m² | {zone.at_start.twisting.to_fixed(0)} N·m²",
       ].join(" | ")
 
     // Most of these zones are too narrow for words in the strip, which leaves a tip and a mark.

@@ -70,7 +70,7 @@ fn width_over(under: Int, ply: Ply, tube: Tube) -> Int {
 }
 
 // In microns, at the middle of the ply's thickness, which is neither stretched nor squeezed.
-pub fn wrap_diameter(under: Int, ply: Ply, tube: Tube) -> Int {
+fn wrap_diameter(under: Int, ply: Ply, tube: Tube) -> Int {
   tube.mandrel.units + 2 * under + ply.microns()
 }
 

@@ -1,9 +1,9 @@
 // Works out a tube's weight and stiffness the long way, with none of the code's formulas, and
 // compares that with the report.
 import math { pi }
-import ./helpers { test_tube }
+import ./helpers { TaperSketch, diameter_at, tapered, test_tube }
 import ./material { Material }
-import ./ply { Angle, Ply }
+import ./ply { Angle, Extent, Ply }
 import ./report
 import ./tube { Diameter, Gap, Length, Tube }
 import ./stiffness
@@ -64,8 +64,8 @@ fn modulus(wall: [Ply], way: Int) -> F64 {
 data Section { area: F64 = 0.0, second_moment: F64 = 0.0, grams: F64 = 0.0 }
 
 // Adds up the wall a ring at a time.
-fn section_of(wall: [Ply], tube: Tube) -> Section {
-  var section = Section {}, inside = figure(tube.mandrel.units, 3) / 2.0
+fn section_of(wall: [Ply], place: F64, tube: Tube) -> Section {
+  var section = Section {}, inside = diameter_at(place, tube) / 2.0
   for ply in wall {
     (depth, radius) = (thickness(ply), inside + thickness(ply) / 2.0)
     section.area += 2.0 * pi * radius * depth
@@ -78,6 +78,18 @@ fn section_of(wall: [Ply], tube: Tube) -> Section {
   section
 }
 
+// Adds up a figure a millimeter at a time, by three-point Gauss quadrature.
+fn total_along(extent: Extent, figure_at: fn(F64) -> F64) -> F64 {
+  var total = 0.0
+  for at in extent.from..extent.to {
+    (middle, reach) = (F64(at) + 0.5, 0.15.sqrt())
+    sides = figure_at(middle - reach) + figure_at(middle + reach)
+    total += (8.0 * figure_at(middle) + 5.0 * sides) / 18.0
+  }
+
+  total
+}
+
 fn agree(a: F64, b: F64) -> Bool { (a - b).abs() <= 1e-7 * b.abs() }
 
 test "any tube weighs and stretches as its plies do, one by one" (
@@ -86,6 +98,7 @@ test "any tube weighs and stretches as its plies do, one by one" (
   length: Length,
   mandrel: Diameter,
   overlap: Gap,
+  taper: TaperSketch?,
 ) {
   code = layers[..min(layers.size, 12)]
     .map(layer => {
@@ -93,28 +106,40 @@ test "any tube weighs and stretches as its plies do, one by one" (
       "{name} {layer.angle} @0..{length * layer.quarters / 4}"
     })
     .join("/")
-  tube = Tube { ..test_tube, code, length, mandrel, overlap }
+  straight = Tube { ..test_tube, code, length, mandrel, overlap }
+  tube = if taper is some(sketch) { tapered(straight, sketch) } else { straight }
   materials = [Material { ..figures.0, code: "A" }, Material { ..figures.1, code: "B" }]
   :read(found) = report.of(tube, materials) else panic("it can't be read")
 
   var grams = 0.0, stretch = 0.0
   for zone in found.zones {
-    (section, span) = (section_of(zone.wall, tube), F64(zone.extent.to - zone.extent.from))
-    expect agree(zone.grams, section.grams * span)
-    expect agree(zone.grams_per_meter(), section.grams * 1000.0)
-    grams += section.grams * span
+    (from, to) = (F64(zone.extent.from), F64(zone.extent.to))
+    own_grams = total_along(zone.extent, place => section_of(zone.wall, place, tube).grams)
+    expect agree(zone.grams, own_grams)
+    expect agree(zone.grams_per_meter(), own_grams * 1000.0 / (to - from))
+    grams += own_grams
+
+    expect (zone.at_end is none) == diameter_at(from, tube).is_near(diameter_at(to, tube), 1e-10)
+    ends = [(from, zone.at_start), (to, zone.at_end else zone.at_start)]
+    expect zone.lowest().stretching == min(ends[0].1.stretching, ends[1].1.stretching)
     if zone.wall.is_empty() {
-      expect zone.stiffness
-        == stiffness.Stiffness { modulus: 0.0, stretching: 0.0, bending: 0.0, twisting: 0.0 }
+      nothing = stiffness.Stiffness { modulus: 0.0, stretching: 0.0, bending: 0.0, twisting: 0.0 }
+      expect ends.all(((_, given)) => given == nothing)
       continue
     }
 
     (lengthwise, shear) = (modulus(zone.wall, 0), modulus(zone.wall, 2))
-    expect agree(zone.stiffness.modulus, lengthwise)
-    expect agree(zone.stiffness.stretching, lengthwise * section.area)
-    expect agree(zone.stiffness.bending, lengthwise * section.second_moment / 1000.0)
-    expect agree(zone.stiffness.twisting, shear * 2.0 * section.second_moment / 1000.0)
-    stretch += span / (lengthwise * section.area)
+    for (place, given) in ends {
+      section = section_of(zone.wall, place, tube)
+      expect agree(given.modulus, lengthwise)
+      expect agree(given.stretching, lengthwise * section.area)
+      expect agree(given.bending, lengthwise * section.second_moment / 1000.0)
+      expect agree(given.twisting, shear * 2.0 * section.second_moment / 1000.0)
+    }
+
+    stretch += total_along(zone.extent, place => {
+      1.0 / (lengthwise * section_of(zone.wall, place, tube).area)
+    })
   }
 
   expect agree(found.grams(), grams)

@@ -1,10 +1,10 @@
-import ./material
+import ./material { Millimeters }
 import ./notation
 import ./ply { Ply, Span }
 import ./reader { Problem }
 import ./report { Report }
 import ./stack
-import ./tube { Tube }
+import ./tube { Diameter, Distance, Tube }
 
 pub const test_tube = Tube { id: 1, name: "Test", code: "", length: 600, mandrel: 30, overlap: 5 }
 
@@ -47,6 +47,32 @@ pub fn comma_mistake(at: Size) -> Problem {
     message: "Numbers are whole. Separate plies with /, or with a comma and a space.",
     code: Span { start: at, end: at + 1 },
   }
+}
+
+// A generated taper, which `tapered` brings onto the tube.
+pub data TaperSketch { end: Diameter, from: Distance?, to: Distance? }
+
+// The taper always fits. If it would be too steep, it's made as steep as it may be.
+pub fn tapered(straight: Tube, sketch: TaperSketch) -> Tube {
+  from = (sketch.from else 0) % straight.length
+  to = straight.length - (sketch.to else 0) % (straight.length - from)
+  (first, most) = (straight.mandrel.units, 200 * (to - from))
+  Tube {
+    ..straight,
+    end_diameter: Millimeters.units(sketch.end.units.clamp(first - most, first + most)),
+    taper_from: if sketch.from is none { none } else { from },
+    taper_to: if sketch.to is none { none } else { to },
+  }
+}
+
+// The mandrel's diameter in millimeters, from the tube's own sizes and with none of the code.
+pub fn diameter_at(place: F64, tube: Tube) -> F64 {
+  first = F64(tube.mandrel.units) / 1000.0
+  last = F64((tube.end_diameter else return first).units) / 1000.0
+  (from, to) = (F64(tube.taper_from else 0), F64(tube.taper_to else tube.length))
+  if place <= from { return first }
+  if place >= to { return last }
+  (first * (to - place) + last * (place - from)) / (to - from)
 }
 
 // A generated ply. It has few angles, materials and edges, so that plies often share them.

@@ -66,6 +66,12 @@ pub fn Mandrel.stations(self, extent: Extent) -> List<Int> {
   places
 }
 
+// The extent, divided at those bends.
+pub fn Mandrel.stretches(self, extent: Extent) -> List<Extent> {
+  places = @stations(extent)
+  List.filled_by(places.size - 1, i => Extent { from: places[i], to: places[i + 1] })
+}
+
 // The diameter in microns, times the taper's length. That's a whole number, so it's exact.
 pub fn Mandrel.scaled_diameter(self, at: Int) -> Int {
   along = at.clamp(@taper.from, @taper.to) - @taper.from
@@ -73,3 +79,16 @@ pub fn Mandrel.scaled_diameter(self, at: Int) -> Int {
 }
 
 pub fn Mandrel.microns_at(self, at: Int) -> F64 { F64(@scaled_diameter(at)) / F64(@taper.length()) }
+
+// The diameter never turns back, so it's the same all along an extent if it is at both ends.
+pub fn Mandrel.is_straight_along(self, extent: Extent) -> Bool {
+  @scaled_diameter(extent.from) == @scaled_diameter(extent.to)
+}
+
+pub fn Mandrel.mean_microns(self, extent: Extent) -> F64 {
+  area = @stretches(extent).sum(part => {
+    (@microns_at(part.from) + @microns_at(part.to)) / 2.0 * F64(part.length())
+  })
+
+  area / F64(extent.length())
+}

@@ -56,7 +56,11 @@ pub type ZoneReport {
   // These are indexes into the whole tube's plies.
   pub readonly unpartnered: List<Size>,
   pub readonly grams: F64,
-  pub readonly stiffness: Stiffness,
+  // There's no `at_end` if the diameter is the same there.
+  pub readonly at_start: Stiffness,
+  pub readonly at_end: Stiffness?,
+  // The millimeters that a kN stretches it by.
+  give: F64,
 }
   claim (@balance == :bare) == @wall.is_empty()
   claim (@balance == :unbalanced) == not balance.all_pair_off(@wall)
@@ -101,7 +105,7 @@ fn study(layup: Stack, tube: Tube, shape: Mandrel) -> Report {
   plies = stack.expand(layup)
   var reports = List<ZoneReport>()
   for index, zone in zones.split(plies, tube.length) {
-    reports.push(study_zone(zone, zones.name(index), plies, tube))
+    reports.push(study_zone(zone, zones.name(index), plies, tube, shape))
   }
 
   Report {
@@ -114,17 +118,21 @@ fn study(layup: Stack, tube: Tube, shape: Mandrel) -> Report {
   }
 }
 
-fn study_zone(zone: Zone, name: Str, plies: [Ply], tube: Tube) -> ZoneReport {
+fn study_zone(zone: Zone, name: Str, plies: [Ply], tube: Tube, shape: Mandrel) -> ZoneReport {
   proved require zones.is_wall_along(zone.plies, zone.extent, plies)
 
+  laminate = stiffness.of(zone.plies)
+  is_straight = shape.is_straight_along(zone.extent)
   ZoneReport {
     name,
     extent: zone.extent,
     wall: zone.plies,
     balance: balance.judge(zone.plies),
     unpartnered: balance.unpartnered(plies, zone.extent.from),
-    grams: weight.grams(zone, tube),
-    stiffness: stiffness.of(zone.plies, tube),
+    grams: weight.grams(zone, tube, shape),
+    at_start: laminate.at(zone.extent.from, shape),
+    at_end: if is_straight { none } else { laminate.at(zone.extent.to, shape) },
+    give: laminate.give(zone.extent, shape),
   }
 }
 
@@ -135,6 +143,11 @@ pub fn ZoneReport.microns(self) -> Int {
 }
 
 pub fn ZoneReport.grams_per_meter(self) -> F64 { @grams * 1000.0 / F64(@extent.length()) }
+
+// The stiffness at its narrower end, where EA, EI and GJ are all lowest.
+pub fn ZoneReport.lowest(self) -> Stiffness {
+  if @at_end is some(end) and end.stretching < @at_start.stretching { end } else { @at_start }
+}
 
 pub fn Report.grams(self) -> F64 { @zones.sum(zone => zone.grams) }
 
@@ -150,5 +163,5 @@ pub fn Report.thickest(self) -> Int {
 // if a bare zone leaves the tube in pieces.
 pub fn Report.end_to_end_stiffness(self) -> F64? {
   if @zones.any(zone => zone.balance == :bare) { return none }
-  1.0 / @zones.sum(zone => F64(zone.extent.length()) / zone.stiffness.stretching)
+  1.0 / @zones.sum(zone => zone.give)
 }

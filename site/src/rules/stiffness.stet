@@ -1,9 +1,10 @@
 // Estimates a wall's stiffness by classical laminate theory. The wall is taken to be thin, and to
 // be free to narrow and to twist as it's pulled.
+import fields
 import math { pi }
+import ./mandrel { Mandrel }
 import ./material { Material, Modulus }
-import ./ply { Ply }
-import ./tube { Tube }
+import ./ply { Extent, Ply }
 
 pub data Stiffness {
   // The wall's lengthwise modulus, in GPa.
@@ -14,6 +15,11 @@ pub data Stiffness {
   bending: F64 = 0.0,
   twisting: F64 = 0.0,
 }
+
+pub Stiffness is fields.Fields
+
+// A wall's thickness in microns and its moduli in GPa, which are the same on any mandrel.
+pub type Laminate { microns: Int = 0, modulus: F64 = 0.0, shear_modulus: F64 = 0.0 }
 
 // A symmetric matrix that turns strain into stress, in GPa. x is along the tube, y is round it, and
 // s is shear.
@@ -26,25 +32,40 @@ type Matrix {
   ys: F64 = 0.0,
 }
 
-pub fn of(wall: [Ply], tube: Tube) -> Stiffness {
-  if wall.is_empty() { return Stiffness {} }
+pub fn of(wall: [Ply]) -> Laminate {
+  if wall.is_empty() { return Laminate {} }
   microns = wall.sum(ply => ply.microns())
   var mean = Matrix {}
   for ply in wall { mean.add(turned(ply), F64(ply.microns()) / F64(microns)) }
+  Laminate { microns, modulus: mean.lengthwise_modulus(), shear_modulus: mean.shear_modulus() }
+}
 
-  bore = F64(tube.mandrel.units) / 1000.0
-  outside = bore + 2.0 * F64(microns) / 1000.0
+// The tube's stiffness at one place on the mandrel.
+pub fn Laminate.at(self, place: Int, shape: Mandrel) -> Stiffness {
+  bore = shape.microns_at(place) / 1000.0
+  outside = bore + 2.0 * F64(@microns) / 1000.0
   area = pi / 4.0 * (outside.powi(2) - bore.powi(2))
   second_moment = pi / 64.0 * (outside.powi(4) - bore.powi(4))
 
   // A gigapascal is a kN/mm², so a GPa·mm⁴ is a thousandth of a N·m².
-  modulus = mean.lengthwise_modulus()
   Stiffness {
-    modulus,
-    stretching: modulus * area,
-    bending: modulus * second_moment / 1000.0,
-    twisting: mean.shear_modulus() * 2.0 * second_moment / 1000.0,
+    modulus: @modulus,
+    stretching: @modulus * area,
+    bending: @modulus * second_moment / 1000.0,
+    twisting: @shear_modulus * 2.0 * second_moment / 1000.0,
   }
+}
+
+// The millimeters that a kN stretches an extent by, with each short length of it as a spring in a
+// row. It's infinite if there's no wall.
+pub fn Laminate.give(self, extent: Extent, shape: Mandrel) -> F64 {
+  shape.stretches(extent).sum(part => {
+    (start, end) = (@at(part.from, shape).stretching, @at(part.to, shape).stretching)
+
+    // EA changes evenly with the diameter, so such springs act as its logarithmic mean does.
+    mean = if start == end { start } else { (end - start) / ((end - start) / start).log1p() }
+    F64(part.length()) / mean
+  })
 }
 
 // A material's matrix when its fibers run along the tube.

@@ -1,7 +1,9 @@
 import ./helpers { plies_of, test_tube }
 import ./ply { Angle }
 
-fn modulus_of(code: Str) -> F64 { of(plies_of(code), test_tube).modulus }
+fn on_test_tube(wall: [Ply]) -> Stiffness { of(wall).at(0, mandrel.of(test_tube)) }
+
+fn modulus_of(code: Str) -> F64 { on_test_tube(plies_of(code)).modulus }
 
 test "plies that all run one way have the data sheet's modulus" {
   expect modulus_of("0x3").is_near(130.0, 1e-9) and modulus_of("90").is_near(9.0, 1e-9)
@@ -25,13 +27,13 @@ test "plies count by their thickness" {
 
 // A wall of 1 mm on a 30 mm bore has an area of 97.389 mm², and a second moment of 11,711 mm⁴.
 test "the tube's stiffness comes from its section" {
-  found = of(plies_of("0x8"), test_tube)
+  found = on_test_tube(plies_of("0x8"))
   expect found.stretching.is_near(130.0 * 97.389, 0.1)
   expect found.bending.is_near(130.0 * 11.711, 0.1)
   expect found.twisting.is_near(4.5 * 2.0 * 11.711, 0.1)
 }
 
 test "any material that can be entered gives a stiffness" (material: Material, angle: Angle) {
-  found = of([Ply { ..plies_of("0")[0], material, angle }], test_tube)
+  found = on_test_tube([Ply { ..plies_of("0")[0], material, angle }])
   expect found.modulus.is_finite() and found.modulus > 0.0 and found.twisting > 0.0
 }

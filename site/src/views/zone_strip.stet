@@ -10,7 +10,7 @@ pub view ZoneStrip(report: Report) {
   live heaviest =
     report.zones.map(zone => zone.grams_per_meter()).max() else panic("a tube has a zone")
   live stiffest =
-    report.zones.map(zone => zone.stiffness.stretching).max() else panic("a tube has a zone")
+    report.zones.map(zone => zone.lowest().stretching).max() else panic("a tube has a zone")
 
   <div class="strip">
     <div class="names" aria-hidden="true">
@@ -32,7 +32,7 @@ pub view ZoneStrip(report: Report) {
         <span class="name"><span>{zone.name}</span></span>
         <span><span class="figure">{words.millimeters(zone.microns())}</span></span>
         <Bar value={zone.grams_per_meter()} most={@heaviest} places={0}/>
-        <Bar value={zone.stiffness.stretching / 1000.0} most={@stiffest / 1000.0} places={1}/>
+        <Bar value={zone.lowest().stretching / 1000.0} most={@stiffest / 1000.0} places={1}/>
         <Verdict balance={zone.balance}/>
       </button>
     }

@@ -4,10 +4,11 @@ import extra/data_table
 import ../rules/balance { Balance }
 import ../rules/material { Millimeters }
 import ../rules/report { Report, ZoneReport }
+import ../rules/stiffness { Stiffness }
 import ../words
 import ./tables { one_page }
 
-// A row has the numbers to sort by, and `Cell` rounds them.
+// A row has the numbers to sort by, and `Cell` rounds them. A tapered zone sorts by its lower end.
 data Row {
   name: Text,
   from: Int,
@@ -20,6 +21,8 @@ data Row {
   bending: F64,
   twisting: F64,
   balance: Balance,
+  at_start: Stiffness,
+  at_end: Stiffness?,
 }
 
 Row is fields.Fields
@@ -32,11 +35,13 @@ fn row_for(zone: ZoneReport) -> Row {
     plies: zone.wall.size,
     microns: zone.microns(),
     grams: zone.grams,
-    modulus: zone.stiffness.modulus,
-    stretching: zone.stiffness.stretching,
-    bending: zone.stiffness.bending,
-    twisting: zone.stiffness.twisting,
+    modulus: zone.lowest().modulus,
+    stretching: zone.lowest().stretching,
+    bending: zone.lowest().bending,
+    twisting: zone.lowest().twisting,
     balance: zone.balance,
+    at_start: zone.at_start,
+    at_end: zone.at_end,
   }
 }
 
@@ -69,6 +74,10 @@ pub view ZoneTable(report: Report) {
     <p class="footnote">
       "The modulus is the wall's, lengthwise. EA is the tube's stiffness in a lengthwise pull, EI in "
       "bending, and GJ in twisting. All are estimates, from laminate theory and your materials."
+      if report.mandrel.is_tapered() {
+        " Where a zone tapers, they're given at its start and then at its end, and the strip has the "
+        "lower EA."
+      }
     </p>
   </section>
 }
@@ -81,11 +90,16 @@ view Cell(row: Row, field: Text) {
     "microns" => "{Millimeters.units(row.microns)} mm"
     "grams" => "{row.grams.to_fixed(1)} g"
     "modulus" => "{row.modulus.to_fixed(1)} GPa"
-    "stretching" => "{(row.stretching / 1000.0).to_fixed(2)} MN"
-    "bending" => "{row.bending.to_fixed(0)} N·m²"
-    "twisting" => "{row.twisting.to_fixed(0)} N·m²"
+    "stretching" => "{at_ends(row, it => (it.stretching / 1000.0).to_fixed(2))} MN"
+    "bending" => "{at_ends(row, it => it.bending.to_fixed(0))} N·m²"
+    "twisting" => "{at_ends(row, it => it.twisting.to_fixed(0))} N·m²"
     else => <span class="status {tone(row.balance)}">{words.balance(row.balance)}</span>
   }
+}
+
+fn at_ends(row: Row, figure: fn(Stiffness) -> Text) -> Text {
+  start = figure(row.at_start)
+  if row.at_end is some(end) { "{start} → {figure(end)}" } else { start }
 }
 
 table tone(balance: Balance) -> Literal {

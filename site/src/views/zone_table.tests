@@ -1,5 +1,7 @@
 import test_tabs { BrowserTab, css }
-import ../helpers { open_with }
+import ../helpers { findings_of, open_on, open_with, summary_of }
+import ../rules/helpers as rules
+import ../rules/tube { Tube }
 
 with test_tabs
 
@@ -62,4 +64,41 @@ test "only a balanced zone is green and ticked" {
 
   tick = "path[d='M20 6 9 17l-5-5']"
   expect tab.count(css(".verdict {tick}")) == 1 and tab.count(css(".verdict.balanced {tick}")) == 1
+}
+
+fn column(tab: BrowserTab, number: Int) -> List<Text> {
+  tab.texts(css(".zones tbody td:nth-child({number})"))
+}
+
+test "a tapered zone has its stiffness at each end, and the strip has the lower" {
+  tab = open_on(rules.stay, "0x8")
+  expect row(tab, "A")[5..].join(" | ")
+    == "50.2 g | 130.0 GPa | 12.66 → 6.94 MN | 1522 → 252 N·m² | 105 → 17 N·m²"
+  expect tab.texts(css(".zone .figure")).last() == "6.9"
+  expect summary_of(tab) == ["50.2 g", "8", "1 mm", "23.8 kN/mm", "1 of 1"]
+
+  // That's less than a straight tube of its mean diameter has.
+  helpers.store_tube(tab, Tube { ..rules.stay, mandrel: 23, end_diameter: none }, "0x8")
+  expect summary_of(tab)[3] == "24.5 kN/mm"
+}
+
+test "each zone is weighed at its own diameters" {
+  tab = open_on(rules.stay, "0/90x2 @100..200/TW 0")
+  expect column(tab, 6) == ["4.7 g", "7.5 g", "6.7 g"] and summary_of(tab)[0] == "19.0 g"
+}
+
+test "a zone whose diameter doesn't change has one figure, and a widening one its start first" {
+  tab = open_on(rules.head_tube, "0/90 @0..40/0 @80..end")
+  expect column(tab, 3) == ["0–40 mm", "40–80 mm", "80–160 mm"] and summary_of(tab)[0] == "7.1 g"
+  expect column(tab, 8) == ["1.88 MN", "1.74 → 2.00 MN", "4.01 → 4.52 MN"]
+  expect tab.texts(css(".zone > :nth-child(4)")) == ["1.9", "1.7", "4.0"]
+  tab.click("EA")
+  expect column(tab, 1) == ["B", "A", "C"]
+}
+
+test "a bend starts no zone, and isn't a ply's ending" {
+  tab = open_on(rules.head_tube, "0/90x2 @0..40")
+  expect findings_of(tab) == ["Every zone is balanced, and no edge is crowded."]
+  tab.type("Layup code", "0x4")
+  expect summary_of(tab) == ["16.1 g", "4", "0.5 mm", "49.9 kN/mm", "1 of 1"]
 }
