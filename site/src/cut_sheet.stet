@@ -31,7 +31,7 @@ pub fn rows(cuts: [Cut]) -> List<Row> {
     from: cut.ply.extent.from,
     to: cut.ply.extent.to,
     length: cut.ply.extent.length(),
-    width: Tenths.units(cut.width),
+    width: Tenths.units(cut.greatest()),
   })
 }
 
@@ -42,20 +42,16 @@ spec fn is_row_for(row: Row, cut: Cut) -> Bool {
     and row.from == cut.ply.extent.from
     and row.to == cut.ply.extent.to
     and row.length == row.to - row.from
-    and row.width.units == cut.width
+    and row.width.units == cut.greatest()
 }
 
 pub fn usage(cuts: [Cut]) -> List<Usage> {
   var totals = Map<Text, Usage>()
-  for row in rows(cuts) {
-    edit total = totals.get_or_insert(row.material, Usage {
-      material: row.material,
-      pieces: 0,
-      square_meters: 0.0,
-    })
-
+  for cut in cuts {
+    material = cut.ply.material.code
+    edit total = totals.get_or_insert(material, Usage { material, pieces: 0, square_meters: 0.0 })
     total.pieces += 1
-    total.square_meters += F64(row.length * row.width.units) / 10_000_000.0
+    total.square_meters += cut.square_meters()
   }
 
   totals.values()
@@ -103,5 +99,5 @@ spec fn are_cells_for(cells: [Text], cut: Cut) -> Bool {
     and cells[3] == "{from}"
     and cells[4] == "{to}"
     and cells[5] == "{to - from}"
-    and cells[6] == "{Tenths.units(cut.width)}"
+    and cells[6] == "{Tenths.units(cut.greatest())}"
 }

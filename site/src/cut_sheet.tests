@@ -21,7 +21,7 @@ test "the download reads back as the pieces, with nothing added to a cell" (
   code = code_from(sketches)
   expect downloaded(code) == report_for(code).cuts.map(cut => {
     (from, to) = (cut.ply.extent.from, cut.ply.extent.to)
-    width = "{cut.width / 10}.{cut.width % 10}"
+    width = "{cut.greatest() / 10}.{cut.greatest() % 10}"
     "{cut.number} {cut.ply.material.code} {cut.ply.angle} {from} {to} {to - from} {width}"
   })
 }
@@ -32,7 +32,7 @@ test "each piece counts toward its own material, once" (sketches: List<Sketch>) 
   expect totals.sum(total => total.pieces) == cuts.size
   for total in totals {
     own = cuts.filter(cut => cut.ply.material.code == total.material)
-    square_millimeters = own.sum(cut => F64(cut.ply.extent.length()) * F64(cut.width) / 10.0)
+    square_millimeters = own.sum(cut => F64(cut.ply.extent.length()) * F64(cut.greatest()) / 10.0)
     expect total.pieces == own.size
     expect total.square_meters.is_near(square_millimeters / 1e6, 1e-9)
   }

@@ -173,7 +173,7 @@ fn pieces_for_fields(tab: BrowserTab) -> List<Text>? {
   }
 
   rules.report_for(code, tube: shown).cuts
-    .map(cut => "{cut.ply.extent.length()} × {cut.width / 10}.{cut.width % 10}")
+    .map(cut => "{cut.ply.extent.length()} × {cut.greatest() / 10}.{cut.greatest() % 10}")
 }
 
 fn take_a_step(tab: BrowserTab, edit dice: random.Rng) {

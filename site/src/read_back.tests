@@ -56,7 +56,7 @@ test "the list and its download have every piece of the report" {
   expect cuts.size == 40 and listed.size == 40 and downloaded.size == 40
   for i, cut in cuts {
     (from, to, fiber) = (cut.ply.extent.from, cut.ply.extent.to, cut.ply.material)
-    width = "{cut.width / 10}.{cut.width % 10}"
+    width = "{cut.greatest() / 10}.{cut.greatest() % 10}"
     expect listed[i]
       == "{i + 1} | {angle_of(cut.ply)} | {fiber.code} {fiber.name} | {from}–{to} mm | {to - from} mm | {width} mm"
     expect downloaded[i].join(" ")

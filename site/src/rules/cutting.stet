@@ -1,23 +1,51 @@
 // The cutting list says how large a piece to cut for each ply.
+import ./mandrel { Mandrel }
 import ./ply { Ply }
-import ./tube { Tube }
+import ./tube { Gap }
 import ./zones
 
-// Widths are in tenths of a millimeter. Plies are numbered from 1, at the mandrel.
-pub data Cut { number: Int, ply: Ply, width: Int }
+// A width in tenths of a millimeter, `at` millimeters from the piece's own start.
+pub data Width { at: Int, tenths: Int }
 
-pub fn list(plies: [Ply], tube: Tube) -> List<Cut> {
+// Plies are numbered from 1, at the mandrel. A piece is cut straight from each width to the next.
+pub data Cut { number: Int, ply: Ply, widths: List<Width> }
+
+pub fn list(plies: [Ply], shape: Mandrel, overlap: Gap) -> List<Cut> {
   claim lists_once(result, plies)
-  claim are_wide_enough(result, plies, tube)
-  claim waste_nothing(result, plies, tube)
+  claim every cut in result { is_marked_out(cut, shape) }
+  claim are_wide_enough(result, plies, shape, overlap)
+  claim waste_nothing(result, plies, shape, overlap)
 
   var cuts = List<Cut>()
   for i, ply in plies {
     under = microns_at(plies[..i], thickest_place(plies[..i], ply))
-    cuts.push(Cut { number: i + 1, ply, width: width_over(under, ply, tube) })
+    widths = shape.stations(ply.extent).map(place => Width {
+      at: place - ply.extent.from,
+      tenths: width_over(under, ply, place, shape, overlap),
+    })
+
+    cuts.push(Cut { number: i + 1, ply, widths })
   }
 
   cuts
+}
+
+// In tenths of a millimeter. On a straight mandrel, the piece is this wide all along.
+pub fn Cut.greatest(self) -> Int {
+  claim every width in @widths { width.tenths <= result }
+  claim any width in @widths { width.tenths == result }
+
+  @widths.map(width => width.tenths).max() else panic("a piece has a width")
+}
+
+pub fn Cut.square_meters(self) -> F64 {
+  var doubled = 0
+  for i in 1..@widths.size {
+    (start, end) = (@widths[i - 1], @widths[i])
+    doubled += (end.at - start.at) * (start.tenths + end.tenths)
+  }
+
+  F64(doubled) / 20_000_000.0
 }
 
 // Every ply is listed once, in the order that it's laid.
@@ -25,53 +53,101 @@ pub spec fn lists_once(cuts: [Cut], plies: [Ply]) -> Bool {
   cuts.size == plies.size and every i, cut in cuts { cut.number == i + 1 and cut.ply == plies[i] }
 }
 
-// No piece is too narrow to close, with its whole overlap, anywhere along its length.
-pub spec fn are_wide_enough(cuts: [Cut], plies: [Ply], tube: Tube) -> Bool {
+// It has a width at each of its ends and at each bend between them, in order, and nowhere else.
+pub spec fn is_marked_out(cut: Cut, shape: Mandrel) -> Bool {
+  (start, count) = (cut.ply.extent.from, cut.widths.size)
+  2 <= count <= 4
+    and cut.widths[0].at == 0
+    and cut.widths[count - 1].at == cut.ply.extent.to - start
+    and every i in 1..count {
+      (from, to) = (start + cut.widths[i - 1].at, start + cut.widths[i].at)
+      from < to
+        and not (from < shape.taper.from < to or from < shape.taper.to < to)
+        and (i == count - 1 or to == shape.taper.from or to == shape.taper.to)
+    }
+}
+
+// At its own place on the mandrel, each width closes over any wall that's beneath the piece.
+pub spec fn are_wide_enough(cuts: [Cut], plies: [Ply], shape: Mandrel, overlap: Int) -> Bool {
   cuts.size == plies.size and every i, cut in cuts {
-    every at in cut.ply.extent.from..cut.ply.extent.to {
-      closes(cut.width, cut.ply, plies[..i], at, tube)
+    every width in cut.widths {
+      every at in cut.ply.extent.from..cut.ply.extent.to {
+        wall = added_at(at, cut.ply, plies[..i])
+        closes(width.tenths, cut.ply.extent.from + width.at, wall, shape, overlap)
+      }
     }
   }
 }
 
-// Nor is one a tenth of a millimeter wider than it has to be.
-pub spec fn waste_nothing(cuts: [Cut], plies: [Ply], tube: Tube) -> Bool {
+// Nor is one a tenth of a millimeter wider than it has to be for that.
+pub spec fn waste_nothing(cuts: [Cut], plies: [Ply], shape: Mandrel, overlap: Int) -> Bool {
   cuts.size == plies.size and every i, cut in cuts {
-    any at in cut.ply.extent.from..cut.ply.extent.to {
-      not closes(cut.width - 1, cut.ply, plies[..i], at, tube)
+    every width in cut.widths {
+      any at in cut.ply.extent.from..cut.ply.extent.to {
+        wall = added_at(at, cut.ply, plies[..i])
+        not closes(width.tenths - 1, cut.ply.extent.from + width.at, wall, shape, overlap)
+      }
     }
   }
 }
 
-// Widths grow as the wall thickens: no piece is narrower than one that it wholly covers.
-pub proof fn widths_grow(cuts: [Cut], plies: [Ply], tube: Tube, inner: Size, outer: Size) {
+// Widths grow as the wall thickens: where the mandrel is no smaller, no piece is narrower than one
+// that it wholly covers. On a straight mandrel, that's everywhere.
+pub proof fn widths_grow(
+  cuts: [Cut],
+  plies: [Ply],
+  shape: Mandrel,
+  overlap: Int,
+  inner: Size,
+  outer: Size,
+) {
   require lists_once(cuts, plies) and inner < outer < cuts.size
-  require are_wide_enough(cuts, plies, tube) and waste_nothing(cuts, plies, tube)
+  require are_wide_enough(cuts, plies, shape, overlap)
+  require waste_nothing(cuts, plies, shape, overlap)
   require plies[outer].extent.from <= plies[inner].extent.from
   require plies[inner].extent.to <= plies[outer].extent.to
-  claim cuts[inner].width <= cuts[outer].width
+  claim every below in cuts[inner].widths {
+    every above in cuts[outer].widths {
+      if bore(plies[inner].extent.from + below.at, shape)
+          <= bore(plies[outer].extent.from + above.at, shape) {
+        below.tenths <= above.tenths
+      }
+    }
+  }
 }
 
-// Whether a piece goes round the middle of its own thickness, and has its overlap left. This takes
-// pi as 355/113, which is over by less than a millionth.
-spec fn closes(width: Int, ply: Ply, beneath: [Ply], at: Int, tube: Tube) -> Bool {
+// Whether a width goes round the mandrel at `place`, with `wall` microns added to its diameter, and
+// has its overlap left. This takes pi as 355/113, which is over by less than a millionth.
+spec fn closes(tenths: Int, place: Int, wall: Int, shape: Mandrel, overlap: Int) -> Bool {
+  run = shape.taper.to - shape.taper.from
+  spare_microns = tenths * 100 - overlap * 1000
+  spare_microns * 113 * run >= (bore(place, shape) + wall * run) * 355
+}
+
+// The mandrel's diameter in microns, times the length of its taper.
+spec fn bore(place: Int, shape: Mandrel) -> Int {
+  (from, to) = (shape.taper.from, shape.taper.to)
+  if place <= from { return shape.first.units * (to - from) }
+  if place >= to { return shape.last.units * (to - from) }
+  shape.first.units * (to - place) + shape.last.units * (place - from)
+}
+
+// What the wall adds to the diameter, out to the middle of the ply's own thickness, in the
+// millimeter that starts at `at`.
+spec fn added_at(at: Int, ply: Ply, beneath: [Ply]) -> Int {
   under = beneath.sum(inner => {
     if inner.extent.from <= at < inner.extent.to { inner.material.thickness.units } else { 0 }
   })
 
-  spare_microns = width * 100 - tube.overlap * 1000
-  diameter = tube.mandrel.units + 2 * under + ply.material.thickness.units
-  spare_microns * 113 >= diameter * 355
+  2 * under + ply.material.thickness.units
 }
 
-// The width that a ply needs where there are `under` microns of wall beneath it.
-fn width_over(under: Int, ply: Ply, tube: Tube) -> Int {
-  (wrap_diameter(under, ply, tube) * 355).ceil_div(113 * 100) + tube.overlap * 10
-}
-
-// In microns, at the middle of the ply's thickness, which is neither stretched nor squeezed.
-fn wrap_diameter(under: Int, ply: Ply, tube: Tube) -> Int {
-  tube.mandrel.units + 2 * under + ply.microns()
+// The width that a ply needs at `place`, over `under` microns of wall. It's wrapped at the middle
+// of its thickness, which is neither stretched nor squeezed.
+fn width_over(under: Int, ply: Ply, place: Int, shape: Mandrel, overlap: Gap) -> Int {
+  scale = shape.taper.length()
+  diameter = shape.scaled_diameter(place) + (2 * under + ply.microns()) * scale
+  (diameter * 355).ceil_div(113 * 100 * scale) + overlap * 10
 }
 
 // How thick these plies are together, in the millimeter that starts at `at`.

@@ -1,6 +1,15 @@
-import ./helpers { Sketch, plies_from, plies_of, test_tube }
+import math
+import ./helpers {
+  Sketch, TaperSketch, diameter_at, head_tube, plies_from, plies_of, report_for, stay, tapered,
+  test_tube,
+}
+import ./tube { Diameter, Tube }
 
-fn widths(code: Str) -> List<Int> { list(plies_of(code), test_tube).map(cut => cut.width) }
+fn cuts_on(tube: Tube, plies: [Ply]) -> List<Cut> { list(plies, mandrel.of(tube), tube.overlap) }
+
+fn widths(code: Str) -> List<Int> {
+  cuts_on(test_tube, plies_of(code)).map(cut => cut.greatest())
+}
 
 // On a 30 mm mandrel, plies of 0.125 mm are wrapped at 30.125, 30.375 and 30.625 mm. Times pi,
 // those are 94.64, 95.43 and 96.21 mm, to which the overlap adds 5.
@@ -15,11 +24,76 @@ test "a ply is cut for the thickest place that it passes over" {
 }
 
 test "a ply is always wider than one that it wholly covers" (sketches: List<Sketch>) {
-  cuts = list(plies_from(sketches), test_tube)
+  cuts = cuts_on(test_tube, plies_from(sketches))
   for i, outer in cuts {
     for inner in cuts[..i] {
       (a, b) = (inner.ply.extent, outer.ply.extent)
-      if b.from <= a.from and a.to <= b.to { expect outer.width > inner.width }
+      if b.from <= a.from and a.to <= b.to { expect outer.greatest() > inner.greatest() }
     }
+  }
+}
+
+// Each piece's widths, as in "997@0 557@400".
+fn marks(tube: Tube, code: Str) -> List<Text> {
+  report_for(code, tube: tube).cuts
+    .map(cut => cut.widths.map(width => "{width.tenths}@{width.at}").join(" "))
+}
+
+test "a piece on a taper has a width at each end, over the thickest wall anywhere beneath it" {
+  eight = marks(stay, "0x8")
+  expect eight[0] == "997@0 557@400" and eight[7] == "1052@0 612@400"
+  expect marks(stay, "0/90x2 @100..200/TW 0")[1..]
+    == ["895@0 785@100", "903@0 793@100", "1023@0 583@400"]
+}
+
+test "it has one at each bend that's strictly inside it, measured from its own start" {
+  expect marks(head_tube, "0/90 @0..40/0 @80..end")
+    == ["1123@0 1123@40 1437@120 1437@160", "1130@0 1130@40", "1288@0 1445@40 1445@80"]
+  expect marks(Tube { ..head_tube, taper_to: 90 }, "0") == ["1123@0 1123@40 1437@90 1437@160"]
+}
+
+// One wrap of 94.7 mm goes round 30,143.944 microns. At 1 mm along, these plies are wrapped at
+// 30,143.94 and 30,143.95.
+test "a diameter isn't rounded to the micron" {
+  slight = Tube { ..test_tube, mandrel: 30.018, taper_to: 100 }
+  expect marks(Tube { ..slight, end_diameter: 30.112 }, "0 @1..2")[0].starts_with("997@0")
+  expect marks(Tube { ..slight, end_diameter: 30.113 }, "0 @1..2")[0].starts_with("998@0")
+}
+
+// How wide a piece is `along` millimeters from its start, once it's been cut from width to width.
+fn as_cut(cut: Cut, along: F64) -> F64 {
+  next = cut.widths.find_where(width => F64(width.at) > along) else cut.widths.size - 1
+  (start, end) = (cut.widths[next - 1], cut.widths[next])
+  share = (along - F64(start.at)) / F64(end.at - start.at)
+  (F64(start.tenths) * (1.0 - share) + F64(end.tenths) * share) / 10.0
+}
+
+test "cut straight between its widths, a piece closes all along, and no width is too large" (
+  sketches: List<Sketch>,
+  first: Diameter,
+  taper: TaperSketch,
+) {
+  tube = tapered(Tube { ..test_tube, mandrel: first }, taper)
+  var walls = List.filled(tube.length, 0.0)
+  for cut in cuts_on(tube, plies_from(sketches)) {
+    (from, to, depth) = (cut.ply.extent.from, cut.ply.extent.to, F64(cut.ply.microns()) / 1000.0)
+    thickest = walls[from..to].max() else panic("a ply has a length")
+    for width in cut.widths {
+      wrap = 355.0 / 113.0 * (diameter_at(F64(from + width.at), tube) + 2.0 * thickest + depth)
+      expect wrap + 5.0 - 1e-9 < F64(width.tenths) / 10.0 < wrap + 5.1
+    }
+
+    var area = 0.0
+    for at in from..to {
+      for place in [F64(at), F64(at) + 0.5, F64(at) + 1.0] {
+        wrap = math.pi * (diameter_at(place, tube) + 2.0 * walls[at] + depth)
+        expect as_cut(cut, place - F64(from)) >= wrap + 5.0
+      }
+
+      area += as_cut(cut, F64(at - from) + 0.5) / 1e6
+      walls[at] += depth
+    }
+
+    expect cut.square_meters().is_near(area, 1e-9)
   }
 }

@@ -26,7 +26,7 @@ test "each zone is judged by itself" {
 test "the longest and widest tube is reported to its far end, with its whole overlap" {
   largest = Tube { ..test_tube, length: 3000, mandrel: 300, overlap: 100 }
   report = report_for("0/0x3 @2999..end", tube: largest)
-  expect report.cuts.map(cut => cut.width) == [10_429, 10_437, 10_445, 10_453]
+  expect report.cuts.map(cut => cut.greatest()) == [10_429, 10_437, 10_445, 10_453]
   expect report.zones.map(zone => zone.extent.to) == [2999, 3000]
   expect report.crowded == [Place { from: 2999, to: 2999 }]
 }

@@ -27,7 +27,7 @@ view Description(cut: Cut) {
     <span class="swatch fiber-{shapes.direction(cut.ply).name}"></span>
     <strong>"Ply {cut.number}: {words.kind(cut.ply)}"</strong>
     <span class="muted">
-      " at {words.extent(cut.ply.extent)} mm, cut {cut.ply.extent.length()} × {Tenths.units(cut.width)} mm"
+      " at {words.extent(cut.ply.extent)} mm, cut {cut.ply.extent.length()} × {Tenths.units(cut.greatest())} mm"
     </span>
   </p>
 }
