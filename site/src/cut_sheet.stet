@@ -1,7 +1,8 @@
 // The cutting list as it's shown and downloaded.
 import csv
 import fields
-import ./rules/cutting { Cut }
+import ./rules/cutting { Cut, Width }
+import ./rules/report { Report }
 
 pub type Tenths = Decimal(1)
 
@@ -12,7 +13,9 @@ pub data Row {
   from: Int,
   to: Int,
   length: Int,
+  // This is the greatest of its widths, which the list is sorted by.
   width: Tenths,
+  widths: List<Width>,
 }
 
 pub Row is fields.Fields
@@ -32,6 +35,7 @@ pub fn rows(cuts: [Cut]) -> List<Row> {
     to: cut.ply.extent.to,
     length: cut.ply.extent.length(),
     width: Tenths.units(cut.greatest()),
+    widths: cut.widths,
   })
 }
 
@@ -43,6 +47,7 @@ spec fn is_row_for(row: Row, cut: Cut) -> Bool {
     and row.to == cut.ply.extent.to
     and row.length == row.to - row.from
     and row.width.units == cut.greatest()
+    and row.widths == cut.widths
 }
 
 pub fn usage(cuts: [Cut]) -> List<Usage> {
@@ -57,47 +62,74 @@ pub fn usage(cuts: [Cut]) -> List<Usage> {
   totals.values()
 }
 
-const headings: List<Text> = [
+const straight_headings: List<Text> = [
   "Ply", "Material", "Angle", "From mm", "To mm", "Length mm", "Width mm",
 ]
 
-pub fn as_csv(cuts: [Cut]) -> Text {
+const tapered_headings: List<Text> = [
+  "Ply", "Material", "Angle", "From mm", "To mm", "Length mm", "At 1 mm", "Width 1 mm", "At 2 mm",
+  "Width 2 mm", "At 3 mm", "Width 3 mm", "At 4 mm", "Width 4 mm",
+]
+
+pub fn as_csv(report: Report) -> Text {
+  spec is_straight = report.mandrel.first == report.mandrel.last
+
   // The writer is given the headings, and then each piece once, in order.
-  claim csv.Writer.write_row.calls.size == cuts.size + 1
+  claim csv.Writer.write_row.calls.size == report.cuts.size + 1
   claim before csv.Writer.write_row(_, cells) {
     written = csv.Writer.write_row.calls.size
     if written == 0 {
-      cells == headings
+      cells == if is_straight { straight_headings } else { tapered_headings }
     } else {
-      cuts.get(written - 1) is some(cut) and are_cells_for(cells, cut)
+      report.cuts.get(written - 1) is some(cut) and are_cells_for(cells, cut, is_straight)
     }
   }
 
   var sheet = csv.Writer.for_people(',')
-  sheet.write_row(headings)
-  for row in rows(cuts) {
-    sheet.write_row([
-      "{row.number}",
-      row.material,
-      "{row.angle}",
-      "{row.from}",
-      "{row.to}",
-      "{row.length}",
-      "{row.width}",
-    ])
-  }
-
+  is_tapered = report.mandrel.is_tapered()
+  sheet.write_row(if is_tapered { tapered_headings } else { straight_headings })
+  for row in rows(report.cuts) { sheet.write_row(cells_for(row, is_tapered)) }
   sheet.take_text()
 }
 
-spec fn are_cells_for(cells: [Text], cut: Cut) -> Bool {
+fn cells_for(row: Row, is_tapered: Bool) -> List<Text> {
+  var cells: List<Text> = [
+    "{row.number}",
+    row.material,
+    "{row.angle}",
+    "{row.from}",
+    "{row.to}",
+    "{row.length}",
+  ]
+  if not is_tapered { return cells + ["{row.width}"] }
+  for width in row.widths {
+    cells.push("{width.at}")
+    cells.push("{Tenths.units(width.tenths)}")
+  }
+
+  cells.grow_by(tapered_headings.size - cells.size, "")
+  cells
+}
+
+spec fn are_cells_for(cells: [Text], cut: Cut, is_straight: Bool) -> Bool {
   (from, to) = (cut.ply.extent.from, cut.ply.extent.to)
-  cells.size == 7
+  cells.size == (if is_straight { 7 } else { 14 })
     and cells[0] == "{cut.number}"
     and cells[1] == cut.ply.material.code
     and cells[2] == "{cut.ply.angle}"
     and cells[3] == "{from}"
     and cells[4] == "{to}"
     and cells[5] == "{to - from}"
-    and cells[6] == "{Tenths.units(cut.greatest())}"
+    and if is_straight {
+      cells[6] == "{Tenths.units(cut.greatest())}"
+    } else {
+      cut.widths.size <= 4 and every pair in 0..4 {
+        if cut.widths.get(pair) is some(width) {
+          cells[6 + 2 * pair] == "{width.at}"
+            and cells[7 + 2 * pair] == "{Tenths.units(width.tenths)}"
+        } else {
+          cells[6 + 2 * pair] == "" and cells[7 + 2 * pair] == ""
+        }
+      }
+    }
 }

@@ -1,8 +1,9 @@
-import ./rules/helpers { Sketch, code_from, report_for }
+import ./rules/helpers { Sketch, code_from, head_tube, report_for, stay, test_tube }
+import ./rules/tube { Tube }
 
 // The sheet as a spreadsheet reads it, without its headings.
 fn downloaded(code: Str) -> List<Text> {
-  csv.rows(as_csv(report_for(code).cuts), ',')[1..].map(cells => cells.join(" "))
+  csv.rows(as_csv(report_for(code)), ',')[1..].map(cells => cells.join(" "))
 }
 
 test "a hoop ply is downloaded as 90°, and a slanted one with its sign" {
@@ -36,4 +37,34 @@ test "each piece counts toward its own material, once" (sketches: List<Sketch>) 
     expect total.pieces == own.size
     expect total.square_meters.is_near(square_millimeters / 1e6, 1e-9)
   }
+}
+
+fn lines_for(tube: Tube, code: Str) -> List<Text> {
+  as_csv(report_for(code, tube: tube)).lines().map(line => Text(line))
+}
+
+test "a tapered tube's sheet has four pairs of columns, with the unused ones empty" {
+  expect lines_for(head_tube, "0/90 @0..40/0 @80..end") == [
+    "Ply,Material,Angle,From mm,To mm,Length mm,At 1 mm,Width 1 mm,At 2 mm,Width 2 mm,At 3 mm,Width 3 mm,At 4 mm,Width 4 mm",
+    "1,SM,0,0,160,160,0,112.3,40,112.3,120,143.7,160,143.7",
+    "2,SM,90,0,40,40,0,113.0,40,113.0,,,,",
+    "3,SM,0,80,160,80,0,128.8,40,144.5,80,144.5,,",
+  ]
+}
+
+test "an end diameter that equals the first leaves the sheet as it was" {
+  straight = Tube { ..test_tube, length: 620, mandrel: 42 }
+  for tube in [straight, Tube { ..straight, end_diameter: 42, taper_from: 500, taper_to: 100 }] {
+    expect lines_for(tube, "0/90") == [
+      "Ply,Material,Angle,From mm,To mm,Length mm,Width mm",
+      "1,SM,0,0,620,620,137.4",
+      "2,SM,90,0,620,620,138.2",
+    ]
+  }
+}
+
+// The head tube's piece is 40 mm at 112.3, 80 mm at a mean of 128 and 40 mm at 143.7.
+test "a material's total is the area of its shapes" {
+  expect usage(report_for("0x8", tube: stay).cuts)[0].square_meters.to_fixed(3) == "0.257"
+  expect usage(report_for("0", tube: head_tube).cuts)[0].square_meters.is_near(0.02048, 1e-12)
 }

@@ -1,4 +1,5 @@
 // The cutting list says how large a piece to cut for each ply.
+import fields
 import ./mandrel { Mandrel }
 import ./ply { Ply }
 import ./tube { Gap }
@@ -6,6 +7,8 @@ import ./zones
 
 // A width in tenths of a millimeter, `at` millimeters from the piece's own start.
 pub data Width { at: Int, tenths: Int }
+
+pub Width is fields.Fields
 
 // Plies are numbered from 1, at the mandrel. A piece is cut straight from each width to the next.
 pub data Cut { number: Int, ply: Ply, widths: List<Width> }

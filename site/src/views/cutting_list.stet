@@ -107,7 +107,7 @@ fn print() {
 fn download() {
   tube_settings.submit_all()
 
-  // The size that has just been saved may have left a patch off the tube.
+  // The size that has just been saved may have left a patch or the taper off the tube.
   report = workshop.current else return
-  Files.download(File([cut_sheet.as_csv(report.cuts)], "{report.tube.title()} cutting list.csv"))
+  Files.download(File([cut_sheet.as_csv(report)], "{report.tube.title()} cutting list.csv"))
 }
