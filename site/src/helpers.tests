@@ -42,6 +42,11 @@ pub fn cuts_in(tab: BrowserTab) -> List<Text> {
 
 pub fn widths_in(tab: BrowserTab) -> List<Text> { tab.texts(css(".cutting tbody td:last-child")) }
 
+// Each width of a tapered tube's piece, as in "112.3 mm at 40".
+pub fn widths_of(tab: BrowserTab, row: Int) -> List<Text> {
+  tab.texts(css(".cutting tbody tr:nth-child({row}) li"))
+}
+
 pub fn tubes_in(tab: BrowserTab) -> List<Text> { tab.texts(css("[role=tab]")) }
 
 pub fn pick_from_menu(tab: BrowserTab, item: Str) {

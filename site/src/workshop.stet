@@ -35,8 +35,8 @@ pub live problem: Problem? = if @outcome is :unreadable(found) { found } else { 
 // The report on the tube as it stands, if its code can be read and its taper fits.
 pub live current: Report? = if @outcome is :read(found) { found } else { none }
 
-// The report to take the layup's faults from. They're the same on any mandrel, so they're found on a
-// straight one while the taper doesn't fit.
+// The report to take the layup's faults from. They're the same on any mandrel, so they're found on
+// a straight one while the taper doesn't fit.
 pub live checked: Report? = if @outcome is :misfit(_) {
   straight = report.of(Tube { ..@tube, end_diameter: none }, @materials)
   if straight is :read(found) { found } else { none }

@@ -8,7 +8,17 @@
 @container (max-width: 32rem) {
   .unit { display: none }
   .unit-note { display: inline }
+
+  /* The other columns give way to a tapered piece's widths. */
+  .tapered .dial, .tapered :global(th:not([aria-sort$="ending"]) svg) { display: none }
+  .tapered :global(td:is(:nth-child(3), :nth-child(4))) { white-space: normal }
+  .tapered :global(td:nth-child(3)) { overflow-wrap: anywhere }
 }
+
+/* A piece's widths go one under another, so that four of them fit a phone. */
+.widths { margin: 0; padding: 0; list-style: none }
+.widths li { display: flex; column-gap: 0.4em; justify-content: end; margin: 0 }
+.at { min-width: 3.7em; text-align: start }
 
 .angle { display: inline-flex; gap: 0.5rem; align-items: center }
 
@@ -26,4 +36,5 @@
 
 @media print {
   header button { display: none }
+  .tapered :global(tr) { break-inside: avoid }
 }

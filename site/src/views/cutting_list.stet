@@ -2,8 +2,9 @@
 import browser
 import icons { Icon }
 import extra/data_table
-import ../cut_sheet { Row }
+import ../cut_sheet { Row, Tenths }
 import ../drawing/shapes
+import ../rules/cutting { Width }
 import ../rules/ply { Ply }
 import ../rules/report { Report }
 import ../selection
@@ -31,7 +32,7 @@ pub view CuttingList(report: Report) {
     on.query: @query = value,
   )
 
-  <section class="cutting">
+  <section class="cutting" class.tapered={report.mandrel.is_tapered()}>
     <header class="row">
       <h2>"Cutting list" <small class="unit-note">"mm"</small></h2>
       <button class="ghost small end" on.click={download()}>
@@ -49,7 +50,9 @@ pub view CuttingList(report: Report) {
       empty="There's nothing to cut yet."
     >
       view cell(row, field) {
-        if report.plies.get(row.number - 1) is some(ply) {
+        if field == "width" and report.mandrel.is_tapered() {
+          <Widths widths={row.widths}/>
+        } else if report.plies.get(row.number - 1) is some(ply) {
           <Cell row={row} ply={ply} field={field}/>
         }
       }
@@ -62,11 +65,37 @@ pub view CuttingList(report: Report) {
         </li>
       }
     </ul>
-    <p class="footnote">
-      "A width is one wrap at the thickest place under the ply, on the "
-      "{words.millimeters(report.tube.mandrel.units)} mm mandrel, with {report.tube.overlap} mm of overlap."
-    </p>
+    <Footnote report={report}/>
   </section>
+}
+
+view Footnote(report: Report) {
+  (shape, overlap) = (report.mandrel, report.tube.overlap)
+  (first, last) = (words.millimeters(shape.first.units), words.millimeters(shape.last.units))
+
+  <p class="footnote">
+    if shape.is_tapered() {
+      "Each width is at its distance in mm from the piece's own start. Center the widths on one line, "
+      "and cut straight from each to the next. A width is one wrap there, over the thickest wall under "
+      "the piece, with {overlap} mm of overlap. The mandrel tapers from ⌀{first} mm at "
+      "{shape.taper.from} mm to ⌀{last} mm at {shape.taper.to} mm along the tube."
+    } else {
+      "A width is one wrap at the thickest place under the ply, on the "
+      "{first} mm mandrel, with {overlap} mm of overlap."
+    }
+  </p>
+}
+
+view Widths(widths: [Width]) {
+  <ul class="widths">
+    for width in widths key width.at {
+      <li>
+        <strong><Millimeters figure="{Tenths.units(width.tenths)}"/></strong>
+        " "
+        <span class="at">"at {width.at}"</span>
+      </li>
+    }
+  </ul>
 }
 
 view Cell(row: Row, ply: Ply, field: Str) {

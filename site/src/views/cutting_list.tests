@@ -1,6 +1,8 @@
 import csv
-import test_tabs { BoundingBox, css }
-import ../helpers { cuts_in, found_in, open_with, picked_in }
+import test_tabs { BoundingBox, BrowserTab, css }
+import ../helpers { cuts_in, found_in, open_on, open_with, picked_in, widths_of }
+import ../rules/helpers as rules
+import ../rules/tube { Tube }
 
 with test_tabs
 
@@ -87,4 +89,85 @@ test "every direction is listed and downloaded as it's written" {
   tab.click("Download CSV")
   sheet = csv.rows(tab.downloads()[0].text(), ',')
   expect sheet.map(cells => cells[2]) == ["Angle", "0", "90", "90", "89", "-89", "1"]
+}
+
+test "a tapered tube's pieces have each width and its distance, on screen and on paper" {
+  tab = open_on(rules.head_tube, "0/90 @0..40/0 @80..end")
+  tab.set_printing(each(false, true))
+  expect [1, 2, 3].map(row => widths_of(tab, row).join(", ")) == [
+    "112.3 mm at 0, 112.3 mm at 40, 143.7 mm at 120, 143.7 mm at 160",
+    "113.0 mm at 0, 113.0 mm at 40",
+    "128.8 mm at 0, 144.5 mm at 40, 144.5 mm at 80",
+  ]
+  for words in [
+    "Center the widths on one line, and cut straight from each to the next.",
+    "with 5 mm of overlap. The mandrel tapers from ⌀34 mm at 40 mm to ⌀44 mm at 120 mm along the tube.",
+  ] {
+    expect tab.has_text(css(".cutting .footnote"), words)
+  }
+}
+
+test "the stay's total is the area of its shapes" {
+  tab = open_on(rules.stay, "0x8")
+  expect widths_of(tab, 8) == ["105.2 mm at 0", "61.2 mm at 400"]
+  expect tab.texts(css(".usage li")) == ["SM 8 pieces, 0.257 m²"]
+}
+
+// On one tube or both, their first, last, least and mean widths would each give another order.
+test "sorting by width goes by each piece's greatest" {
+  for (tube, code) in [
+    (rules.stay, "0/0 @100..110/0 @50..300"),
+    (rules.head_tube, "0/0 @80..90/0 @50..110"),
+  ] {
+    tab = open_on(tube, code)
+    tab.click("Width")
+    expect tab.texts(css(".cutting tbody button")) == ["2", "3", "1"]
+  }
+}
+
+fn shows_every_width(tab: BrowserTab, count: Int, page_width: F64) -> Bool {
+  widths = tab.bounding_boxes(css(".widths li > *"))
+  boxes = tab.bounding_boxes(css(":has(.cutting), .cutting, .cutting :has(tr td)"))
+  widths.size == 2 * count
+    and widths.all(width => width.x + width.width <= page_width)
+    and boxes.all(box => widths.all(width => is_inside(width, box)))
+}
+
+test "no width of the largest tapered layup is cut off, on a phone or on paper" {
+  set_time_limit(120s)
+  tab = open_on(rules.head_tube, "[0/90]50s")
+  tab.resize(390, 800)
+  expect tab.texts(css(".cutting tbody button")) == List.filled_by(200, i => "{i + 1}")
+  expect widths_of(tab, 200) == ["268.6 at 0", "268.6 at 40", "300.0 at 120", "300.0 at 160"]
+  expect shows_every_width(tab, 800, 390.0)
+
+  tab.resize(718, 1047)
+  tab.set_printing(true)
+  expect shows_every_width(tab, 800, 718.0)
+}
+
+test "nor are the longest figures, beside the longest material code" {
+  set_time_limit(120s)
+  largest = Tube {
+    ..rules.test_tube,
+    length: 3000,
+    mandrel: 299.999,
+    end_diameter: 280,
+    taper_from: 2100,
+    taper_to: 2900,
+    overlap: 100,
+  }
+
+  tab = open_on(largest, "")
+  tab.click("Add material")
+  tab.type("Code", "WMWMWMWM")
+  tab.click("Save")
+  tab.type("Layup code", "[WMWMWMWM -45]100 @1000..end")
+  tab.resize(390, 800)
+  tab.click("Length")
+  expect shows_every_width(tab, 400, 390.0)
+
+  tab.resize(718, 1047)
+  tab.set_printing(true)
+  expect shows_every_width(tab, 400, 718.0)
 }

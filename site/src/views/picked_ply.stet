@@ -11,10 +11,10 @@ import ../workshop
 // This many characters are shown on each side of the ply's own code.
 const context = 14
 
-pub view PickedPly() {
-  <div class="picked-ply" aria-live="polite">
+pub view PickedPly(is_tapered: Bool) {
+  <div class="picked-ply" class.tapered={is_tapered} aria-live="polite">
     if selection.cut is some(cut) {
-      <Description cut={cut}/>
+      <Description cut={cut} is_tapered={is_tapered}/>
       <Source cut={cut}/>
     } else {
       <p class="muted">"Click a ply to find its code, or a zone to peel it back."</p>
@@ -22,13 +22,22 @@ pub view PickedPly() {
   </div>
 }
 
-view Description(cut: Cut) {
+view Description(cut: Cut, is_tapered: Bool) {
+  size = if is_tapered { "mm long" } else { "× {Tenths.units(cut.greatest())} mm" }
+
   <p>
     <span class="swatch fiber-{shapes.direction(cut.ply).name}"></span>
     <strong>"Ply {cut.number}: {words.kind(cut.ply)}"</strong>
     <span class="muted">
-      " at {words.extent(cut.ply.extent)} mm, cut {cut.ply.extent.length()} × {Tenths.units(cut.greatest())} mm"
+      " at {words.extent(cut.ply.extent)} mm, cut {cut.ply.extent.length()} {size}"
     </span>
+    if is_tapered {
+      <span class="muted widths">
+        for width in cut.widths key width.at {
+          <span>" {Tenths.units(width.tenths)} mm at {width.at}"</span>
+        }
+      </span>
+    }
   </p>
 }
 

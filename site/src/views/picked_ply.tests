@@ -1,5 +1,6 @@
 import test_tabs { css }
-import ../helpers { open_with }
+import ../helpers { open_on, open_with }
+import ../rules/helpers as rules
 
 with test_tabs
 
@@ -20,4 +21,15 @@ test "its button puts the caret just after its code" {
   expect tab.is_focused("Layup code")
   tab.press("s")
   expect tab.value("Layup code") == "±45\n30s/90"
+}
+
+test "a tapered piece is described with all its widths, and picking it doesn't move the section" {
+  tab = open_on(rules.head_tube, "0/0 @30..end")
+  tab.resize(each(1280, 800, 390), 800)
+  height = tab.bounding_box(css(".picked-ply")).height
+  tab.click("Ply 2")
+  expect tab.has_text(css(".picked-ply p"), "Ply 2: 0° SM at 30–160 mm, cut 130 mm long")
+  expect tab.texts(css(".picked-ply .widths span"))
+    == ["113.0 mm at 0", "113.0 mm at 10", "144.5 mm at 90", "144.5 mm at 130"]
+  expect tab.bounding_box(css(".picked-ply")).height == height
 }

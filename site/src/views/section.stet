@@ -53,7 +53,7 @@ pub view Section(report: Report) {
       <h2>"Lengthwise section"</h2>
       <Legend/>
     </figcaption>
-    <PickedPly/>
+    <PickedPly is_tapered={report.mandrel.is_tapered()}/>
     <div class="chart">
       <Wall bands={@wall.bands} scale={@scale}/>
       <div class="underlines">

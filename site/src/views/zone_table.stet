@@ -90,16 +90,27 @@ view Cell(row: Row, field: Text) {
     "microns" => "{Millimeters.units(row.microns)} mm"
     "grams" => "{row.grams.to_fixed(1)} g"
     "modulus" => "{row.modulus.to_fixed(1)} GPa"
-    "stretching" => "{at_ends(row, it => (it.stretching / 1000.0).to_fixed(2))} MN"
-    "bending" => "{at_ends(row, it => it.bending.to_fixed(0))} N·m²"
-    "twisting" => "{at_ends(row, it => it.twisting.to_fixed(0))} N·m²"
+    "stretching" => <Ends
+      figures={at_ends(row, it => (it.stretching / 1000.0).to_fixed(2))}
+      unit="MN"
+    />
+    "bending" => <Ends figures={at_ends(row, it => it.bending.to_fixed(0))} unit="N·m²"/>
+    "twisting" => <Ends figures={at_ends(row, it => it.twisting.to_fixed(0))} unit="N·m²"/>
     else => <span class="status {tone(row.balance)}">{words.balance(row.balance)}</span>
   }
 }
 
-fn at_ends(row: Row, figure: fn(Stiffness) -> Text) -> Text {
-  start = figure(row.at_start)
-  if row.at_end is some(end) { "{start} → {figure(end)}" } else { start }
+fn at_ends(row: Row, figure: fn(Stiffness) -> Text) -> (Text, Text?) {
+  (figure(row.at_start), row.at_end.map(end => figure(end)))
+}
+
+// Two figures may take two lines, so that the table still fits on paper.
+view Ends(figures: (Text, Text?), unit: Str) {
+  if figures.1 is some(end) {
+    <span class="ends"><span>"{figures.0} →"</span> " " <span>"{end} {unit}"</span></span>
+  } else {
+    "{figures.0} {unit}"
+  }
 }
 
 table tone(balance: Balance) -> Literal {

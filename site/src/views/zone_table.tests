@@ -102,3 +102,11 @@ test "a bend starts no zone, and isn't a ply's ending" {
   tab.type("Layup code", "0x4")
   expect summary_of(tab) == ["16.1 g", "4", "0.5 mm", "49.9 kN/mm", "1 of 1"]
 }
+
+test "a thick tapered tube's table fits on paper" {
+  tab = open_on(rules.head_tube, "[0/±45/90]10/30 @50..100")
+  tab.resize(718, 1047)
+  tab.set_printing(true)
+  last = tab.bounding_box(css(".zones tbody tr:first-child td:last-child"))
+  expect last.x + last.width <= 718.0
+}

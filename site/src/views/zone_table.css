@@ -1,0 +1,2 @@
+.ends { white-space: normal }
+.ends span { white-space: nowrap }
