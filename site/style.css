@@ -15,7 +15,7 @@ h2 small { margin-inline-start: 0.4rem; color: var(--muted-foreground); font-siz
 .fields { display: grid; grid-template-columns: repeat(3, minmax(0, 1fr)); gap: 0.6rem; align-items: start }
 .tube-name { gap: 0.2rem; font-size: 0.8rem }
 .tube-name input { width: 100%; font-size: 0.95rem }
-.misfit { margin: 0; font-size: 0.8rem }
+.misfit { grid-column: 1 / -1; margin: 0; font-size: 0.8rem }
 
 .workspace { display: grid; grid-template-columns: minmax(0, 1fr); margin: 0; padding: 0 }
 .bench, .preview, .results, .workspace section { display: flex; flex-direction: column; min-width: 0 }

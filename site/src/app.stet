@@ -32,6 +32,7 @@ claim never uses Storage.set except [
 live is_out_of_date = workshop.problem is not none
   or tube_settings.refused is not none
   or tube_settings.misfit is not none
+  or workshop.shown is none
 
 view Page() {
   <div class="app">
@@ -71,7 +72,7 @@ view Preview() {
 view OutOfDate() {
   <p class="out-of-date">
     if workshop.shown is none {
-      "Mend the {if workshop.problem is none { "taper" } else { "code" }} to see this tube."
+      "{next_step()} to see this tube."
     } else if tube_settings.refused is some(setting) {
       "Out of date. Mend the field “{setting.label}”."
     } else if tube_settings.misfit is not none {
@@ -80,6 +81,13 @@ view OutOfDate() {
       "Out of date. This is the last layup that could be read."
     }
   </p>
+}
+
+fn next_step() -> Str {
+  if workshop.problem is not none { return "Mend the code" }
+
+  // A taper that has been mended isn't saved until its field is left.
+  if tube_settings.misfit is none { "Leave the field" } else { "Mend the taper" }
 }
 
 view Results(report: Report) {

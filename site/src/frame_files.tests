@@ -1,6 +1,7 @@
 import json
 import test_tabs { BrowserTab, css, open_tab }
-import ./helpers { open_with, pick_from_menu, summary_of, tubes_in, widths_in }
+import ./helpers { open_with, pick_from_menu, summary_of, tubes_in, widths_in, widths_of }
+import ./rules/helpers as rules
 import ./rules/tube { Tube }
 
 with test_tabs
@@ -103,4 +104,57 @@ test "a frame with a misread code opens with its text untouched, and that tube s
     tab.click("Down tube")
     tab.reload()
   }
+}
+
+test "a file whose taper doesn't fit still opens, and only that tube has no list" {
+  set_time_limit(120s)
+  first = open_tab("/")
+  tubes: List<Tube> = [
+    Tube { ..rules.head_tube, code: "0" },
+    Tube { ..rules.stay, id: 2, code: "0" },
+  ]
+  first.store(:local, "frame", json.encode(Frame { ..samples.starting_frame, tubes }))
+  first.type("Length, mm", "100")
+  first.press("tab")
+
+  second = open_tab("/", browser: "laptop")
+  open_file(second, saved_file(first))
+  second.click("Replace")
+  expect taper_in(second) == ["44", "40", "120"] and second.count(css(".cutting")) == 0
+  expect second.has_text(css(".misfit"), "The taper is off the tube.")
+  second.click("Stay")
+  expect taper_in(second) == ["16", "", ""] and second.count(css(".misfit")) == 0
+  expect widths_of(second, 1) == ["99.7 mm at 0", "55.7 mm at 400"]
+}
+
+fn taper_in(tab: BrowserTab) -> List<Text> {
+  ["End ⌀, mm", "Taper from, mm", "Taper to, mm"].map(field => tab.value(field))
+}
+
+// This is what the page saved before it had tapers.
+const older_file = `{"tubes":[{"id":1,"name":"Old","code":"0/90","length":620,"mandrel":42.000,`
+  + `"overlap":5,"most_ending":2,"ending_within":5}],"materials":[{"code":"SM","name":"Carbon",`
+  + `"thickness":0.125,"grams_per_square_meter":195,"along":130.00,"across":9.00,"shear":4.50,`
+  + `"poisson":0.300}]}`
+
+test "an older file or saved frame opens as a straight tube, which equal diameters leave straight" {
+  set_time_limit(120s)
+  tab = open_tab("/")
+  if each(true, false) {
+    open_file(tab, older_file)
+    tab.click("Replace")
+  } else {
+    tab.store(:local, "frame", older_file)
+    tab.reload()
+  }
+
+  expect tubes_in(tab) == ["Old"] and taper_in(tab) == ["", "", ""]
+  expect widths_in(tab) == ["137.4 mm", "138.2 mm"]
+  before = tab.texts(css(".results"))
+  for (field, text) in [("End ⌀, mm", "42"), ("Taper from, mm", "500"), ("Taper to, mm", "100")] {
+    tab.type(field, text)
+    tab.press("tab")
+  }
+
+  expect tab.texts(css(".results")) == before and tab.count(css(".misfit, .out-of-date")) == 0
 }

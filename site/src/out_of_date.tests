@@ -1,9 +1,12 @@
 // A cutting list that's printed or downloaded is for the code and the sizes that the page shows.
 import csv
 import json
+import math
 import random
 import test_tabs { BrowserTab, css, open_tab, wait }
-import ./helpers { findings_of, open_on, open_with, pick_from_menu, store_tube, widths_in }
+import ./helpers {
+  findings_of, open_on, open_with, pick_from_menu, store_tube, widths_in, widths_of,
+}
 import ./rules/frame { Frame }
 import ./rules/helpers as rules
 import ./rules/material { Millimeters }
@@ -13,7 +16,7 @@ with test_tabs
 
 fn mark_in(tab: BrowserTab) -> List<Text> { tab.texts(css(".out-of-date")) }
 
-// Each piece's length and width, as in "620 × 137.4".
+// Each piece's length and width, as in "620 × 137.4" or "400 × 99.7 at 0 55.7 at 400".
 fn printed_by(tab: BrowserTab) -> List<Text> {
   tab.set_printing(true)
   cells = tab.texts(css(".cutting tbody td"))
@@ -28,7 +31,11 @@ fn downloaded_by(tab: BrowserTab, keeps_focus: Bool = false) -> List<Text> {
   earlier = tab.downloads().size
   if keeps_focus { tab.fire_event("Download CSV", "click") } else { tab.click("Download CSV") }
   [file] = tab.downloads()[earlier..] else panic("there should be one download")
-  csv.rows(file.text(), ',')[1..].map(row => "{row[5]} × {row[6]}")
+  csv.rows(file.text(), ',')[1..].map(row => {
+    if row.size == 7 { return "{row[5]} × {row[6]}" }
+    pairs = row[6..].chunks(2).filter(pair => pair != ["", ""])
+    "{row[5]} × {pairs.map(pair => "{pair[1]} at {pair[0]}").join(" ")}"
+  })
 }
 
 fn offers_no_list(tab: BrowserTab) -> Bool {
@@ -133,6 +140,50 @@ test "a saved taper that doesn't fit has no list, even after a reload" {
   expect mark_in(tab) == ["Mend the taper to see this tube."] and offers_no_list(tab)
   expect tab.texts(css(".misfit"))
     == ["The taper is off the tube. It has to end within the tube's length."]
+
+  tab.type("Taper to, mm", "")
+  expect mark_in(tab) == ["Leave the field to see this tube."] and tab.count(css(".misfit")) == 0
+  tab.press("tab")
+  expect mark_in(tab) == []
+  expect widths_of(tab, 1) == ["112.3 mm at 0", "112.3 mm at 40", "143.7 mm at 100"]
+}
+
+test "a taper that doesn't fit says why and has no list, whichever field caused it" {
+  set_time_limit(120s)
+  tab = open_on(rules.head_tube, "0")
+  for (field, text, reason) in [
+    ("Taper to, mm", "89", "is too steep"),
+    ("Taper to, mm", "40", "has no length"),
+    ("Taper to, mm", "161", "is off the tube"),
+    ("Taper from, mm", "121", "has no length"),
+    ("End ⌀, mm", "17.999", "is too steep"),
+    ("Mandrel ⌀, mm", "27", "is too steep"),
+    ("Length, mm", "119", "is off the tube"),
+  ] {
+    sound = tab.value(field)
+    tab.type(field, text)
+    expect tab.has_text(css(".misfit"), "The taper {reason}.")
+    expect mark_in(tab) == ["Out of date. Mend the taper."] and offers_no_list(tab)
+
+    // It's saved all the same, and the last list isn't offered in its place.
+    tab.press("tab")
+    expect mark_in(tab) == ["Out of date. Mend the taper."] and offers_no_list(tab)
+    tab.type(field, sound)
+    tab.press("tab")
+    expect mark_in(tab) == []
+  }
+
+  tab.type("End ⌀, mm", "44,000")
+  expect mark_in(tab) == ["Out of date. Mend the field “End ⌀, mm”."] and offers_no_list(tab)
+}
+
+test "one click downloads the list once the taper is mended, and it's for the mended taper" {
+  tab = open_on(rules.head_tube, "0")
+  tab.type("Taper to, mm", "89")
+  tab.press("tab")
+  tab.type("Taper to, mm", "90")
+  expect downloaded_by(tab, keeps_focus: each(false, true))
+    == ["160 × 112.3 at 0 112.3 at 40 143.7 at 90 143.7 at 160"]
 }
 
 test "the code's faults and mistakes are still shown while the taper doesn't fit" {
@@ -208,6 +259,77 @@ test "whatever is typed, opened or saved elsewhere, a list is on offer just for 
         0 => expect printed_by(tab) == pieces
         1 => expect downloaded_by(tab) == pieces
         else => expect downloaded_by(tab, keeps_focus: true) == pieces
+      }
+
+      offered += 1
+    } else {
+      expect mark_in(tab).size == 1 and offers_no_list(tab)
+      withheld += 1
+    }
+  }
+
+  expect offered >= 5 and withheld >= 5
+}
+
+// Each field that shapes the mandrel, with some texts for it. The first ones fit together, and only
+// "x" can't be read.
+const mandrel_texts: List<(Text, List<Text>)> = [
+  ("Length, mm", ["160", "200", "100"]),
+  ("Mandrel ⌀, mm", ["34", "44", "20"]),
+  ("End ⌀, mm", ["44", "", "30", "x"]),
+  ("Taper from, mm", ["40", "", "100", "x"]),
+  ("Taper to, mm", ["120", "", "90", "x"]),
+]
+
+// One ply's piece on the mandrel that the fields show, worked out by hand. It's none if a
+// field can't be read or the taper doesn't fit.
+fn piece_for_mandrel(tab: BrowserTab) -> Text? {
+  texts = mandrel_texts.map(((field, _)) => tab.value(field))
+  if texts.has("x") { return none }
+  (length, first) = (try texts[0].to_int(), try texts[1].to_int())
+  last = texts[2].to_int() else first
+  if last == first { return "{length} × {width_on(F64(first))}" }
+
+  (from, to) = (texts[3].to_int() else 0, texts[4].to_int() else length)
+  if from >= to or to > length or (last - first).abs() * 5 > to - from { return none }
+  var widths: List<Text> = ["{width_on(F64(first))} at 0"]
+  if from > 0 { widths.push("{width_on(F64(first))} at {from}") }
+  if to < length { widths.push("{width_on(F64(last))} at {to}") }
+  "{length} × {widths.join(" ")} {width_on(F64(last))} at {length}"
+}
+
+fn width_on(diameter: F64) -> Text {
+  ((math.pi * (diameter + 0.125) * 10.0).ceil() / 10.0 + 5.0).to_fixed(1)
+}
+
+fn change_the_mandrel(tab: BrowserTab, edit dice: random.Rng) {
+  (field, texts) = mandrel_texts[dice.below(5)]
+  match dice.below(8) {
+    0 => tab.reload()
+    1 => store_tube(tab, Tube { ..rules.head_tube, taper_to: 60 + dice.below(120) }, "0")
+    2..=4 => tab.type(field, texts[dice.below(texts.size)])
+    else => {
+      strayed = mandrel_texts.last_where(((name, sound)) => tab.value(name) != sound[0])
+      if strayed is some((name, sound)) { tab.type(name, sound[0]) }
+    }
+  }
+
+  if dice.below(2) == 0 { tab.press("tab") }
+}
+
+test "however the mandrel is changed, a list is on offer just for the one that the fields show" {
+  set_time_limit(120s)
+  var dice = random.new(each(1..=3)), offered = 0, withheld = 0
+  tab = open_on(rules.head_tube, "0")
+  for _ in 0..30 {
+    change_the_mandrel(tab, edit dice)
+    if mark_in(tab) == ["Leave the field to see this tube."] { tab.press("tab") }
+    if piece_for_mandrel(tab) is some(piece) {
+      expect mark_in(tab) == []
+      match dice.below(4) {
+        0 => expect printed_by(tab) == [piece]
+        1 => expect downloaded_by(tab) == [piece]
+        else => expect downloaded_by(tab, keeps_focus: true) == [piece]
       }
 
       offered += 1

@@ -3,13 +3,16 @@ import browser
 import fields
 import ../entry { Entry }
 import ../rules/mandrel { Misfit }
-import ../rules/tube { Diameter, Gap, Length, PlyLimit }
+import ../rules/tube { Diameter, Distance, Gap, Length, PlyLimit, Tube }
 import ../workshop
 import ./field { Field }
 
 data Numbers {
   length: Length,
   mandrel: Diameter,
+  end_diameter: Diameter?,
+  taper_from: Distance?,
+  taper_to: Distance?,
   overlap: Gap,
   most_ending: PlyLimit,
   ending_within: Gap,
@@ -17,18 +20,24 @@ data Numbers {
 
 Numbers is fields.Fields
 
-// Each is named as its field of Numbers is.
-pub table Setting | label: Str {
-  length          | "Length, mm"
-  mandrel         | "Mandrel ⌀, mm"
-  overlap         | "Overlap, mm"
-  most_ending     | "Most ending"
-  ending_within   | "Within, mm"
+// Each is named as its field of Numbers is. `blank` says what it means if it's left empty.
+pub table Setting | label: Str       | blank: Str? {
+  length          | "Length, mm"     | none
+  mandrel         | "Mandrel ⌀, mm"  | none
+  end_diameter    | "End ⌀, mm"      | "Same"
+  taper_from      | "Taper from, mm" | "Start"
+  taper_to        | "Taper to, mm"   | "End"
+  overlap         | "Overlap, mm"    | none
+  most_ending     | "Most ending"    | none
+  ending_within   | "Within, mm"     | none
 }
 
 live saved = Numbers {
   length: workshop.tube.length,
   mandrel: workshop.tube.mandrel,
+  end_diameter: workshop.tube.end_diameter,
+  taper_from: workshop.tube.taper_from,
+  taper_to: workshop.tube.taper_to,
   overlap: workshop.tube.overlap,
   most_ending: workshop.tube.most_ending,
   ending_within: workshop.tube.ending_within,
@@ -43,7 +52,8 @@ live problems = @typed.problems<Numbers>()
 // shown.
 pub live refused: Setting? = Setting.all.first_where(setting => @problems.has(setting.name))
 
-pub live misfit: Misfit? = mandrel.misfit_of(workshop.tube)
+// This too follows what's typed. It's about the tube that will be saved once the fields are left.
+pub live misfit: Misfit? = mandrel.misfit_of(resized(workshop.tube, with_typed(Setting.all)))
 
 table explain(misfit: Misfit) -> Str {
   :no_length    => "The taper has no length. It has to start before it ends."
@@ -64,9 +74,13 @@ pub view TubeSettings() {
           on.input={workshop.change_tube((edit it) => it.name = copy value)}
         />
       </label>
-      for setting in Setting.all { <SettingField setting={setting}/> }
+      for setting in Setting.all {
+        <SettingField setting={setting}/>
+        if setting == :taper_to and @misfit is some(found) {
+          <p class="misfit danger" role="alert">{explain(found)}</p>
+        }
+      }
     </div>
-    if @misfit is some(found) { <p class="misfit danger" role="alert">{explain(found)}</p> }
     <p class="footnote">
       "A place is underlined if more than {@saved.most_ending.with_noun("ply ends", "plies end")} "
       "within {@saved.ending_within} mm."
@@ -90,6 +104,7 @@ view SettingField(setting: Setting) {
     entry={edit @typed}
     problems={@problems}
     inputmode="decimal"
+    placeholder={setting.blank}
     on.change={submit(setting)}
     // There's no change if a size was saved for a printout, and has then been typed back.
     on.blur={submit(setting)}
@@ -101,21 +116,32 @@ pub fn submit_all() {
   for setting in Setting.all { submit(setting) }
 }
 
-// Each is read by itself, so that a mistake in one doesn't keep the others from being saved.
 fn submit(setting: Setting) {
-  var changed = Entry.of(@saved)
-  changed.set(setting.name, @typed.text(setting.name))
-  if changed.read<Numbers>() is some(numbers) and numbers != @saved { save(numbers) }
+  numbers = with_typed([setting])
+  if numbers != @saved { workshop.change_tube((edit it) => it = resized(it, numbers)) }
 }
 
-fn save(numbers: Numbers) {
-  Numbers { length, mandrel, overlap, most_ending, ending_within } = numbers
-  workshop.change_tube((edit it) => it = tube.Tube {
-    ..it,
-    length,
-    mandrel,
-    overlap,
-    most_ending,
-    ending_within,
-  })
+// The saved numbers, with what's typed for these settings. A mistake in one doesn't keep the others
+// from being taken.
+fn with_typed(settings: [Setting]) -> Numbers {
+  var changed = Entry.of(@saved)
+  for setting in settings {
+    if not @problems.has(setting.name) { changed.set(setting.name, @typed.text(setting.name)) }
+  }
+
+  changed.read<Numbers>() else panic("each of these can be read")
+}
+
+fn resized(original: Tube, numbers: Numbers) -> Tube {
+  Tube {
+    ..original,
+    length: numbers.length,
+    mandrel: numbers.mandrel,
+    end_diameter: numbers.end_diameter,
+    taper_from: numbers.taper_from,
+    taper_to: numbers.taper_to,
+    overlap: numbers.overlap,
+    most_ending: numbers.most_ending,
+    ending_within: numbers.ending_within,
+  }
 }

@@ -1,5 +1,8 @@
 import test_tabs { BrowserTab, css }
-import ../helpers { cuts_in, findings_of, open_with, pick_from_menu, summary_of }
+import ../helpers {
+  cuts_in, findings_of, open_on, open_with, pick_from_menu, summary_of, widths_of,
+}
+import ../rules/helpers as rules
 
 with test_tabs
 
@@ -53,6 +56,9 @@ test "the largest settings are saved whole, and a copy of the tube has them too"
   largest: List<(Text, Text)> = [
     ("Length, mm", "3000"),
     ("Mandrel ⌀, mm", "299.999"),
+    ("End ⌀, mm", "299.998"),
+    ("Taper from, mm", "2999"),
+    ("Taper to, mm", "3000"),
     ("Overlap, mm", "100"),
     ("Most ending", "50"),
     ("Within, mm", "99"),
@@ -74,7 +80,7 @@ test "a click that leaves a refused size still lands" {
 test "no setting's message moves the page as its field is left, by coming or by going" {
   set_time_limit(120s)
   tab = open_with("0")
-  for field in ["Length, mm", "Mandrel ⌀, mm", "Overlap, mm", "Most ending", "Within, mm"] {
+  for field in Setting.all.map(setting => Text(setting.label)) {
     texts: List<Text> = ["9999", "x", tab.value(field)]
     for text in texts {
       tab.type(field, text)
@@ -82,5 +88,53 @@ test "no setting's message moves the page as its field is left, by coming or by 
       tab.press("tab")
       expect tab.bounding_box(css(".fields")).height == height
     }
+  }
+}
+
+test "a taper is entered in three fields, and is kept" {
+  tab = open_with("0")
+  for (field, text) in [("Length, mm", "160"), ("Mandrel ⌀, mm", "34"), ("End ⌀, mm", "44,0")] {
+    enter(tab, field, text)
+  }
+
+  expect widths_of(tab, 1) == ["112.3 mm at 0", "143.7 mm at 160"]
+  enter(tab, "Taper from, mm", "40")
+  enter(tab, "Taper to, mm", "90")
+  tab.reload()
+  expect widths_of(tab, 1)
+    == ["112.3 mm at 0", "112.3 mm at 40", "143.7 mm at 90", "143.7 mm at 160"]
+
+  enter(tab, "End ⌀, mm", " ")
+  tab.reload()
+  expect cuts_in(tab) == ["1 | 0° | SM Standard modulus carbon | 0–160 mm | 160 mm | 112.3 mm"]
+  expect tab.value("End ⌀, mm") == "" and tab.value("Taper to, mm") == "90"
+}
+
+test "the taper's fields refuse what can't be read, and don't save it" {
+  set_time_limit(120s)
+  tab = open_on(rules.head_tube, "0")
+  for (field, text, reason) in [
+    ("End ⌀, mm", "44,000", "Enter a number, with up to 3 decimals."),
+    ("End ⌀, mm", "1.999", "Enter 2 to 300 mm."),
+    ("Taper from, mm", "40.5", "Enter a whole number."),
+    ("Taper from, mm", "-1", "Enter a whole number from 0 to 3000."),
+    ("Taper to, mm", "3001", "Enter a whole number from 0 to 3000."),
+  ] {
+    saved_text = tab.value(field)
+    enter(tab, field, text)
+    expect tab.texts(css(".fields [role=alert]")) == [reason]
+    tab.reload()
+    expect tab.value(field) == saved_text
+  }
+}
+
+test "a taper that doesn't fit moves nothing as its field is left, by coming or by going" {
+  tab = open_on(rules.head_tube, "0/0x3 @0..50")
+  for (text, messages) in [("89", 1), ("90", 0)] {
+    tab.type("Taper to, mm", text)
+    expect tab.count(css(".misfit")) == messages
+    places = tab.bounding_boxes(css(".field, .materials"))
+    tab.press("tab")
+    expect tab.bounding_boxes(css(".field, .materials")) == places
   }
 }
