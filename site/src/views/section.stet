@@ -6,6 +6,7 @@ import ../rules/crowding { Place }
 import ../rules/report { Report }
 import ../selection
 import ../words
+import ./mandrel_outline { MandrelOutline }
 import ./picked_ply { PickedPly }
 import ./zone_strip { ZoneStrip }
 
@@ -62,6 +63,9 @@ pub view Section(report: Report) {
         }
       </div>
       <div class="mandrel"><span>"Mandrel"</span></div>
+      if report.mandrel.is_tapered() {
+        <MandrelOutline shape={report.mandrel} whole={report.tube.extent()}/>
+      }
       <Ruler scale={@scale}/>
       <ZoneStrip report={report}/>
     </div>
