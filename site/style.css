@@ -85,6 +85,9 @@ h2 small { margin-inline-start: 0.4rem; color: var(--muted-foreground); font-siz
   .bench > section { order: 1; padding: 1rem; background: var(--sidebar) }
   .bench > .layup { order: 0 }
   .preview { padding: 1rem 1rem 2rem }
+
+  /* With no results to lie on, it would cover the settings. */
+  .out-of-date:only-child { position: static }
 }
 
 @media (max-width: 40rem) {

@@ -196,6 +196,22 @@ test "the code's faults and mistakes are still shown while the taper doesn't fit
   expect tab.count(css(".misfit")) == 1
 }
 
+// Saving the end diameter draws the outline, which moves the list down.
+test "one click downloads the list for a taper that has just been typed" {
+  tab = open_on(Tube { ..rules.stay, end_diameter: none }, "0")
+  tab.resize(1280, 1400)
+  tab.type("End ⌀, mm", "16")
+  expect downloaded_by(tab) == ["400 × 99.7 at 0 55.7 at 400"]
+}
+
+test "on a phone, the mark doesn't cover the fields of a taper that has to be mended" {
+  tab = open_on(Tube { ..rules.head_tube, taper_to: 89 }, "0")
+  tab.resize(390, 800)
+  tab.reload()
+  mark = tab.bounding_box(css(".out-of-date"))
+  expect mark.y + mark.height <= tab.bounding_box(css(".fields")).y
+}
+
 const number_fields: List<Text> = [
   "Length, mm", "Mandrel ⌀, mm", "Overlap, mm", "Most ending", "Within, mm",
 ]

@@ -35,11 +35,12 @@ pub view CuttingList(report: Report) {
   <section class="cutting" class.tapered={report.mandrel.is_tapered()}>
     <header class="row">
       <h2>"Cutting list" <small class="unit-note">"mm"</small></h2>
-      <button class="ghost small end" on.click={download()}>
+      // These don't take the focus, since a taper that was saved on the press would move them.
+      <button class="ghost small end" on.mousedown={event.prevent_default()} on.click={download()}>
         <Icon name={icons.download}/>
         "Download CSV"
       </button>
-      <button class="ghost small" on.click={await print()}>
+      <button class="ghost small" on.mousedown={event.prevent_default()} on.click={await print()}>
         <Icon name={icons.printer}/>"Print"
       </button>
     </header>
