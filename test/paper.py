@@ -68,12 +68,16 @@ class Tab:
         }}""")
         self.call("Input.insertText", text=text)
 
-    def printed_rows(self):
-        """Each row of the cutting list on paper: its ply, its angle, its length and its width."""
+    def printed_text(self):
         reply = self.call("Page.printToPDF", paperWidth=8.27, paperHeight=11.69)
-        pdf = base64.b64decode(reply["data"])
-        row = r"(?m)^(\d+)\n(\S+°)\n\D+\n\d+–\d+\s+mm\n(\d+)\s+mm\n([\d.]+)\s+mm$"
-        return re.findall(row, text_of(pdf))
+        return text_of(base64.b64decode(reply["data"]))
+
+
+def rows_in(text):
+    """Each row of the cutting list: its ply, its angle, its length, and its width or widths."""
+    widths = r"(?:\n[\d.]+\s+mm\s+at \d+)+|\n[\d.]+\s+mm"
+    row = rf"(?m)^(\d+)\n(\S+°)\n\D+\n\d+–\d+\s+mm\n(\d+)\s+mm({widths})$"
+    return [" ".join(" ".join(cells).replace("mm", "").split()) for cells in re.findall(row, text)]
 
 
 def text_of(pdf):
@@ -132,8 +136,15 @@ def open_site():
 
 
 def expect_rows(tab, expected):
-    rows = [" ".join(row) for row in tab.printed_rows()]
+    text = tab.printed_text()
+    rows = rows_in(text)
     assert rows == expected, f"{len(rows)} rows were printed: {rows}"
+    return text
+
+
+def width(mandrel, beneath):
+    """Each ply is 0.125 mm thick, and is wrapped at its middle, with 5 mm of overlap."""
+    return f"{math.ceil(10 * math.pi * (mandrel + 0.125 + 0.25 * beneath)) / 10 + 5:.1f}"
 
 
 signal.alarm(180)
@@ -148,19 +159,41 @@ with open_site() as tab:
     tab.type("Mandrel ⌀, mm", "31,75")
     expect_rows(tab, ["1 0° 620 105.2", "2 90° 620 106.0"])
 
-    # Each ply is 0.125 mm thick, and is wrapped at its middle, with 5 mm of overlap.
     tab.type("Layup code", "[0/90]50s")
     tab.type("Mandrel ⌀, mm", "42")
-    largest = [
-        f"{i + 1} {angle}° 620 {math.ceil(10 * math.pi * (42.125 + 0.25 * i)) / 10 + 5:.1f}"
-        for i, angle in enumerate([0, 90] * 50 + [90, 0] * 50)
-    ]
+    angles = [0, 90] * 50 + [90, 0] * 50
+    largest = [f"{i + 1} {angle}° 620 {width(42, i)}" for i, angle in enumerate(angles)]
     assert largest[-1] == "200 0° 620 293.7"
     expect_rows(tab, largest)
+
+    # This taper is too steep. It's being typed for the first printout, and saved for the second.
+    tab.type("Length, mm", "160")
+    tab.type("Mandrel ⌀, mm", "34")
+    tab.type("End ⌀, mm", "44")
+    tab.type("Taper from, mm", "40")
+    tab.type("Taper to, mm", "89")
+    expect_rows(tab, [])
+    expect_rows(tab, [])
+
+    # It has been mended, but its field hasn't been left.
+    tab.type("Taper to, mm", "120")
+    places = [(0, 34), (40, 34), (120, 44), (160, 44)]
+    tapered = [
+        f"{i + 1} {angle}° 160 " + " ".join(f"{width(size, i)} at {at}" for at, size in places)
+        for i, angle in enumerate(angles)
+    ]
+    assert tapered[-1] == "200 0° 160 268.6 at 0 268.6 at 40 300.0 at 120 300.0 at 160"
+    words = "".join(expect_rows(tab, tapered).split())
+    for sentence in [
+        "Center the widths on one line, and cut straight from each to the next.",
+        "The mandrel tapers from ⌀34 mm at 40 mm to ⌀44 mm at 120 mm along the tube.",
+    ]:
+        assert sentence.replace(" ", "") in words, sentence
 
     # The page's own Print makes no PDF here, so this looks at the list as the printout starts.
     # It comes last, since nothing else can be printed until it's over.
     tab.type("Layup code", "0/90")
+    tab.type("End ⌀, mm", "31,75")
     tab.type("Mandrel ⌀, mm", "31,75")
     widths = tab.run("""new Promise(resolve => {
         const all = selector => [...document.querySelectorAll(selector)]
