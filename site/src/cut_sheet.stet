@@ -93,6 +93,11 @@ pub fn as_csv(report: Report) -> Text {
 }
 
 fn cells_for(row: Row, is_tapered: Bool) -> List<Text> {
+  proved require row.widths.size <= 4
+  claim every cut: Cut {
+    if is_row_for(row, cut) { are_cells_for(result, cut, not is_tapered) }
+  }
+
   var cells: List<Text> = [
     "{row.number}",
     row.material,
@@ -102,7 +107,14 @@ fn cells_for(row: Row, is_tapered: Bool) -> List<Text> {
     "{row.length}",
   ]
   if not is_tapered { return cells + ["{row.width}"] }
-  for width in row.widths {
+  spec first_six = cells
+  for done, width in row.widths {
+    invariant cells.size == 6 + 2 * done and cells[..6] == first_six
+    invariant every pair in 0..done {
+      cells[6 + 2 * pair] == "{row.widths[pair].at}"
+        and cells[7 + 2 * pair] == "{Tenths.units(row.widths[pair].tenths)}"
+    }
+
     cells.push("{width.at}")
     cells.push("{Tenths.units(width.tenths)}")
   }

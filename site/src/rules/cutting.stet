@@ -5,32 +5,57 @@ import ./ply { Ply }
 import ./tube { Gap }
 import ./zones
 
+part proofs/cutting
+
 // A width in tenths of a millimeter, `at` millimeters from the piece's own start.
 pub data Width { at: Int, tenths: Int }
 
 pub Width is fields.Fields
 
 // Plies are numbered from 1, at the mandrel. A piece is cut straight from each width to the next.
-pub data Cut { number: Int, ply: Ply, widths: List<Width> }
+pub data Cut { number: Int, ply: Ply, widths: List<Width> } where widths.size >= 2
 
 pub fn list(plies: [Ply], shape: Mandrel, overlap: Gap) -> List<Cut> {
   claim lists_once(result, plies)
-  claim every cut in result { is_marked_out(cut, shape) }
+  claim every cut in result { are_marked_out(cut.widths, cut.ply, shape) }
   claim are_wide_enough(result, plies, shape, overlap)
   claim waste_nothing(result, plies, shape, overlap)
 
   var cuts = List<Cut>()
   for i, ply in plies {
-    under = microns_at(plies[..i], thickest_place(plies[..i], ply))
-    widths = shape.stations(ply.extent).map(place => Width {
-      at: place - ply.extent.from,
-      tenths: width_over(under, ply, place, shape, overlap),
-    })
-
-    cuts.push(Cut { number: i + 1, ply, widths })
+    cuts.push(Cut { number: i + 1, ply, widths: widths_for(ply, plies[..i], shape, overlap) })
   }
 
   cuts
+}
+
+fn widths_for(ply: Ply, beneath: [Ply], shape: Mandrel, overlap: Gap) -> List<Width> {
+  claim are_marked_out(result, ply, shape)
+  claim every width in result { is_wide_enough(width, ply, beneath, shape, overlap) }
+  claim every width in result { wastes_nothing(width, ply, beneath, shape, overlap) }
+
+  thickest = thickest_place(beneath, ply)
+  under = microns_at(beneath, thickest)
+  widths = shape.stations(ply.extent).map(place => Width {
+    at: place - ply.extent.from,
+    tenths: width_over(under, ply, place, shape, overlap),
+  })
+
+  prove every width in widths { is_wide_enough(width, ply, beneath, shape, overlap) } by {
+    thickest_decides(width, ply, beneath, thickest, shape, overlap)
+  }
+
+  prove every width in widths {
+    not closes(
+      width.tenths - 1,
+      ply.extent.from + width.at,
+      added_at(thickest, ply, beneath),
+      shape,
+      overlap,
+    )
+  }
+
+  widths
 }
 
 // In tenths of a millimeter. On a straight mandrel, the piece is this wide all along.
@@ -56,14 +81,15 @@ pub spec fn lists_once(cuts: [Cut], plies: [Ply]) -> Bool {
   cuts.size == plies.size and every i, cut in cuts { cut.number == i + 1 and cut.ply == plies[i] }
 }
 
-// It has a width at each of its ends and at each bend between them, in order, and nowhere else.
-pub spec fn is_marked_out(cut: Cut, shape: Mandrel) -> Bool {
-  (start, count) = (cut.ply.extent.from, cut.widths.size)
+// A piece has a width at each of its ends and at each bend between them, in order, and nowhere
+// else.
+pub spec fn are_marked_out(widths: [Width], ply: Ply, shape: Mandrel) -> Bool {
+  (start, count) = (ply.extent.from, widths.size)
   2 <= count <= 4
-    and cut.widths[0].at == 0
-    and cut.widths[count - 1].at == cut.ply.extent.to - start
+    and widths[0].at == 0
+    and widths[count - 1].at == ply.extent.to - start
     and every i in 1..count {
-      (from, to) = (start + cut.widths[i - 1].at, start + cut.widths[i].at)
+      (from, to) = (start + widths[i - 1].at, start + widths[i].at)
       from < to
         and not (from < shape.taper.from < to or from < shape.taper.to < to)
         and (i == count - 1 or to == shape.taper.from or to == shape.taper.to)
@@ -73,25 +99,98 @@ pub spec fn is_marked_out(cut: Cut, shape: Mandrel) -> Bool {
 // At its own place on the mandrel, each width closes over any wall that's beneath the piece.
 pub spec fn are_wide_enough(cuts: [Cut], plies: [Ply], shape: Mandrel, overlap: Int) -> Bool {
   cuts.size == plies.size and every i, cut in cuts {
-    every width in cut.widths {
-      every at in cut.ply.extent.from..cut.ply.extent.to {
-        wall = added_at(at, cut.ply, plies[..i])
-        closes(width.tenths, cut.ply.extent.from + width.at, wall, shape, overlap)
-      }
-    }
+    every width in cut.widths { is_wide_enough(width, cut.ply, plies[..i], shape, overlap) }
+  }
+}
+
+spec fn is_wide_enough(
+  width: Width,
+  ply: Ply,
+  beneath: [Ply],
+  shape: Mandrel,
+  overlap: Int,
+) -> Bool {
+  every at in ply.extent.from..ply.extent.to {
+    closes(width.tenths, ply.extent.from + width.at, added_at(at, ply, beneath), shape, overlap)
   }
 }
 
 // Nor is one a tenth of a millimeter wider than it has to be for that.
 pub spec fn waste_nothing(cuts: [Cut], plies: [Ply], shape: Mandrel, overlap: Int) -> Bool {
   cuts.size == plies.size and every i, cut in cuts {
-    every width in cut.widths {
-      any at in cut.ply.extent.from..cut.ply.extent.to {
-        wall = added_at(at, cut.ply, plies[..i])
-        not closes(width.tenths - 1, cut.ply.extent.from + width.at, wall, shape, overlap)
-      }
-    }
+    every width in cut.widths { wastes_nothing(width, cut.ply, plies[..i], shape, overlap) }
   }
+}
+
+spec fn wastes_nothing(
+  width: Width,
+  ply: Ply,
+  beneath: [Ply],
+  shape: Mandrel,
+  overlap: Int,
+) -> Bool {
+  any at in ply.extent.from..ply.extent.to {
+    not closes(
+      width.tenths - 1,
+      ply.extent.from + width.at,
+      added_at(at, ply, beneath),
+      shape,
+      overlap,
+    )
+  }
+}
+
+// The harm would be a piece that's too narrow somewhere between its widths. So take any place from
+// one width to the next. The straight cut is wide enough there, over any wall beneath the piece.
+pub proof fn straight_cuts_close(cuts: [Cut], plies: [Ply], shape: Mandrel, overlap: Int, i: Size) {
+  require are_wide_enough(cuts, plies, shape, overlap) and i < cuts.size
+
+  spec widths = cuts[i].widths
+  spec ply = cuts[i].ply
+  spec from = ply.extent.from
+
+  require are_marked_out(widths, ply, shape)
+
+  claim every next in 1..widths.size, along in widths[next
+      - 1].at..=widths[next].at, at in from..ply.extent.to {
+        closes_between(
+          widths[next - 1],
+          widths[next],
+          along,
+          from,
+          added_at(at, ply, plies[..i]),
+          shape,
+          overlap,
+        )
+      } by {
+    no_bulge(
+      widths[next - 1],
+      widths[next],
+      along,
+      from,
+      added_at(at, ply, plies[..i]),
+      shape,
+      overlap,
+    )
+  }
+}
+
+// This is `closes` for the width `along` a piece that's laid at `from`, where it's cut straight
+// from `start` to `end`. Both sides are multiplied by the distance between those, to keep them
+// whole.
+spec fn closes_between(
+  start: Width,
+  end: Width,
+  along: Int,
+  from: Int,
+  wall: Int,
+  shape: Mandrel,
+  overlap: Int,
+) -> Bool {
+  (run, distance) = (shape.taper.to - shape.taper.from, end.at - start.at)
+  tenths = start.tenths * (end.at - along) + end.tenths * (along - start.at)
+  spare_microns = tenths * 100 - overlap * 1000 * distance
+  spare_microns * 113 * run >= (bore(from + along, shape) + wall * run) * 355 * distance
 }
 
 // Widths grow as the wall thickens: where the mandrel is no smaller, no piece is narrower than one
@@ -115,6 +214,28 @@ pub proof fn widths_grow(
           <= bore(plies[outer].extent.from + above.at, shape) {
         below.tenths <= above.tenths
       }
+    }
+  } by {
+    prove every at in plies[inner].extent.from..plies[inner].extent.to {
+      closes(
+        below.tenths - 1,
+        plies[inner].extent.from + below.at,
+        added_at(at, plies[inner], plies[..inner]),
+        shape,
+        overlap,
+      ) or below.tenths <= above.tenths
+    } by {
+      prove added_at(at, plies[inner], plies[..inner]) <= added_at(at, plies[outer], plies[..outer])
+      more_needs_more(
+        below.tenths - 1,
+        plies[inner].extent.from + below.at,
+        added_at(at, plies[inner], plies[..inner]),
+        above.tenths,
+        plies[outer].extent.from + above.at,
+        added_at(at, plies[outer], plies[..outer]),
+        shape,
+        overlap,
+      )
     }
   }
 }
@@ -148,6 +269,10 @@ spec fn added_at(at: Int, ply: Ply, beneath: [Ply]) -> Int {
 // The width that a ply needs at `place`, over `under` microns of wall. It's wrapped at the middle
 // of its thickness, which is neither stretched nor squeezed.
 fn width_over(under: Int, ply: Ply, place: Int, shape: Mandrel, overlap: Gap) -> Int {
+  spec wall = 2 * under + ply.material.thickness.units
+  claim closes(result, place, wall, shape, overlap)
+  claim not closes(result - 1, place, wall, shape, overlap)
+
   scale = shape.taper.length()
   diameter = shape.scaled_diameter(place) + (2 * under + ply.microns()) * scale
   (diameter * 355).ceil_div(113 * 100 * scale) + overlap * 10

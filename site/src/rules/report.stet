@@ -27,7 +27,7 @@ pub type Report {
   claim every ply in @plies { notation.lies_on(ply, Extent { from: 0, to: @tube.length }) }
   claim @cuts.map(cut => cut.ply) == @plies
   claim cutting.lists_once(@cuts, @plies)
-  claim every cut in @cuts { cutting.is_marked_out(cut, @mandrel) }
+  claim every cut in @cuts { cutting.are_marked_out(cut.widths, cut.ply, @mandrel) }
   claim cutting.are_wide_enough(@cuts, @plies, @mandrel, @tube.overlap)
   claim cutting.waste_nothing(@cuts, @plies, @mandrel, @tube.overlap)
   claim zones.cover(@zones.map(zone => zone.extent), @tube.length)
@@ -105,7 +105,11 @@ fn study(layup: Stack, tube: Tube, shape: Mandrel) -> Report {
 
   plies = stack.expand(layup)
   var reports = List<ZoneReport>()
-  for index, zone in zones.split(plies, tube.length) {
+  stretches = zones.split(plies, tube.length)
+  for index, zone in stretches {
+    invariant reports.size == index
+    invariant every i, done in reports { done.extent == stretches[i].extent }
+
     reports.push(study_zone(zone, zones.name(index), plies, tube, shape))
   }
 
@@ -121,6 +125,8 @@ fn study(layup: Stack, tube: Tube, shape: Mandrel) -> Report {
 
 fn study_zone(zone: Zone, name: Str, plies: [Ply], tube: Tube, shape: Mandrel) -> ZoneReport {
   proved require zones.is_wall_along(zone.plies, zone.extent, plies)
+  claim result.extent == zone.extent and result.wall == zone.plies
+  claim result.unpartnered == balance.left_over_at(plies, zone.extent.from)
 
   laminate = stiffness.of(zone.plies)
   is_straight = shape.is_straight_along(zone.extent)
