@@ -142,36 +142,23 @@ spec fn wastes_nothing(
 
 // The harm would be a piece that's too narrow somewhere between its widths. So take any place from
 // one width to the next. The straight cut is wide enough there, over any wall beneath the piece.
-pub proof fn straight_cuts_close(cuts: [Cut], plies: [Ply], shape: Mandrel, overlap: Int, i: Size) {
-  require are_wide_enough(cuts, plies, shape, overlap) and i < cuts.size
+pub proof fn straight_cuts_close(
+  cut: Cut,
+  next: Size,
+  beneath: [Ply],
+  shape: Mandrel,
+  overlap: Int,
+) {
+  require are_marked_out(cut.widths, cut.ply, shape) and 1 <= next < cut.widths.size
+  require every width in cut.widths { is_wide_enough(width, cut.ply, beneath, shape, overlap) }
 
-  spec widths = cuts[i].widths
-  spec ply = cuts[i].ply
-  spec from = ply.extent.from
-
-  require are_marked_out(widths, ply, shape)
-
-  claim every next in 1..widths.size, along in widths[next
-      - 1].at..=widths[next].at, at in from..ply.extent.to {
-        closes_between(
-          widths[next - 1],
-          widths[next],
-          along,
-          from,
-          added_at(at, ply, plies[..i]),
-          shape,
-          overlap,
-        )
-      } by {
-    no_bulge(
-      widths[next - 1],
-      widths[next],
-      along,
-      from,
-      added_at(at, ply, plies[..i]),
-      shape,
-      overlap,
-    )
+  spec start = cut.widths[next - 1]
+  spec end = cut.widths[next]
+  spec from = cut.ply.extent.from
+  claim every along in start.at..=end.at, at in from..cut.ply.extent.to {
+    closes_between(start, end, along, from, added_at(at, cut.ply, beneath), shape, overlap)
+  } by {
+    no_bulge(start, end, along, from, added_at(at, cut.ply, beneath), shape, overlap)
   }
 }
 
@@ -216,27 +203,7 @@ pub proof fn widths_grow(
       }
     }
   } by {
-    prove every at in plies[inner].extent.from..plies[inner].extent.to {
-      closes(
-        below.tenths - 1,
-        plies[inner].extent.from + below.at,
-        added_at(at, plies[inner], plies[..inner]),
-        shape,
-        overlap,
-      ) or below.tenths <= above.tenths
-    } by {
-      prove added_at(at, plies[inner], plies[..inner]) <= added_at(at, plies[outer], plies[..outer])
-      more_needs_more(
-        below.tenths - 1,
-        plies[inner].extent.from + below.at,
-        added_at(at, plies[inner], plies[..inner]),
-        above.tenths,
-        plies[outer].extent.from + above.at,
-        added_at(at, plies[outer], plies[..outer]),
-        shape,
-        overlap,
-      )
-    }
+    no_narrower(below, above, plies, inner, outer, shape, overlap)
   }
 }
 

@@ -17,12 +17,6 @@ proof fn thickest_decides(
   require closes(width.tenths, place, most, shape, overlap)
 
   claim is_wide_enough(width, ply, beneath, shape, overlap)
-
-  prove every at in ply.extent.from..ply.extent.to {
-    closes(width.tenths, place, added_at(at, ply, beneath), shape, overlap)
-  } by {
-    mul_monotonic(added_at(at, ply, beneath), most, shape.taper.length())
-  }
 }
 
 // Where there's no bend between two widths, the diameter changes evenly, as the cut does.
@@ -45,21 +39,44 @@ proof fn no_bulge(
 
   claim closes_between(start, end, along, from, wall, shape, overlap)
 
-  spec run = shape.taper.to - shape.taper.from
   spec behind = along - start.at
   spec ahead = end.at - along
   prove bore(from + along, shape) * (end.at - start.at)
     == bore(left, shape) * ahead + bore(right, shape) * behind
-  mul_monotonic(
-    (bore(left, shape) + wall * run) * 355,
-    (start.tenths * 100 - overlap * 1000) * 113 * run,
-    ahead,
-  )
-  mul_monotonic(
-    (bore(right, shape) + wall * run) * 355,
-    (end.tenths * 100 - overlap * 1000) * 113 * run,
-    behind,
-  )
+}
+
+// Somewhere the inner piece only just closes, and the outer one closes over more wall there.
+proof fn no_narrower(
+  below: Width,
+  above: Width,
+  plies: [Ply],
+  inner: Size,
+  outer: Size,
+  shape: Mandrel,
+  overlap: Int,
+) {
+  require inner < outer < plies.size
+
+  spec extent = plies[inner].extent
+  spec place = extent.from + below.at
+  spec other_place = plies[outer].extent.from + above.at
+
+  require plies[outer].extent.from <= extent.from and extent.to <= plies[outer].extent.to
+  require wastes_nothing(below, plies[inner], plies[..inner], shape, overlap)
+  require is_wide_enough(above, plies[outer], plies[..outer], shape, overlap)
+
+  claim if bore(place, shape) <= bore(other_place, shape) { below.tenths <= above.tenths }
+
+  prove every at in extent.from..extent.to {
+    wall = added_at(at, plies[inner], plies[..inner])
+    closes(below.tenths - 1, place, wall, shape, overlap)
+      or bore(place, shape) > bore(other_place, shape)
+      or below.tenths <= above.tenths
+  } by {
+    spec thin = added_at(at, plies[inner], plies[..inner])
+    spec thick = added_at(at, plies[outer], plies[..outer])
+    more_needs_more(below.tenths - 1, place, thin, above.tenths, other_place, thick, shape, overlap)
+  }
 }
 
 // A width that closes round more is greater than one that doesn't close round less.
