@@ -82,7 +82,9 @@ and the places have no effect. Older files and saved frames open as straight tub
 - **A saved frame that can't be read** isn't offered as a download. The samples are shown, with a
   warning, and the next change moves the old text to "frame.unread" in the browser's storage.
 - **A size is saved as its field is left,** so it's lost if the page is closed first. If it changes
-  the list of faults, a click that leaves the field can miss, as the materials move.
+  the list of faults, a click that leaves the field can miss, as the materials move. So can a click
+  on the results if it changes the taper, unless that's on Download CSV or Print.
+- **A page from before tapers,** if it's still open in another tab, drops them when it next saves.
 - **Balance is one to one.** One ply can't be the partner of two, and a woven ply at 45° needs a
   −45° partner like any other. A stretch with no plies is called bare, and not balanced.
 - **Too many** is more than 2 plies within 5 mm, which can be changed for each tube. Plies that start
@@ -96,19 +98,24 @@ type, so no code can make a report that breaks them. (`report.stet`)
 
 **Proved,** for every tube and all materials:
 
-- If a code is read, its report is of that very tube, and has the plies that the code was read as.
-  If it's refused, no report is made. (`report.stet`)
+- If a code is read and the taper fits, its report is of that very tube and its mandrel, and has the
+  plies that the code was read as. Otherwise no report is made. (`report.stet`)
+- A taper is refused just when it has no length, is off the tube or is too steep, and never if the
+  tube is straight. Which of those reasons is given is only tested. (`mandrel.stet`)
 - Whatever is read has at most 200 plies, each of a listed material and on the tube. Only a patch
   stops short of an end. (`notation.stet`)
 - Once they've been read, repeats and mirrors expand to exactly the written order. (`stack.stet`)
 - Once a patch's numbers have been read, its steps move just the edges that aren't at an end of the
   tube, by the given distance. They're refused just when a ply would have no length or would hang
   off the tube. (`patch.stet`)
-- Every ply is in the cutting list once, in that order. Its width goes round the tube, with the
-  whole overlap, everywhere along its length, and a tenth of a millimeter less wouldn't. No piece is
-  narrower than one that it wholly covers. (`cutting.stet`)
-- Each of the list's rows has its piece's number, material, angle, place, length and width. The CSV
-  writer is given the headings and then those cells, once for each piece. (`cut_sheet.stet`)
+- Every ply is in the cutting list once, in that order, with a width at each end and at each bend
+  between them. Each goes round the mandrel there, over the thickest wall beneath the piece, with the
+  whole overlap, and a tenth of a millimeter less wouldn't. Cut straight between its widths, the
+  piece does so at every millimeter of its length. None of its widths is less than one of a piece
+  that it wholly covers, unless the mandrel is smaller there. (`cutting.stet`)
+- Each of the list's rows has its piece's number, material, angle, place, length and widths, and the
+  greatest of those. The CSV writer is given the headings and then the cells, once for each piece, in
+  seven columns for a straight tube and fourteen for a tapered one. (`cut_sheet.stet`)
 - Zones cover the tube with no gap or overlap, and only divide where a ply starts or stops. Each has
   just the plies that are there, and its thickness is the sum of theirs. (`zones.stet`)
 - A zone is called balanced only if its slanted plies pair off, one to one, with plies of the
@@ -136,7 +143,8 @@ about a yes relies on Stet's experimental model of a page.
   and where each ply is written. Generated layups in the spellings above are compared with plies
   laid by hand (`spellings.tests`), and the messages about mistakes have examples.
 - Weight and stiffness, against sums done by hand, the textbook formula for one slanted ply, and a
-  ply-by-ply model on generated materials and tubes (`estimates.tests`). No real tube was measured.
+  ply-by-ply model on generated materials, tubes and tapers (`estimates.tests`). No real tube was
+  measured.
 - The summary's figures, each material's total, the wording of faults, and the CSV file's own text.
 - That what's typed is saved, and to the open tube. The claims only say that the others are left
   alone.
@@ -146,21 +154,25 @@ about a yes relies on Stet's experimental model of a page.
 - The guide's wording, which is kept beside the plies that each example lays (`guide.tests`).
 - That the page asks for the open tube's report, and all that it draws, lists, underlines, saves and
   prints. `read_back.tests` compares the list, the zones and the faults with one long tube's report.
-- That every ply is on paper once. test/paper.py prints 200 plies to A4 sheets and reads each row
-  back, and `cutting_list.tests` checks that no box cuts a row off. How the rest of a printout falls
-  on the sheets isn't tested.
+- That every ply is on paper once. test/paper.py prints 200 plies to A4 sheets, straight and
+  tapered, and reads each row back. `cutting_list.tests` checks that no box cuts a row off, or a
+  tapered piece's width on a phone. How the rest of a printout falls on the sheets isn't tested.
 
 **Checked as it runs:** a typed figure, a saved frame or an opened file is refused if a number is
-out of range, and so is a file that leaves a figure out. A frame is checked, as it's read or changed,
-to have a tube and a material, and no id or code twice.
+out of range, and so is a file that leaves a figure out, other than the taper's three, which are then
+blank. A frame is checked, as it's read or changed, to have a tube and a material, and no id or code
+twice.
 
 ## Where the brief was silent
 
 - **A width** is one wrap at the middle of the ply's thickness, over the thickest place beneath it,
   plus the overlap. So a patch on a thin stretch can be narrower than an earlier one on a thick one.
 - **Weight** is for plies trimmed to one wrap and the overlap. **Stiffness** is from classical
-  laminate theory, for a straight, round, thin tube, and leaves out the seams. Neither says anything
-  about strength.
+  laminate theory, for a round, thin tube that's taken as straight at each place, and leaves out the
+  seams. Neither says anything about strength.
+- **A taper** is judged as it's typed. While it doesn't fit, the code's faults are still listed and
+  underlined, but no ply can be picked once it's saved. "New tube" starts with the open tube's taper,
+  as it does with its other sizes. The zones' table sorts EA, EI and GJ by the lower figure.
 - **A browser's tabs** share the frame, and each keeps its own open tube. A material's form follows
   another tab's changes, except in the fields that have been typed in.
 
