@@ -17,7 +17,7 @@ It's written in Stet, whose pages are experimental, and it has only been tried i
 Type a code, set the tube's size, and enter the figures from your materials' data sheets. Click a
 ply to find its code, or a zone to see it peeled back. The cutting list can be printed or downloaded.
 
-While the code has a mistake, one of the tube's eight number fields is refused, or its taper doesn't
+While the code has a mistake, one of the tube's nine number fields is refused, or its taper doesn't
 fit, the results are marked out of date. No cutting list can then be downloaded or printed, even by
 the browser's own Print. The mark names the first refused field, and opening another tube drops what
 was refused.
@@ -71,6 +71,23 @@ and the places have no effect. Older files and saved frames open as straight tub
   same at both, and the strip shows the lower EA. The tube's lengthwise stiffness takes each short
   stretch as a spring in a row, at its own diameter.
 - **Its outline** is drawn under the section, with its diameters and bends.
+
+## Extra length to trim off
+
+A tube is laid up too long, and its ends are sawn off once it has cured. "Trim" is how much comes off
+each end, from 0 to 100 mm. It's 0 in the samples, and in older files and saved frames.
+
+- **A piece is cut longer** by the trim at each end of the tube that its ply reaches. Any other edge
+  stays where it is, however near to an end.
+- **The mandrel runs on** past each end, at that end's diameter. So a taper that runs to an end of
+  the tube has a bend there, and a piece that passes it has a width there.
+- **The list, the printout and the CSV** give each piece as it's cut and laid. Its length and its
+  material's total include the trim. Its place is measured from the finished tube's start, as in
+  `−20 to 640`, and its widths' distances from the piece's own start. The note under the list says
+  how much is sawn off, if anything is.
+- **Everything else is about the finished tube:** its length, the positions in its code and its
+  taper, the pictures, zones, weight, stiffness and faults. The trim changes none of them, and with a
+  trim of 0 each piece is just as long as its ply.
 
 ## Limits
 
