@@ -2,7 +2,7 @@
 import fields
 import ./mandrel { Mandrel }
 import ./ply { Ply }
-import ./tube { Gap }
+import ./tube { Gap, Tube }
 import ./zones
 
 part proofs/cutting
@@ -13,50 +13,60 @@ pub data Width { at: Int, tenths: Int }
 pub Width is fields.Fields
 
 // Plies are numbered from 1, at the mandrel. A piece is cut straight from each width to the next.
-pub data Cut { number: Int, ply: Ply, widths: List<Width> } where widths.size >= 2
+// It's laid between `from` and `to`, which are measured from the finished tube's start, and are
+// past its ends if there's a trim.
+pub data Cut { number: Int, ply: Ply, from: Int, to: Int, widths: List<Width> }
+  where widths.size >= 2
 
-pub fn list(plies: [Ply], shape: Mandrel, overlap: Gap) -> List<Cut> {
+pub fn list(plies: [Ply], shape: Mandrel, tube: Tube) -> List<Cut> {
+  proved require every ply in plies { ply.extent.to <= tube.length }
   claim lists_once(result, plies)
-  claim every cut in result { are_marked_out(cut.widths, cut.ply, shape) }
-  claim are_wide_enough(result, plies, shape, overlap)
-  claim waste_nothing(result, plies, shape, overlap)
+  claim every cut in result { is_laid_for_trim(cut, tube) and are_marked_out(cut, shape) }
+  claim are_wide_enough(result, plies, shape, tube)
+  claim waste_nothing(result, plies, shape, tube)
 
   var cuts = List<Cut>()
-  for i, ply in plies {
-    cuts.push(Cut { number: i + 1, ply, widths: widths_for(ply, plies[..i], shape, overlap) })
-  }
-
+  for i, ply in plies { cuts.push(piece_for(ply, plies[..i], shape, tube)) }
   cuts
 }
 
-fn widths_for(ply: Ply, beneath: [Ply], shape: Mandrel, overlap: Gap) -> List<Width> {
-  claim are_marked_out(result, ply, shape)
-  claim every width in result { is_wide_enough(width, ply, beneath, shape, overlap) }
-  claim every width in result { wastes_nothing(width, ply, beneath, shape, overlap) }
+fn piece_for(ply: Ply, beneath: [Ply], shape: Mandrel, tube: Tube) -> Cut {
+  proved require ply.extent.to <= tube.length
+  proved require every inner in beneath { inner.extent.to <= tube.length }
+  claim result.number == beneath.size + 1 and result.ply == ply
+  claim is_laid_for_trim(result, tube) and are_marked_out(result, shape)
+  claim every width in result.widths { is_wide_enough(width, ply, beneath, shape, tube) }
+  claim every width in result.widths { wastes_nothing(width, ply, beneath, shape, tube) }
 
+  from: Int = if ply.extent.from == 0 { -tube.trim } else { ply.extent.from }
+  to: Int = if ply.extent.to == tube.length { tube.length + tube.trim } else { ply.extent.to }
+
+  // A trimmed end has the wall of the tube's own end, so it's never the thickest place.
   thickest = thickest_place(beneath, ply)
   under = microns_at(beneath, thickest)
-  widths = shape.stations(ply.extent).map(place => Width {
-    at: place - ply.extent.from,
-    tenths: width_over(under, ply, place, shape, overlap),
+  widths = shape.stations(from, to).map(place => Width {
+    at: place - from,
+    tenths: width_over(under, ply, place, shape, tube.overlap),
   })
 
-  prove every width in widths { is_wide_enough(width, ply, beneath, shape, overlap) } by {
-    thickest_decides(width, ply, beneath, thickest, shape, overlap)
+  prove every width in widths { is_wide_enough(width, ply, beneath, shape, tube) } by {
+    thickest_decides(width, ply, beneath, thickest, shape, tube)
   }
 
   prove every width in widths {
     not closes(
       width.tenths - 1,
-      ply.extent.from + width.at,
-      added_at(thickest, ply, beneath),
+      from + width.at,
+      added_at(thickest, ply, beneath, tube),
       shape,
-      overlap,
+      tube.overlap,
     )
   }
 
-  widths
+  Cut { number: beneath.size + 1, ply, from, to, widths }
 }
+
+pub fn Cut.length(self) -> Int { @to - @from }
 
 // In tenths of a millimeter. On a straight mandrel, the piece is this wide all along.
 pub fn Cut.greatest(self) -> Int {
@@ -81,84 +91,83 @@ pub spec fn lists_once(cuts: [Cut], plies: [Ply]) -> Bool {
   cuts.size == plies.size and every i, cut in cuts { cut.number == i + 1 and cut.ply == plies[i] }
 }
 
+// A piece runs on by the trim at each end of the tube that its ply reaches, and nowhere else.
+pub spec fn is_laid_for_trim(cut: Cut, tube: Tube) -> Bool {
+  cut.from == laid_from(cut.ply, tube) and cut.to == laid_to(cut.ply, tube)
+}
+
+spec fn laid_from(ply: Ply, tube: Tube) -> Int {
+  ply.extent.from - if ply.extent.from == 0 { tube.trim } else { 0 }
+}
+
+spec fn laid_to(ply: Ply, tube: Tube) -> Int {
+  ply.extent.to + if ply.extent.to == tube.length { tube.trim } else { 0 }
+}
+
 // A piece has a width at each of its ends and at each bend between them, in order, and nowhere
 // else.
-pub spec fn are_marked_out(widths: [Width], ply: Ply, shape: Mandrel) -> Bool {
-  (start, count) = (ply.extent.from, widths.size)
+pub spec fn are_marked_out(cut: Cut, shape: Mandrel) -> Bool {
+  count = cut.widths.size
   2 <= count <= 4
-    and widths[0].at == 0
-    and widths[count - 1].at == ply.extent.to - start
+    and cut.widths[0].at == 0
+    and cut.widths[count - 1].at == cut.to - cut.from
     and every i in 1..count {
-      (from, to) = (start + widths[i - 1].at, start + widths[i].at)
+      (from, to) = (cut.from + cut.widths[i - 1].at, cut.from + cut.widths[i].at)
       from < to
         and not (from < shape.taper.from < to or from < shape.taper.to < to)
         and (i == count - 1 or to == shape.taper.from or to == shape.taper.to)
     }
 }
 
-// At its own place on the mandrel, each width closes over any wall that's beneath the piece.
-pub spec fn are_wide_enough(cuts: [Cut], plies: [Ply], shape: Mandrel, overlap: Int) -> Bool {
+// At its own place on the mandrel, each width closes over any wall that's beneath the piece, even
+// where that will be sawn off.
+pub spec fn are_wide_enough(cuts: [Cut], plies: [Ply], shape: Mandrel, tube: Tube) -> Bool {
   cuts.size == plies.size and every i, cut in cuts {
-    every width in cut.widths { is_wide_enough(width, cut.ply, plies[..i], shape, overlap) }
+    every width in cut.widths { is_wide_enough(width, cut.ply, plies[..i], shape, tube) }
   }
 }
 
-spec fn is_wide_enough(
-  width: Width,
-  ply: Ply,
-  beneath: [Ply],
-  shape: Mandrel,
-  overlap: Int,
-) -> Bool {
-  every at in ply.extent.from..ply.extent.to {
-    closes(width.tenths, ply.extent.from + width.at, added_at(at, ply, beneath), shape, overlap)
+spec fn is_wide_enough(width: Width, ply: Ply, beneath: [Ply], shape: Mandrel, tube: Tube) -> Bool {
+  from = laid_from(ply, tube)
+  every at in from..laid_to(ply, tube) {
+    closes(width.tenths, from + width.at, added_at(at, ply, beneath, tube), shape, tube.overlap)
   }
 }
 
 // Nor is one a tenth of a millimeter wider than it has to be for that.
-pub spec fn waste_nothing(cuts: [Cut], plies: [Ply], shape: Mandrel, overlap: Int) -> Bool {
+pub spec fn waste_nothing(cuts: [Cut], plies: [Ply], shape: Mandrel, tube: Tube) -> Bool {
   cuts.size == plies.size and every i, cut in cuts {
-    every width in cut.widths { wastes_nothing(width, cut.ply, plies[..i], shape, overlap) }
+    every width in cut.widths { wastes_nothing(width, cut.ply, plies[..i], shape, tube) }
   }
 }
 
-spec fn wastes_nothing(
-  width: Width,
-  ply: Ply,
-  beneath: [Ply],
-  shape: Mandrel,
-  overlap: Int,
-) -> Bool {
+spec fn wastes_nothing(width: Width, ply: Ply, beneath: [Ply], shape: Mandrel, tube: Tube) -> Bool {
+  place = laid_from(ply, tube) + width.at
   any at in ply.extent.from..ply.extent.to {
-    not closes(
-      width.tenths - 1,
-      ply.extent.from + width.at,
-      added_at(at, ply, beneath),
-      shape,
-      overlap,
-    )
+    not closes(width.tenths - 1, place, added_at(at, ply, beneath, tube), shape, tube.overlap)
   }
 }
 
 // The harm would be a piece that's too narrow somewhere between its widths. So take any place from
 // one width to the next. The straight cut is wide enough there, over any wall beneath the piece.
-pub proof fn straight_cuts_close(
-  cut: Cut,
-  next: Size,
-  beneath: [Ply],
-  shape: Mandrel,
-  overlap: Int,
-) {
-  require are_marked_out(cut.widths, cut.ply, shape) and 1 <= next < cut.widths.size
-  require every width in cut.widths { is_wide_enough(width, cut.ply, beneath, shape, overlap) }
+pub proof fn straight_cuts_close(cut: Cut, next: Size, beneath: [Ply], shape: Mandrel, tube: Tube) {
+  require is_laid_for_trim(cut, tube) and are_marked_out(cut, shape) and 1 <= next < cut.widths.size
+  require every width in cut.widths { is_wide_enough(width, cut.ply, beneath, shape, tube) }
 
   spec start = cut.widths[next - 1]
   spec end = cut.widths[next]
-  spec from = cut.ply.extent.from
-  claim every along in start.at..=end.at, at in from..cut.ply.extent.to {
-    closes_between(start, end, along, from, added_at(at, cut.ply, beneath), shape, overlap)
+  claim every along in start.at..=end.at, at in cut.from..cut.to {
+    closes_between(
+      start,
+      end,
+      along,
+      cut.from,
+      added_at(at, cut.ply, beneath, tube),
+      shape,
+      tube.overlap,
+    )
   } by {
-    no_bulge(start, end, along, from, added_at(at, cut.ply, beneath), shape, overlap)
+    no_bulge(start, end, along, cut.from, added_at(at, cut.ply, beneath, tube), shape, tube.overlap)
   }
 }
 
@@ -186,24 +195,24 @@ pub proof fn widths_grow(
   cuts: [Cut],
   plies: [Ply],
   shape: Mandrel,
-  overlap: Int,
+  tube: Tube,
   inner: Size,
   outer: Size,
 ) {
   require lists_once(cuts, plies) and inner < outer < cuts.size
-  require are_wide_enough(cuts, plies, shape, overlap)
-  require waste_nothing(cuts, plies, shape, overlap)
+  require are_wide_enough(cuts, plies, shape, tube)
+  require waste_nothing(cuts, plies, shape, tube)
   require plies[outer].extent.from <= plies[inner].extent.from
   require plies[inner].extent.to <= plies[outer].extent.to
   claim every below in cuts[inner].widths {
     every above in cuts[outer].widths {
-      if bore(plies[inner].extent.from + below.at, shape)
-          <= bore(plies[outer].extent.from + above.at, shape) {
+      if bore(laid_from(plies[inner], tube) + below.at, shape)
+          <= bore(laid_from(plies[outer], tube) + above.at, shape) {
         below.tenths <= above.tenths
       }
     }
   } by {
-    no_narrower(below, above, plies, inner, outer, shape, overlap)
+    no_narrower(below, above, plies, inner, outer, shape, tube)
   }
 }
 
@@ -215,7 +224,8 @@ spec fn closes(tenths: Int, place: Int, wall: Int, shape: Mandrel, overlap: Int)
   spare_microns * 113 * run >= (bore(place, shape) + wall * run) * 355
 }
 
-// The mandrel's diameter in microns, times the length of its taper.
+// The mandrel's diameter in microns, times the length of its taper. It runs on past the tube's
+// ends.
 spec fn bore(place: Int, shape: Mandrel) -> Int {
   (from, to) = (shape.taper.from, shape.taper.to)
   if place <= from { return shape.first.units * (to - from) }
@@ -225,9 +235,13 @@ spec fn bore(place: Int, shape: Mandrel) -> Int {
 
 // What the wall adds to the diameter, out to the middle of the ply's own thickness, in the
 // millimeter that starts at `at`.
-spec fn added_at(at: Int, ply: Ply, beneath: [Ply]) -> Int {
+spec fn added_at(at: Int, ply: Ply, beneath: [Ply], tube: Tube) -> Int {
   under = beneath.sum(inner => {
-    if inner.extent.from <= at < inner.extent.to { inner.material.thickness.units } else { 0 }
+    if laid_from(inner, tube) <= at < laid_to(inner, tube) {
+      inner.material.thickness.units
+    } else {
+      0
+    }
   })
 
   2 * under + ply.material.thickness.units

@@ -1,11 +1,11 @@
 import math
 import ./helpers {
-  Sketch, TaperSketch, diameter_at, head_tube, plies_from, plies_of, report_for, stay, tapered,
-  test_tube,
+  Sketch, TaperSketch, diameter_at, down_tube, head_tube, plies_from, plies_of, report_for, stay,
+  tapered, test_tube,
 }
-import ./tube { Diameter, Tube }
+import ./tube { Diameter, Gap, Tube }
 
-fn cuts_on(tube: Tube, plies: [Ply]) -> List<Cut> { list(plies, mandrel.of(tube), tube.overlap) }
+fn cuts_on(tube: Tube, plies: [Ply]) -> List<Cut> { list(plies, mandrel.of(tube), tube) }
 
 fn widths(code: Str) -> List<Int> {
   cuts_on(test_tube, plies_of(code)).map(cut => cut.greatest())
@@ -60,6 +60,30 @@ test "a diameter isn't rounded to the micron" {
   expect marks(Tube { ..slight, end_diameter: 30.113 }, "0 @1..2")[0].starts_with("998@0")
 }
 
+// Where each piece is laid.
+fn places(tube: Tube, code: Str) -> List<(Int, Int)> {
+  report_for(code, tube: tube).cuts.map(cut => (cut.from, cut.to))
+}
+
+test "a piece runs on by the trim at each end that its ply reaches, and at no other edge" {
+  expect places(down_tube, "0/90 @0..100/0 @1..619/90 @end-80..end/0 @0..620")
+    == [(-20, 640), (-20, 100), (1, 619), (540, 640), (-20, 640)]
+}
+
+test "a step is taken on the finished tube, and may bring a ply to its end" {
+  expect places(down_tube, "0x3 @0..90 step 15") == [(-20, 90), (-20, 75), (-20, 60)]
+  expect places(down_tube, "0x2 @15..100 step -15") == [(15, 100), (-20, 115)]
+}
+
+test "a trimmed piece's widths are measured from its own start" {
+  expect marks(Tube { ..head_tube, trim: 15 }, "0/90 @0..40/0 @80..end")
+    == ["1123@0 1123@55 1437@135 1437@190", "1130@0 1130@55", "1288@0 1445@40 1445@95"]
+}
+
+test "a taper that runs to the tube's ends bends there, and doesn't go on into the trim" {
+  expect marks(Tube { ..stay, trim: 100 }, "0") == ["997@0 997@100 557@500 557@600"]
+}
+
 // How wide a piece is `along` millimeters from its start, once it's been cut from width to width.
 fn as_cut(cut: Cut, along: F64) -> F64 {
   next = cut.widths.find_where(width => F64(width.at) > along) else cut.widths.size - 1
@@ -72,12 +96,20 @@ test "cut straight between its widths, a piece closes all along, and no width is
   sketches: List<Sketch>,
   first: Diameter,
   taper: TaperSketch,
+  trim: Gap,
 ) {
-  tube = tapered(Tube { ..test_tube, mandrel: first }, taper)
-  var walls = List.filled(tube.length, 0.0)
+  tube = tapered(Tube { ..test_tube, mandrel: first, trim }, taper)
+
+  // This is the wall as it's laid up, so the finished tube starts at `trim`.
+  var walls = List.filled(trim + tube.length + trim, 0.0)
   for cut in cuts_on(tube, plies_from(sketches)) {
-    (from, to, depth) = (cut.ply.extent.from, cut.ply.extent.to, F64(cut.ply.microns()) / 1000.0)
-    thickest = walls[from..to].max() else panic("a ply has a length")
+    var from: Int = cut.ply.extent.from, to: Int = cut.ply.extent.to
+    if from == 0 { from -= trim }
+    if to == tube.length { to += trim }
+    expect (cut.from, cut.to) == (from, to)
+
+    depth = F64(cut.ply.microns()) / 1000.0
+    thickest = walls[trim + from..trim + to].max() else panic("a ply has a length")
     for width in cut.widths {
       wrap = 355.0 / 113.0 * (diameter_at(F64(from + width.at), tube) + 2.0 * thickest + depth)
       expect wrap + 5.0 - 1e-9 < F64(width.tenths) / 10.0 < wrap + 5.1
@@ -86,12 +118,12 @@ test "cut straight between its widths, a piece closes all along, and no width is
     var area = 0.0
     for at in from..to {
       for place in [F64(at), F64(at) + 0.5, F64(at) + 1.0] {
-        wrap = math.pi * (diameter_at(place, tube) + 2.0 * walls[at] + depth)
+        wrap = math.pi * (diameter_at(place, tube) + 2.0 * walls[trim + at] + depth)
         expect as_cut(cut, place - F64(from)) >= wrap + 5.0
       }
 
       area += as_cut(cut, F64(at - from) + 0.5) / 1e6
-      walls[at] += depth
+      walls[trim + at] += depth
     }
 
     expect cut.square_meters().is_near(area, 1e-9)

@@ -8,6 +8,8 @@ import ./tube { Diameter, Distance, Tube }
 
 pub const test_tube = Tube { id: 1, name: "Test", code: "", length: 600, mandrel: 30, overlap: 5 }
 
+pub const down_tube = Tube { ..test_tube, name: "Down tube", length: 620, mandrel: 42, trim: 20 }
+
 pub const stay = Tube { ..test_tube, name: "Stay", length: 400, end_diameter: 16 }
 
 pub const head_tube = Tube {

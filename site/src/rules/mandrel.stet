@@ -56,19 +56,19 @@ pub spec fn is_shape_of(shape: Mandrel, tube: Tube) -> Bool {
 
 pub fn Mandrel.is_tapered(self) -> Bool { @first != @last }
 
-// The extent's two ends, and each bend that's strictly between them. From each of these to the
-// next, the diameter changes evenly or not at all.
-pub fn Mandrel.stations(self, extent: Extent) -> List<Int> {
-  var places: List<Int> = [extent.from]
-  if extent.from < @taper.from < extent.to { places.push(@taper.from) }
-  if extent.from < @taper.to < extent.to { places.push(@taper.to) }
-  places.push(extent.to)
+// Two places, which may be past the tube's ends, and each bend that's strictly between them. From
+// each of these to the next, the diameter changes evenly or not at all.
+pub fn Mandrel.stations(self, from: Int, to: Int) -> List<Int> {
+  var places: List<Int> = [from]
+  if from < @taper.from < to { places.push(@taper.from) }
+  if from < @taper.to < to { places.push(@taper.to) }
+  places.push(to)
   places
 }
 
 // The extent, divided at those bends.
 pub fn Mandrel.stretches(self, extent: Extent) -> List<Extent> {
-  places = @stations(extent)
+  places = @stations(extent.from, extent.to)
   List.filled_by(places.size - 1, i => Extent { from: places[i], to: places[i + 1] })
 }
 

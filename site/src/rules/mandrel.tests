@@ -12,10 +12,11 @@ test "a mandrel keeps its first diameter, changes evenly, and then has its last"
 
 test "a bend is a station only if it's strictly inside the stretch" {
   shape = of(head_tube)
-  expect shape.stations(head_tube.extent()) == [0, 40, 120, 160]
-  expect shape.stations(Extent { from: 40, to: 120 }) == [40, 120]
-  expect shape.stations(Extent { from: 80, to: 121 }) == [80, 120, 121]
-  expect of(stay).stations(stay.extent()) == [0, 400]
+  expect shape.stations(0, 160) == [0, 40, 120, 160]
+  expect shape.stations(40, 120) == [40, 120]
+  expect shape.stations(80, 121) == [80, 120, 121]
+  expect of(stay).stations(0, 400) == [0, 400]
+  expect of(stay).stations(-20, 420) == [-20, 0, 400, 420]
 }
 
 test "a taper has to run forward, end on the tube, and be no steeper than 1 in 5" {
@@ -38,6 +39,6 @@ test "the places have no effect on a straight tube" (
 ) {
   end_diameter: Diameter? = if is_blank { none } else { head_tube.mandrel }
   shape = of(Tube { ..head_tube, end_diameter, taper_from, taper_to })
-  expect not shape.is_tapered() and shape.stations(head_tube.extent()) == [0, 160]
+  expect not shape.is_tapered() and shape.stations(0, 160) == [0, 160]
   expect shape.microns_at(77) == 34_000.0
 }

@@ -27,9 +27,10 @@ pub type Report {
   claim every ply in @plies { notation.lies_on(ply, Extent { from: 0, to: @tube.length }) }
   claim @cuts.map(cut => cut.ply) == @plies
   claim cutting.lists_once(@cuts, @plies)
-  claim every cut in @cuts { cutting.are_marked_out(cut.widths, cut.ply, @mandrel) }
-  claim cutting.are_wide_enough(@cuts, @plies, @mandrel, @tube.overlap)
-  claim cutting.waste_nothing(@cuts, @plies, @mandrel, @tube.overlap)
+  claim every cut in @cuts { cutting.is_laid_for_trim(cut, @tube) }
+  claim every cut in @cuts { cutting.are_marked_out(cut, @mandrel) }
+  claim cutting.are_wide_enough(@cuts, @plies, @mandrel, @tube)
+  claim cutting.waste_nothing(@cuts, @plies, @mandrel, @tube)
   claim zones.cover(@zones.map(zone => zone.extent), @tube.length)
   claim every zone in @zones { zones.is_wall_along(zone.wall, zone.extent, @plies) }
   claim every zone in @zones { zones.stops_at_an_edge(zone.extent, @plies, @tube.length) }
@@ -118,7 +119,7 @@ fn study(layup: Stack, tube: Tube, shape: Mandrel) -> Report {
     mandrel: shape,
     plies,
     zones: reports,
-    cuts: cutting.list(plies, shape, tube.overlap),
+    cuts: cutting.list(plies, shape, tube),
     crowded: crowding.find(plies, tube),
   }
 }

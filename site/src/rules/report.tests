@@ -1,4 +1,7 @@
-import ./helpers { report_for, test_tube }
+import ./helpers {
+  Sketch, TaperSketch, code_from, down_tube, head_tube, report_for, tapered, test_tube,
+}
+import ./tube { Gap }
 
 // The full ply is wrapped at 30.125 mm, and the patch at 30.35 mm. With their overlaps, they're
 // 99.640 and 100.347 mm wide, and weigh 19.430 and 16.056 g for each meter.
@@ -29,4 +32,29 @@ test "the longest and widest tube is reported to its far end, with its whole ove
   expect report.cuts.map(cut => cut.greatest()) == [10_429, 10_437, 10_445, 10_453]
   expect report.zones.map(zone => zone.extent.to) == [2999, 3000]
   expect report.crowded == [Place { from: 2999, to: 2999 }]
+}
+
+test "a trimmed tube's zones, weight and edges are those of the finished tube" {
+  plain = report_for("0/90", tube: down_tube)
+  expect plain.zones.map(zone => zone.extent) == [Extent { from: 0, to: 620 }]
+  expect plain.grams().to_fixed(1) == "33.3"
+
+  patched = report_for("0/90 @0..100/0 @1..619/90 @end-80..end", tube: down_tube)
+  expect patched.grams().to_fixed(1) == "38.1"
+  expect report_for("0/0x3 @0..90 step 15", tube: down_tube).crowded == []
+
+  head = report_for("0/90 @0..40/0 @80..end", tube: Tube { ..head_tube, trim: 15 })
+  expect head.grams().to_fixed(1) == "7.1"
+}
+
+test "the trim changes nothing in a report but its pieces" (
+  sketches: List<Sketch>,
+  taper: TaperSketch,
+  trim: Gap,
+) {
+  (code, finished) = (code_from(sketches), tapered(test_tube, taper))
+  plain = report_for(code, tube: finished)
+  trimmed = report_for(code, tube: Tube { ..finished, trim })
+  expect trimmed.mandrel == plain.mandrel and trimmed.plies == plain.plies
+  expect trimmed.zones == plain.zones and trimmed.crowded == plain.crowded
 }

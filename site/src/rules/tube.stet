@@ -22,6 +22,8 @@ pub data Tube {
   taper_to: Distance? = none,
   // Each ply is cut this much wider than one wrap, for its seam.
   overlap: Gap = 5,
+  // This much is sawn off each end once it has cured. Every other size is the finished tube's.
+  trim: Gap = 0,
   // More than `most_ending` plies mustn't end within `ending_within` millimeters of each other.
   most_ending: PlyLimit = 2,
   ending_within: Gap = 5,

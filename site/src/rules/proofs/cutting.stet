@@ -8,15 +8,15 @@ proof fn thickest_decides(
   beneath: [Ply],
   thickest: Int,
   shape: Mandrel,
-  overlap: Int,
+  tube: Tube,
 ) {
-  spec place = ply.extent.from + width.at
-  spec most = added_at(thickest, ply, beneath)
+  spec from = laid_from(ply, tube)
+  spec most = added_at(thickest, ply, beneath, tube)
 
-  require every at in ply.extent.from..ply.extent.to { added_at(at, ply, beneath) <= most }
-  require closes(width.tenths, place, most, shape, overlap)
+  require every at in from..laid_to(ply, tube) { added_at(at, ply, beneath, tube) <= most }
+  require closes(width.tenths, from + width.at, most, shape, tube.overlap)
 
-  claim is_wide_enough(width, ply, beneath, shape, overlap)
+  claim is_wide_enough(width, ply, beneath, shape, tube)
 }
 
 // Where there's no bend between two widths, the diameter changes evenly, as the cut does.
@@ -53,29 +53,38 @@ proof fn no_narrower(
   inner: Size,
   outer: Size,
   shape: Mandrel,
-  overlap: Int,
+  tube: Tube,
 ) {
   require inner < outer < plies.size
 
   spec extent = plies[inner].extent
-  spec place = extent.from + below.at
-  spec other_place = plies[outer].extent.from + above.at
+  spec place = laid_from(plies[inner], tube) + below.at
+  spec other_place = laid_from(plies[outer], tube) + above.at
 
   require plies[outer].extent.from <= extent.from and extent.to <= plies[outer].extent.to
-  require wastes_nothing(below, plies[inner], plies[..inner], shape, overlap)
-  require is_wide_enough(above, plies[outer], plies[..outer], shape, overlap)
+  require wastes_nothing(below, plies[inner], plies[..inner], shape, tube)
+  require is_wide_enough(above, plies[outer], plies[..outer], shape, tube)
 
   claim if bore(place, shape) <= bore(other_place, shape) { below.tenths <= above.tenths }
 
   prove every at in extent.from..extent.to {
-    wall = added_at(at, plies[inner], plies[..inner])
-    closes(below.tenths - 1, place, wall, shape, overlap)
+    wall = added_at(at, plies[inner], plies[..inner], tube)
+    closes(below.tenths - 1, place, wall, shape, tube.overlap)
       or bore(place, shape) > bore(other_place, shape)
       or below.tenths <= above.tenths
   } by {
-    spec thin = added_at(at, plies[inner], plies[..inner])
-    spec thick = added_at(at, plies[outer], plies[..outer])
-    more_needs_more(below.tenths - 1, place, thin, above.tenths, other_place, thick, shape, overlap)
+    spec thin = added_at(at, plies[inner], plies[..inner], tube)
+    spec thick = added_at(at, plies[outer], plies[..outer], tube)
+    more_needs_more(
+      below.tenths - 1,
+      place,
+      thin,
+      above.tenths,
+      other_place,
+      thick,
+      shape,
+      tube.overlap,
+    )
   }
 }
 
