@@ -31,9 +31,9 @@ pub fn rows(cuts: [Cut]) -> List<Row> {
     number: cut.number,
     material: cut.ply.material.code,
     angle: cut.ply.angle,
-    from: cut.ply.extent.from,
-    to: cut.ply.extent.to,
-    length: cut.ply.extent.length(),
+    from: cut.from,
+    to: cut.to,
+    length: cut.length(),
     width: Tenths.units(cut.greatest()),
     widths: cut.widths,
   })
@@ -43,8 +43,8 @@ spec fn is_row_for(row: Row, cut: Cut) -> Bool {
   row.number == cut.number
     and row.material == cut.ply.material.code
     and row.angle == cut.ply.angle
-    and row.from == cut.ply.extent.from
-    and row.to == cut.ply.extent.to
+    and row.from == cut.from
+    and row.to == cut.to
     and row.length == row.to - row.from
     and row.width.units == cut.greatest()
     and row.widths == cut.widths
@@ -124,14 +124,13 @@ fn cells_for(row: Row, is_tapered: Bool) -> List<Text> {
 }
 
 spec fn are_cells_for(cells: [Text], cut: Cut, is_straight: Bool) -> Bool {
-  (from, to) = (cut.ply.extent.from, cut.ply.extent.to)
   cells.size == (if is_straight { 7 } else { 14 })
     and cells[0] == "{cut.number}"
     and cells[1] == cut.ply.material.code
     and cells[2] == "{cut.ply.angle}"
-    and cells[3] == "{from}"
-    and cells[4] == "{to}"
-    and cells[5] == "{to - from}"
+    and cells[3] == "{cut.from}"
+    and cells[4] == "{cut.to}"
+    and cells[5] == "{cut.to - cut.from}"
     and if is_straight {
       cells[6] == "{Tenths.units(cut.greatest())}"
     } else {

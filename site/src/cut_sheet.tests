@@ -1,4 +1,4 @@
-import ./rules/helpers { Sketch, code_from, head_tube, report_for, stay, test_tube }
+import ./rules/helpers { Sketch, code_from, down_tube, head_tube, report_for, stay, test_tube }
 import ./rules/tube { Tube }
 
 // The sheet as a spreadsheet reads it, without its headings.
@@ -67,4 +67,34 @@ test "an end diameter that equals the first leaves the sheet as it was" {
 test "a material's total is the area of its shapes" {
   expect usage(report_for("0x8", tube: stay).cuts)[0].square_meters.to_fixed(3) == "0.257"
   expect usage(report_for("0", tube: head_tube).cuts)[0].square_meters.is_near(0.02048, 1e-12)
+}
+
+// The writer quotes a row that has a minus sign, so these are read back as cells.
+fn cells_of(tube: Tube, code: Str) -> List<Text> {
+  csv.rows(as_csv(report_for(code, tube: tube)), ',').map(cells => cells.join(","))
+}
+
+test "a trimmed tube's sheet has each piece as it's cut and laid, in the same columns" {
+  expect cells_of(down_tube, "0/90 @0..100/0 @1..619/90 @end-80..end") == [
+    "Ply,Material,Angle,From mm,To mm,Length mm,Width mm",
+    "1,SM,0,-20,640,660,137.4",
+    "2,SM,90,-20,100,120,138.2",
+    "3,SM,0,1,619,618,139.0",
+    "4,SM,90,540,640,100,139.0",
+  ]
+  expect cells_of(Tube { ..head_tube, trim: 15 }, "0/90 @0..40/0 @80..end")[1..] == [
+    "1,SM,0,-15,175,190,0,112.3,55,112.3,135,143.7,190,143.7",
+    "2,SM,90,-15,40,55,0,113.0,55,113.0,,,,",
+    "3,SM,0,80,175,95,0,128.8,40,144.5,95,144.5,,",
+  ]
+}
+
+test "a material's total includes the trim" {
+  for (tube, code, total) in [
+    (down_tube, "0/90", "0.182"),
+    (down_tube, "0/90 @0..100/0 @1..619/90 @end-80..end", "0.207"),
+    (Tube { ..head_tube, trim: 15 }, "0/90 @0..40/0 @80..end", "0.044"),
+  ] {
+    expect usage(report_for(code, tube: tube).cuts)[0].square_meters.to_fixed(3) == total
+  }
 }

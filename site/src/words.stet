@@ -18,7 +18,14 @@ pub fn angle(ply: Ply) -> Text {
 // As in "+45° HM".
 pub fn kind(ply: Ply) -> Text { "{angle(ply)} {ply.material.code}" }
 
-pub fn extent(extent: Extent) -> Text { "{extent.from}–{extent.to}" }
+pub fn extent(extent: Extent) -> Text { place(extent.from, extent.to) }
+
+// A dash would be hard to read beside a minus sign.
+pub fn place(from: Int, to: Int) -> Text {
+  if from < 0 { "−{-from} to {to}" } else { "{from}–{to}" }
+}
+
+expect [place(-1, 640), place(0, 620), place(80, 175)] == ["−1 to 640", "0–620", "80–175"]
 
 pub table balance(balance: Balance) -> Str {
   :balanced   => "Balanced"

@@ -71,7 +71,7 @@ pub view CuttingList(report: Report) {
 }
 
 view Footnote(report: Report) {
-  (shape, overlap) = (report.mandrel, report.tube.overlap)
+  (shape, overlap, trim) = (report.mandrel, report.tube.overlap, report.tube.trim)
   (first, last) = (words.millimeters(shape.first.units), words.millimeters(shape.last.units))
 
   <p class="footnote">
@@ -83,6 +83,10 @@ view Footnote(report: Report) {
     } else {
       "A width is one wrap at the thickest place under the ply, on the "
       "{first} mm mandrel, with {overlap} mm of overlap."
+    }
+    if trim > 0 {
+      " Once it has cured, {trim} mm is sawn off each end. The pieces include that, and their places "
+      "are measured from the finished tube's start."
     }
   </p>
 }
@@ -116,7 +120,7 @@ view Cell(row: Row, ply: Ply, field: Str) {
     "material" => <span>
       <strong>{row.material}</strong> <span class="muted description">" {ply.material.name}"</span>
     </span>
-    "from" => <Millimeters figure={words.extent(ply.extent)}/>
+    "from" => <Millimeters figure={words.place(row.from, row.to)}/>
     "length" => <Millimeters figure="{row.length}"/>
     else => <strong><Millimeters figure="{row.width}"/></strong>
   }

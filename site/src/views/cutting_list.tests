@@ -1,6 +1,8 @@
 import csv
 import test_tabs { BoundingBox, BrowserTab, css }
-import ../helpers { cuts_in, found_in, open_on, open_with, picked_in, widths_of }
+import ../helpers {
+  cuts_in, findings_of, found_in, open_on, open_with, picked_in, store_tube, widths_of,
+}
 import ../rules/helpers as rules
 import ../rules/tube { Tube }
 
@@ -123,6 +125,65 @@ test "sorting by width goes by each piece's greatest" {
     tab.click("Width")
     expect tab.texts(css(".cutting tbody button")) == ["2", "3", "1"]
   }
+}
+
+test "a trimmed tube's pieces are listed as they're cut and laid, on screen and on paper" {
+  tab = open_on(rules.down_tube, "0/90")
+  tab.set_printing(each(false, true))
+  expect cuts_in(tab) == [
+    "1 | 0° | SM Standard modulus carbon | −20 to 640 mm | 660 mm | 137.4 mm",
+    "2 | 90° | SM Standard modulus carbon | −20 to 640 mm | 660 mm | 138.2 mm",
+  ]
+  expect tab.texts(css(".usage li")) == ["SM 2 pieces, 0.182 m²"]
+  expect tab.has_text(css(".cutting .footnote"), "20 mm is sawn off each end.")
+}
+
+// Each piece's place and length.
+fn places_in(tab: BrowserTab) -> List<Text> {
+  tab.texts(css(".cutting tbody td")).chunks(6).map(cells => "{cells[3]}, {cells[4]}")
+}
+
+test "a trimmed tube's code is still about the finished tube" {
+  tab = open_on(rules.down_tube, "0/0x3 @0..90 step 15")
+  expect places_in(tab) == [
+    "−20 to 640 mm, 660 mm",
+    "−20 to 90 mm, 110 mm",
+    "−20 to 75 mm, 95 mm",
+    "−20 to 60 mm, 80 mm",
+  ]
+  expect findings_of(tab) == ["Every zone is balanced, and no edge is crowded."]
+  tab.type("Layup code", "0/0x2 @15..100 step -15")
+  expect places_in(tab)[1..] == ["15–100 mm, 85 mm", "−20 to 115 mm, 135 mm"]
+  tab.type("Layup code", "0 @0..640")
+  expect findings_of(tab) == ["Line 1: That's off the tube, which runs from 0 to 620 mm."]
+}
+
+test "the longest tube has the whole of the longest trim, at both ends" {
+  tab = open_on(Tube { ..rules.down_tube, length: 3000, trim: 100 }, "0")
+  expect cuts_in(tab)
+    == ["1 | 0° | SM Standard modulus carbon | −100 to 3100 mm | 3200 mm | 137.4 mm"]
+}
+
+test "a trimmed piece on a taper has its distances from its own start" {
+  tab = open_on(Tube { ..rules.head_tube, trim: 15 }, "0/90 @0..40/0 @80..end")
+  expect places_in(tab) == ["−15 to 175 mm, 190 mm", "−15 to 40 mm, 55 mm", "80–175 mm, 95 mm"]
+  expect [1, 2, 3].map(row => widths_of(tab, row).join(", ")) == [
+    "112.3 mm at 0, 112.3 mm at 55, 143.7 mm at 135, 143.7 mm at 190",
+    "113.0 mm at 0, 113.0 mm at 55",
+    "128.8 mm at 0, 144.5 mm at 40, 144.5 mm at 95",
+  ]
+  expect tab.has_text(css(".cutting .footnote"), "15 mm is sawn off each end.")
+}
+
+test "all the other results are the same with a trim as without" {
+  finished = each(Tube { ..rules.down_tube, trim: 0 }, rules.head_tube)
+  code = "0/45x3 @0..50/90 @end-20..end"
+  others = css(".results > :not(.cutting), .finding")
+  tab = open_on(finished, code)
+  (texts, picture) = (tab.texts(others), tab.attribute(css("#ply-1"), "points"))
+  store_tube(tab, Tube { ..finished, trim: 100 }, code)
+  expect places_in(tab)[1] == "−100 to 50 mm, 150 mm"
+  expect tab.texts(others) == texts and tab.attribute(css("#ply-1"), "points") == picture
 }
 
 fn shows_every_width(tab: BrowserTab, count: Int, page_width: F64) -> Bool {

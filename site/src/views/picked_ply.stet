@@ -28,9 +28,7 @@ view Description(cut: Cut, is_tapered: Bool) {
   <p>
     <span class="swatch fiber-{shapes.direction(cut.ply).name}"></span>
     <strong>"Ply {cut.number}: {words.kind(cut.ply)}"</strong>
-    <span class="muted">
-      " at {words.extent(cut.ply.extent)} mm, cut {cut.ply.extent.length()} {size}"
-    </span>
+    <span class="muted">" at {words.extent(cut.ply.extent)} mm, cut {cut.length()} {size}"</span>
     if is_tapered {
       <span class="muted widths">
         for width in cut.widths key width.at {

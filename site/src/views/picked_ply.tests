@@ -1,6 +1,7 @@
 import test_tabs { css }
-import ../helpers { open_on, open_with }
+import ../helpers { open_on, open_with, store_tube }
 import ../rules/helpers as rules
+import ../rules/tube { Tube }
 
 with test_tabs
 
@@ -32,4 +33,14 @@ test "a tapered piece is described with all its widths, and picking it doesn't m
   expect tab.texts(css(".picked-ply .widths span"))
     == ["113.0 mm at 0", "113.0 mm at 10", "144.5 mm at 90", "144.5 mm at 130"]
   expect tab.bounding_box(css(".picked-ply")).height == height
+}
+
+test "a picked ply is placed on the finished tube, and cut with its trim" {
+  tab = open_on(rules.down_tube, "0/90")
+  tab.click("Ply 2")
+  expect tab.texts(css(".picked-ply p")) == ["Ply 2: 90° SM at 0–620 mm, cut 660 × 138.2 mm"]
+
+  store_tube(tab, Tube { ..rules.head_tube, trim: 15 }, "0/90 @0..40")
+  expect tab.has_text(css(".picked-ply p"), "Ply 2: 90° SM at 0–40 mm, cut 55 mm long")
+  expect tab.texts(css(".picked-ply .widths span")) == ["113.0 mm at 0", "113.0 mm at 55"]
 }
