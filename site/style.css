@@ -15,6 +15,10 @@ h2 small { margin-inline-start: 0.4rem; color: var(--muted-foreground); font-siz
 .fields { display: grid; grid-template-columns: repeat(3, minmax(0, 1fr)); gap: 0.6rem; align-items: start }
 .tube-name { gap: 0.2rem; font-size: 0.8rem }
 .tube-name input { width: 100%; font-size: 0.95rem }
+
+/* The last two fields are the rule for edges, which stays on one row. */
+.tube-fields > :nth-last-child(2) { grid-column-start: 1 }
+
 .misfit { grid-column: 1 / -1; margin: 0; font-size: 0.8rem }
 
 .workspace { display: grid; grid-template-columns: minmax(0, 1fr); margin: 0; padding: 0 }

@@ -1,6 +1,8 @@
 import json
 import test_tabs { BrowserTab, css, open_tab }
-import ./helpers { open_with, pick_from_menu, summary_of, tubes_in, widths_in, widths_of }
+import ./helpers {
+  cuts_in, open_on, open_with, pick_from_menu, summary_of, tubes_in, widths_in, widths_of,
+}
 import ./rules/helpers as rules
 import ./rules/tube { Tube }
 
@@ -157,4 +159,39 @@ test "an older file or saved frame opens as a straight tube, which equal diamete
   }
 
   expect tab.texts(css(".results")) == before and tab.count(css(".misfit, .out-of-date")) == 0
+}
+
+test "a file keeps a trim, and is refused if that's out of range" {
+  set_time_limit(120s)
+  file = saved_file(open_on(rules.down_tube, "0"))
+  tab = open_tab("/", browser: "laptop")
+  open_file(tab, file.replace(`"trim":20`, `"trim":101`))
+  expect tab.is_visible("That isn't a frame that was saved from this page.")
+  open_file(tab, file)
+  tab.click("Replace")
+  expect tab.value("Trim, mm") == "20"
+}
+
+test "a file or a saved frame from before trims opens with none" {
+  set_time_limit(120s)
+  no_taper = `"end_diameter":null,"taper_from":null,"taper_to":null,`
+  text = each(older_file, older_file.replace(`"overlap"`, no_taper + `"overlap"`))
+  tab = open_on(rules.down_tube, "0")
+  if each(true, false) {
+    open_file(tab, text)
+    tab.click("Replace")
+  } else {
+    tab.store(:local, "frame", text)
+    tab.reload()
+  }
+
+  expect tab.value("Trim, mm") == "0"
+  expect cuts_in(tab) == [
+    "1 | 0° | SM Carbon | 0–620 mm | 620 mm | 137.4 mm",
+    "2 | 90° | SM Carbon | 0–620 mm | 620 mm | 138.2 mm",
+  ]
+  expect tab.texts(css(".usage li")) == ["SM 2 pieces, 0.171 m²"]
+  expect tab.texts(css(".cutting .footnote")) == [
+    "A width is one wrap at the thickest place under the ply, on the 42 mm mandrel, with 5 mm of overlap.",
+  ]
 }

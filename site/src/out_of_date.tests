@@ -106,6 +106,29 @@ test "a size is in the download, though its field hasn't been left" {
   expect downloaded_by(tab, keeps_focus: true) == ["620 × 105.2", "620 × 106.0"]
 }
 
+test "a refused trim withholds the list, and one that's being typed is downloaded and kept" {
+  set_time_limit(120s)
+  tab = open_with("0/90")
+  expect tab.value("Trim, mm") == "0"
+  for (text, reason) in [
+    ("101", "Enter a whole number from 0 to 100."),
+    ("-1", "Enter a whole number from 0 to 100."),
+    ("2.5", "Enter a whole number."),
+    ("", "Fill this in."),
+  ] {
+    tab.type("Trim, mm", text)
+    expect tab.texts(css(".field small")) == [reason]
+    expect mark_in(tab) == ["Out of date. Mend the field “Trim, mm”."] and offers_no_list(tab)
+  }
+
+  tab.type("Trim, mm", "100")
+  expect downloaded_by(tab, keeps_focus: each(false, true)) == ["820 × 137.4", "820 × 138.2"]
+  tab.reload()
+  expect tab.value("Trim, mm") == "100"
+  pick_from_menu(tab, "Duplicate this tube")
+  expect tab.value("Name") == "Down tube copy" and tab.value("Trim, mm") == "100"
+}
+
 test "nothing is downloaded if that size leaves a patch off the tube" {
   tab = open_with("0/0 @500..600")
   tab.type("Length, mm", "550")
@@ -213,7 +236,7 @@ test "on a phone, the mark doesn't cover the fields of a taper that has to be me
 }
 
 const number_fields: List<Text> = [
-  "Length, mm", "Mandrel ⌀, mm", "Overlap, mm", "Most ending", "Within, mm",
+  "Length, mm", "Mandrel ⌀, mm", "Overlap, mm", "Trim, mm", "Most ending", "Within, mm",
 ]
 
 // Any of the fields takes the first texts, and refuses the second.
@@ -237,14 +260,15 @@ fn pieces_for_fields(tab: BrowserTab) -> List<Text>? {
     length: texts[0].to_int() else panic("it's a sound length"),
     mandrel: Millimeters.read(texts[1]) else panic("it's a sound mandrel"),
     overlap: texts[2].to_int() else panic("it's a sound overlap"),
+    trim: texts[3].to_int() else panic("it's a sound trim"),
   }
 
   rules.report_for(code, tube: shown).cuts
-    .map(cut => "{cut.ply.extent.length()} × {cut.greatest() / 10}.{cut.greatest() % 10}")
+    .map(cut => "{cut.length()} × {cut.greatest() / 10}.{cut.greatest() % 10}")
 }
 
 fn take_a_step(tab: BrowserTab, edit dice: random.Rng) {
-  field = number_fields[dice.below(5)]
+  field = number_fields[dice.below(number_fields.size)]
   match dice.below(10) {
     0 | 1 => {
       tab.type(field, refused_sizes[dice.below(refused_sizes.size)])

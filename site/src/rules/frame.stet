@@ -15,7 +15,8 @@ fn are_distinct<T: Equal>(keys: [T]) -> Bool {
   keys.all(key => keys.count(other => other == key) == 1)
 }
 
-// A file has to give these figures, or Tube's defaults would be taken for the builder's own.
+// A file has to give these figures, or Tube's defaults would be taken for the builder's own. An
+// older file has no taper and no trim.
 data Given { tubes: List<Figures> }
 data Figures { length: Int, mandrel: F64, overlap: Int, most_ending: Int, ending_within: Int }
 

@@ -14,6 +14,7 @@ data Numbers {
   taper_from: Distance?,
   taper_to: Distance?,
   overlap: Gap,
+  trim: Gap,
   most_ending: PlyLimit,
   ending_within: Gap,
 }
@@ -28,6 +29,7 @@ pub table Setting | label: Str       | blank: Str? {
   taper_from      | "Taper from, mm" | "Start"
   taper_to        | "Taper to, mm"   | "End"
   overlap         | "Overlap, mm"    | none
+  trim            | "Trim, mm"       | none
   most_ending     | "Most ending"    | none
   ending_within   | "Within, mm"     | none
 }
@@ -39,6 +41,7 @@ live saved = Numbers {
   taper_from: workshop.tube.taper_from,
   taper_to: workshop.tube.taper_to,
   overlap: workshop.tube.overlap,
+  trim: workshop.tube.trim,
   most_ending: workshop.tube.most_ending,
   ending_within: workshop.tube.ending_within,
 }
@@ -64,7 +67,7 @@ table explain(misfit: Misfit) -> Str {
 pub view TubeSettings() {
   <section on.mount={window.on_beforeprint(_ => submit_all())}>
     <h2>"Tube"</h2>
-    <div class="fields">
+    <div class="fields tube-fields">
       <label class="tube-name">
         "Name"
         <input
@@ -141,6 +144,7 @@ fn resized(original: Tube, numbers: Numbers) -> Tube {
     taper_from: numbers.taper_from,
     taper_to: numbers.taper_to,
     overlap: numbers.overlap,
+    trim: numbers.trim,
     most_ending: numbers.most_ending,
     ending_within: numbers.ending_within,
   }

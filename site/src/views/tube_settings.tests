@@ -1,4 +1,4 @@
-import test_tabs { BrowserTab, css }
+import test_tabs { BrowserTab, css, role }
 import ../helpers {
   cuts_in, findings_of, open_on, open_with, pick_from_menu, summary_of, widths_of,
 }
@@ -60,6 +60,7 @@ test "the largest settings are saved whole, and a copy of the tube has them too"
     ("Taper from, mm", "2999"),
     ("Taper to, mm", "3000"),
     ("Overlap, mm", "100"),
+    ("Trim, mm", "100"),
     ("Most ending", "50"),
     ("Within, mm", "99"),
   ]
@@ -136,5 +137,18 @@ test "a taper that doesn't fit moves nothing as its field is left, by coming or 
     places = tab.bounding_boxes(css(".field, .materials"))
     tab.press("tab")
     expect tab.bounding_boxes(css(".field, .materials")) == places
+  }
+}
+
+test "a trim is kept for its own tube, and a new tube starts with it" {
+  tab = open_with("0")
+  enter(tab, "Trim, mm", "20")
+  tab.reload()
+  expect cuts_in(tab) == ["1 | 0° | SM Standard modulus carbon | −20 to 640 mm | 660 mm | 137.4 mm"]
+  tab.click(role(:button, "New tube"))
+  expect tab.value("Trim, mm") == "20"
+  for sample in ["Top tube", "Chainstay"] {
+    tab.click(sample)
+    expect tab.value("Trim, mm") == "0"
   }
 }
