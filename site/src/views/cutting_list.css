@@ -9,10 +9,11 @@
   .unit { display: none }
   .unit-note { display: inline }
 
-  /* The other columns give way to a tapered piece's widths. */
-  .tapered .dial, .tapered :global(th:not([aria-sort$="ending"]) svg) { display: none }
-  .tapered :global(td:is(:nth-child(3), :nth-child(4))) { white-space: normal }
-  .tapered :global(td:nth-child(3)) { overflow-wrap: anywhere }
+  /* The other columns give way to a tapered piece's widths, or a trimmed one's longer place. */
+  .tapered .dial { display: none }
+  :is(.tapered, .trimmed) :global(th:not([aria-sort$="ending"]) svg) { display: none }
+  :is(.tapered, .trimmed) :global(td:is(:nth-child(3), :nth-child(4))) { white-space: normal }
+  :is(.tapered, .trimmed) :global(td:nth-child(3)) { overflow-wrap: anywhere }
 }
 
 /* A piece's widths go one under another, so that four of them fit a phone. */

@@ -32,7 +32,11 @@ pub view CuttingList(report: Report) {
     on.query: @query = value,
   )
 
-  <section class="cutting" class.tapered={report.mandrel.is_tapered()}>
+  <section
+    class="cutting"
+    class.tapered={report.mandrel.is_tapered()}
+    class.trimmed={report.tube.trim > 0}
+  >
     <header class="row">
       <h2>"Cutting list" <small class="unit-note">"mm"</small></h2>
       // These don't take the focus, since a taper that was saved on the press would move them.

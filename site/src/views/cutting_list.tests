@@ -232,3 +232,38 @@ test "nor are the longest figures, beside the longest material code" {
   tab.set_printing(true)
   expect shows_every_width(tab, 400, 718.0)
 }
+
+// Each row's place, length and width, or its list of widths.
+fn shows_every_figure(tab: BrowserTab, rows: Int, page_width: F64) -> Bool {
+  figures = tab.bounding_boxes(css(".cutting td:nth-child(n + 4) > *"))
+  boxes = tab.bounding_boxes(css(":has(.cutting), .cutting, .cutting :has(tr td)"))
+  figures.size == 3 * rows
+    and figures.all(figure => figure.x + figure.width <= page_width)
+    and boxes.all(box => figures.all(figure => is_inside(figure, box)))
+}
+
+test "no place, length or width of a trimmed tube is cut off on a phone" {
+  set_time_limit(120s)
+  tab = open_on(Tube { ..rules.head_tube, trim: 15 }, "0/90 @0..40/0 @80..end")
+  tab.resize(390, 800)
+  expect shows_every_figure(tab, 3, 390.0) and shows_every_width(tab, 9, 390.0)
+  store_tube(tab, rules.down_tube, "±45")
+  expect shows_every_figure(tab, 2, 390.0)
+}
+
+test "nor with the longest trim and the longest figures, straight or tapered, or on paper" {
+  set_time_limit(120s)
+  straight = Tube { ..rules.test_tube, length: 3000, mandrel: 299.999, overlap: 100, trim: 100 }
+  tab = open_on(each(straight, Tube { ..straight, end_diameter: 280 }), "")
+  tab.click("Add material")
+  tab.type("Code", "WMWMWMWM")
+  tab.click("Save")
+  tab.type("Layup code", "[WMWMWMWM -45]199/-45 @1000..end")
+  tab.resize(390, 800)
+  tab.click("Length")
+  expect shows_every_figure(tab, 200, 390.0)
+
+  tab.resize(718, 1047)
+  tab.set_printing(true)
+  expect shows_every_figure(tab, 200, 718.0)
+}
