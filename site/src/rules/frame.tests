@@ -27,12 +27,15 @@ test "after any changes, a frame is sound, and reads back as it was saved" (step
   expect Frame.from_file(json.encode(frame)) == frame
 }
 
-test "nothing is made up: a file that lacks any one field can't be read" {
+test "nothing is made up: a file that lacks any one field but the trim can't be read" {
   parts = json.encode(samples.starting_frame).split_text(`":`).list()
   expect parts.size > 50
   for i in 1..parts.size {
     misspelled = parts[..i].join(`":`) + `_":` + parts[i..].join(`":`)
-    expect Frame.from_file(misspelled) is none
+
+    // An older file has no trim, and opens with 0, as the samples have.
+    expect Frame.from_file(misspelled)
+      == if parts[i - 1].ends_with(`"trim`) { samples.starting_frame } else { none }
   }
 }
 
