@@ -76,7 +76,7 @@ class Tab:
 def rows_in(text):
     """Each row of the cutting list: its ply, its angle, its length, and its width or widths."""
     widths = r"(?:\n[\d.]+\s+mm\s+at \d+)+|\n[\d.]+\s+mm"
-    row = rf"(?m)^(\d+)\n(\S+°)\n\D+\n\d+–\d+\s+mm\n(\d+)\s+mm({widths})$"
+    row = rf"(?m)^(\d+)\n(\S+°)\n[^\d−]+\n(?:\d+–|−\d+ to )\d+\s+mm\n(\d+)\s+mm({widths})$"
     return [" ".join(" ".join(cells).replace("mm", "").split()) for cells in re.findall(row, text)]
 
 
@@ -142,6 +142,10 @@ def expect_rows(tab, expected):
     return text
 
 
+def expect_sentence(text, sentence):
+    assert sentence.replace(" ", "") in "".join(text.split()), sentence
+
+
 def width(mandrel, beneath):
     """Each ply is 0.125 mm thick, and is wrapped at its middle, with 5 mm of overlap."""
     return f"{math.ceil(10 * math.pi * (mandrel + 0.125 + 0.25 * beneath)) / 10 + 5:.1f}"
@@ -159,8 +163,18 @@ with open_site() as tab:
     tab.type("Mandrel ⌀, mm", "31,75")
     expect_rows(tab, ["1 0° 620 105.2", "2 90° 620 106.0"])
 
-    tab.type("Layup code", "[0/90]50s")
     tab.type("Mandrel ⌀, mm", "42")
+    tab.type("Trim, mm", "101")
+    expect_rows(tab, [])
+
+    # Nor has this one's.
+    tab.type("Trim, mm", "20")
+    text = expect_rows(tab, ["1 0° 660 137.4", "2 90° 660 138.2"])
+    assert text.count("−20 to 640") == 2
+    expect_sentence(text, "20 mm is sawn off each end.")
+
+    tab.type("Trim, mm", "0")
+    tab.type("Layup code", "[0/90]50s")
     angles = [0, 90] * 50 + [90, 0] * 50
     largest = [f"{i + 1} {angle}° 620 {width(42, i)}" for i, angle in enumerate(angles)]
     assert largest[-1] == "200 0° 620 293.7"
@@ -183,12 +197,20 @@ with open_site() as tab:
         for i, angle in enumerate(angles)
     ]
     assert tapered[-1] == "200 0° 160 268.6 at 0 268.6 at 40 300.0 at 120 300.0 at 160"
-    words = "".join(expect_rows(tab, tapered).split())
+    text = expect_rows(tab, tapered)
     for sentence in [
         "Center the widths on one line, and cut straight from each to the next.",
         "The mandrel tapers from ⌀34 mm at 40 mm to ⌀44 mm at 120 mm along the tube.",
     ]:
-        assert sentence.replace(" ", "") in words, sentence
+        expect_sentence(text, sentence)
+
+    tab.type("Trim, mm", "100")
+    places = [(0, 34), (140, 34), (220, 44), (360, 44)]
+    trimmed = [
+        f"{i + 1} {angle}° 360 " + " ".join(f"{width(size, i)} at {at}" for at, size in places)
+        for i, angle in enumerate(angles)
+    ]
+    assert expect_rows(tab, trimmed).count("−100 to 260") == 200
 
     # The page's own Print makes no PDF here, so this looks at the list as the printout starts.
     # It comes last, since nothing else can be printed until it's over.

@@ -89,8 +89,8 @@ view Footnote(report: Report) {
       "{first} mm mandrel, with {overlap} mm of overlap."
     }
     if trim > 0 {
-      " Once it has cured, {trim} mm is sawn off each end. The pieces include that, and their places "
-      "are measured from the finished tube's start."
+      " Once the tube has cured, {trim} mm is sawn off each end. The pieces include that, and their "
+      "places are measured from the finished tube's start."
     }
   </p>
 }
