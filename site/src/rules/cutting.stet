@@ -49,6 +49,7 @@ fn piece_for(ply: Ply, beneath: [Ply], shape: Mandrel, tube: Tube) -> Cut {
     tenths: width_over(under, ply, place, shape, tube.overlap),
   })
 
+  proof wall_runs_on(thickest, thickest, ply, beneath, tube)
   prove every width in widths { is_wide_enough(width, ply, beneath, shape, tube) } by {
     thickest_decides(width, ply, beneath, thickest, shape, tube)
   }
@@ -102,6 +103,21 @@ spec fn laid_from(ply: Ply, tube: Tube) -> Int {
 
 spec fn laid_to(ply: Ply, tube: Tube) -> Int {
   ply.extent.to + if ply.extent.to == tube.length { tube.trim } else { 0 }
+}
+
+// The harm would be a trim that changed the tube, or a saw cut beside a ragged edge. So at any
+// place out to the ends of the trim, a piece is there just if its ply is at the nearest place on
+// the finished tube. With no trim, the piece is where the ply is.
+pub proof fn sawing_leaves_the_ply(cut: Cut, tube: Tube) {
+  require is_laid_for_trim(cut, tube) and cut.ply.extent.to <= tube.length
+  claim -tube.trim <= cut.from and cut.to <= tube.length + tube.trim
+  claim every at in -tube.trim..tube.length + tube.trim {
+    (cut.from <= at < cut.to) == cut.ply.extent.covers(at.clamp(0, tube.length - 1))
+  }
+
+  claim if tube.trim == 0 {
+    cut.from == cut.ply.extent.from and cut.to == cut.ply.extent.to
+  }
 }
 
 // A piece has a width at each of its ends and at each bend between them, in order, and nowhere

@@ -9,7 +9,7 @@ import ./ply { Extent, Ply }
 import ./reader { Problem }
 import ./stack { Stack }
 import ./stiffness { Stiffness }
-import ./tube { Tube }
+import ./tube { Gap, Tube }
 import ./weight
 import ./zones { Zone }
 
@@ -99,12 +99,43 @@ pub fn of(tube: Tube, materials: [Material]) -> Outcome {
   :read(study(layup, tube, shape))
 }
 
+// The trim changes nothing but the pieces. The weight, the stiffness and the faults all come from
+// the other parts of a report.
+pub fn trim_leaves_the_tube_alone(tube: Tube, trim: Gap, materials: [Material]) -> ProofOnly<Bool> {
+  claim result
+
+  (before, after) = (of(tube, materials), of(Tube { ..tube, trim }, materials))
+  proof_only(
+    if before is :read(one) and after is :read(other) {
+      identical(one.zones, other.zones)
+        and one.crowded == other.crowded
+        and one.plies == other.plies
+        and one.mandrel == other.mandrel
+    } else {
+      identical(before, after)
+    }
+  )
+}
+
 fn study(layup: Stack, tube: Tube, shape: Mandrel) -> Report {
   proved require mandrel.fits(tube) and mandrel.is_shape_of(shape, tube)
   proved require every ply in stack.written_order(layup) { notation.lies_on(ply, tube.extent()) }
   claim result.tube == tube and result.plies == stack.written_order(layup)
 
+  // Only the cutting list is told of the trim.
+  finished = Tube { ..tube, trim: 0 }
   plies = stack.expand(layup)
+  Report {
+    tube,
+    mandrel: shape,
+    plies,
+    zones: study_zones(plies, finished, shape),
+    cuts: cutting.list(plies, shape, tube),
+    crowded: crowding.find(plies, finished),
+  }
+}
+
+fn study_zones(plies: [Ply], tube: Tube, shape: Mandrel) -> List<ZoneReport> {
   var reports = List<ZoneReport>()
   stretches = zones.split(plies, tube.length)
   for index, zone in stretches {
@@ -114,14 +145,7 @@ fn study(layup: Stack, tube: Tube, shape: Mandrel) -> Report {
     reports.push(study_zone(zone, zones.name(index), plies, tube, shape))
   }
 
-  Report {
-    tube,
-    mandrel: shape,
-    plies,
-    zones: reports,
-    cuts: cutting.list(plies, shape, tube),
-    crowded: crowding.find(plies, tube),
-  }
+  reports
 }
 
 fn study_zone(zone: Zone, name: Str, plies: [Ply], tube: Tube, shape: Mandrel) -> ZoneReport {

@@ -1,6 +1,15 @@
 // The arithmetic behind the claims on widths.
 part of cutting
 
+// The wall that's laid at any place is the finished tube's, at the nearest place on it.
+proof fn wall_runs_on(at: Int, nearest: Int, ply: Ply, beneath: [Ply], tube: Tube) {
+  require every inner in beneath { inner.extent.to <= tube.length }
+  require -tube.trim <= at < tube.length + tube.trim and nearest == at.clamp(0, tube.length - 1)
+
+  claim added_at(at, ply, beneath, tube)
+    == 2 * microns_at(beneath, nearest) + ply.material.thickness.units
+}
+
 // A width that closes over the thickest wall closes over all of them.
 proof fn thickest_decides(
   width: Width,
@@ -13,10 +22,20 @@ proof fn thickest_decides(
   spec from = laid_from(ply, tube)
   spec most = added_at(thickest, ply, beneath, tube)
 
-  require every at in from..laid_to(ply, tube) { added_at(at, ply, beneath, tube) <= most }
+  require ply.extent.to <= tube.length and ply.extent.covers(thickest)
+  require every inner in beneath { inner.extent.to <= tube.length }
+  require every at in ply.extent.from..ply.extent.to {
+    microns_at(beneath, at) <= microns_at(beneath, thickest)
+  }
+
   require closes(width.tenths, from + width.at, most, shape, tube.overlap)
 
   claim is_wide_enough(width, ply, beneath, shape, tube)
+
+  wall_runs_on(thickest, thickest, ply, beneath, tube)
+  prove every at in from..laid_to(ply, tube) { added_at(at, ply, beneath, tube) <= most } by {
+    wall_runs_on(at, at.clamp(0, tube.length - 1), ply, beneath, tube)
+  }
 }
 
 // Where there's no bend between two widths, the diameter changes evenly, as the cut does.
