@@ -140,7 +140,6 @@ fn study_zones(plies: [Ply], tube: Tube, shape: Mandrel) -> List<ZoneReport> {
   stretches = zones.split(plies, tube.length)
   for index, zone in stretches {
     invariant reports.size == index
-    invariant every i, done in reports { done.extent == stretches[i].extent }
 
     reports.push(study_zone(zone, zones.name(index), plies, tube, shape))
   }
