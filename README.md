@@ -100,8 +100,9 @@ each end, from 0 to 100 mm. It's 0 in the samples, and in older files and saved 
   warning, and the next change moves the old text to "frame.unread" in the browser's storage.
 - **A size is saved as its field is left,** so it's lost if the page is closed first. If it changes
   the list of faults, a click that leaves the field can miss, as the materials move. So can a click
-  on the results if it changes the taper, unless that's on Download CSV or Print.
-- **A page from before tapers,** if it's still open in another tab, drops them when it next saves.
+  on the results if it changes the taper or the trim, unless that's on Download CSV or Print.
+- **A page from before tapers or trims,** if it's still open in another tab, drops them when it next
+  saves.
 - **Balance is one to one.** One ply can't be the partner of two, and a woven ply at 45° needs a
   −45° partner like any other. A stretch with no plies is called bare, and not balanced.
 - **Too many** is more than 2 plies within 5 mm, which can be changed for each tube. Plies that start
@@ -128,8 +129,13 @@ type, so no code can make a report that breaks them. (`report.stet`)
 - Every ply is in the cutting list once, in that order, with a width at each end and at each bend
   between them. Each goes round the mandrel there, over the thickest wall beneath the piece, with the
   whole overlap, and a tenth of a millimeter less wouldn't. Cut straight between its widths, the
-  piece does so at every millimeter of its length. None of its widths is less than one of a piece
-  that it wholly covers, unless the mandrel is smaller there. (`cutting.stet`)
+  piece does so at every millimeter of its length, trim included. None of its widths is less than
+  one of a piece that it wholly covers, unless the mandrel is smaller there. (`cutting.stet`)
+- A piece runs on by the trim at just those ends of the tube that its ply reaches. So with the ends
+  sawn off, or with no trim, it lies exactly where its ply does. (`cutting.stet`)
+- Whatever the trim is, a tube has the same mistake in its code or its taper, or else the same plies,
+  mandrel, crowded places and zones, each with the same weight, stiffness and balance. That the
+  summary, the pictures and the faults' words then stay the same is only tested. (`report.stet`)
 - Each of the list's rows has its piece's number, material, angle, place, length and widths, and the
   greatest of those. The CSV writer is given the headings and then the cells, once for each piece, in
   seven columns for a straight tube and fourteen for a tapered one. (`cut_sheet.stet`)
@@ -162,7 +168,8 @@ about a yes relies on Stet's experimental model of a page.
 - Weight and stiffness, against sums done by hand, the textbook formula for one slanted ply, and a
   ply-by-ply model on generated materials, tubes and tapers (`estimates.tests`). No real tube was
   measured.
-- The summary's figures, each material's total, the wording of faults, and the CSV file's own text.
+- The summary's figures, each material's total, the wording of faults, places and the list's note,
+  and the CSV file's own text.
 - That what's typed is saved, and to the open tube. The claims only say that the others are left
   alone.
 - That a list is only printed or downloaded for the code and the sizes that the page shows
@@ -172,24 +179,27 @@ about a yes relies on Stet's experimental model of a page.
 - That the page asks for the open tube's report, and all that it draws, lists, underlines, saves and
   prints. `read_back.tests` compares the list, the zones and the faults with one long tube's report.
 - That every ply is on paper once. test/paper.py prints 200 plies to A4 sheets, straight and
-  tapered, and reads each row back. `cutting_list.tests` checks that no box cuts a row off, or a
-  tapered piece's width on a phone. How the rest of a printout falls on the sheets isn't tested.
+  tapered, and tapered with a trim, and reads each row back. `cutting_list.tests` checks that no box
+  cuts a row off, or on a phone a tapered piece's width or a trimmed one's place, length or width.
+  How the rest of a printout falls on the sheets isn't tested.
 
 **Checked as it runs:** a typed figure, a saved frame or an opened file is refused if a number is
 out of range, and so is a file that leaves a figure out, other than the taper's three, which are then
-blank. A frame is checked, as it's read or changed, to have a tube and a material, and no id or code
-twice.
+blank, and the trim, which is then 0. A frame is checked, as it's read or changed, to have a tube and
+a material, and no id or code twice.
 
 ## Where the brief was silent
 
 - **A width** is one wrap at the middle of the ply's thickness, over the thickest place beneath it,
   plus the overlap. So a patch on a thin stretch can be narrower than an earlier one on a thick one.
-- **Weight** is for plies trimmed to one wrap and the overlap. **Stiffness** is from classical
+- **Weight** is for plies that are just one wrap and the overlap. **Stiffness** is from classical
   laminate theory, for a round, thin tube that's taken as straight at each place, and leaves out the
   seams. Neither says anything about strength.
 - **A taper** is judged as it's typed. While it doesn't fit, the code's faults are still listed and
   underlined, but no ply can be picked once it's saved. "New tube" starts with the open tube's taper,
   as it does with its other sizes. The zones' table sorts EA, EI and GJ by the lower figure.
+- **A picked ply's place** is on the finished tube, like the picture that it's over. Its cut length
+  and its widths' distances include the trim.
 - **A browser's tabs** share the frame, and each keeps its own open tube. A material's form follows
   another tab's changes, except in the fields that have been typed in.
 

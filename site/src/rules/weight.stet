@@ -1,4 +1,4 @@
-// Estimates weight, with each ply trimmed to one wrap and its overlap all along its length.
+// Estimates the finished tube's weight, with each ply just one wrap and its overlap all along.
 import math { pi }
 import ./mandrel { Mandrel }
 import ./tube { Tube }
