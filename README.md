@@ -111,8 +111,12 @@ each end, from 0 to 100 mm. It's 0 in the samples, and in older files and saved 
 
 ## Its rules
 
-Every view draws a `Report`. The rules on widths, zones, balance and crowded edges are claims on that
-type, so no code can make a report that breaks them. (`report.stet`)
+The page reads a tube's code as plies, and works out a *report* from them: the pieces to cut, the
+zones and the crowded places. No code can make a report that breaks the rules on widths, zones,
+balance and crowded edges. (`report.stet`)
+
+Two gaps apply to the rules below. It's only tested that a code is read as the right plies, and that
+what's shown or printed is the report for the tube as it now stands.
 
 **Proved,** for every tube and all materials:
 
@@ -126,16 +130,18 @@ type, so no code can make a report that breaks them. (`report.stet`)
 - Once a patch's numbers have been read, its steps move just the edges that aren't at an end of the
   tube, by the given distance. They're refused just when a ply would have no length or would hang
   off the tube. (`patch.stet`)
-- Every ply is in the cutting list once, in that order, with a width at each end and at each bend
-  between them. Each goes round the mandrel there, over the thickest wall beneath the piece, with the
-  whole overlap, and a tenth of a millimeter less wouldn't. Cut straight between its widths, the
-  piece does so at every millimeter of its length, trim included. None of its widths is less than
-  one of a piece that it wholly covers, unless the mandrel is smaller there. (`cutting.stet`)
+- Every ply is in the cutting list once, in the order that it's laid. Its piece has a width at each
+  end, and at each bend between them. (`cutting.stet`)
+- Each width goes round the mandrel, over the thickest wall beneath the piece, with the whole
+  overlap. A tenth of a millimeter less wouldn't. A piece that's cut straight between its widths is
+  wide enough all along, trim included. (`cutting.stet`)
+- A piece is never narrower than one that it wholly covers, except where the mandrel is smaller.
+  (`cutting.stet`)
 - A piece runs on by the trim at just those ends of the tube that its ply reaches. So with the ends
   sawn off, or with no trim, it lies exactly where its ply does. (`cutting.stet`)
-- Whatever the trim is, a tube has the same mistake in its code or its taper, or else the same plies,
-  mandrel, crowded places and zones, each with the same weight, stiffness and balance. That the
-  summary, the pictures and the faults' words then stay the same is only tested. (`report.stet`)
+- The trim changes only the pieces. It never changes the plies, the mandrel, the crowded places, the
+  zones or their weight, stiffness and balance, or a mistake in the code or the taper.
+  (`report.stet`)
 - Each of the list's rows has its piece's number, material, angle, place, length and widths, and the
   greatest of those. The CSV writer is given the headings and then the cells, once for each piece, in
   seven columns for a straight tube and fourteen for a tapered one. (`cut_sheet.stet`)
@@ -145,17 +151,16 @@ type, so no code can make a report that breaks them. (`report.stet`)
   opposite angle and the same material, at every millimeter of it. It's called unbalanced just when
   they don't, and the plies that are left over are the outermost of their kind. (`balance.stet`)
 - If too many plies end within the set distance, anywhere on the tube, each of those edges is in a
-  crowded place. A place runs from an edge to an edge, all of it is in such a stretch, and no two
-  overlap. The code to underline is just the patches of the plies that end in one.
+  crowded place. A place runs from an edge to an edge, and only covers stretches where too many end.
+  No two overlap. The code to underline is just the patches of the plies that end in one.
   (`crowding.stet`, `findings.stet`)
 - A tube that has plies gets one fault for each crowded place, and for each zone that's unbalanced
   or bare. So it has none only if every zone is balanced and no edge is crowded. (`findings.stet`)
-- A change to one tube or material leaves the others as they were, and the first material is never
-  removed. (`frame.stet`)
-- Opening a file, or going back to the samples, replaces the frame only after a yes. The only other
-  code that can save is the workshop's, for one tube or one material. (`app.stet`)
-- The section's scale gives every ply at least 4 pixels, unless the section is at its limit of 2000.
-  That it's drawn to that scale is only tested. (`section.stet`)
+- Adding, changing or removing one tube or material leaves the others as they were, and the first
+  material can't be removed. That the page saves just that one change is only tested. (`frame.stet`)
+- Opening a file, or going back to the samples, replaces the frame only after a yes. (`app.stet`)
+- The section's scale makes every ply at least 4 pixels tall, unless the section is at its limit of
+  2000. A very short patch can still be too narrow to click. (`section.stet`)
 
 These are about calls that return. That the page doesn't panic or hang is only tested. The claim
 about a yes relies on Stet's experimental model of a page.
@@ -170,8 +175,7 @@ about a yes relies on Stet's experimental model of a page.
   measured.
 - The summary's figures, each material's total, the wording of faults, places and the list's note,
   and the CSV file's own text.
-- That what's typed is saved, and to the open tube. The claims only say that the others are left
-  alone.
+- That what's typed is saved, and to the open tube.
 - That a list is only printed or downloaded for the code and the sizes that the page shows
   (`out_of_date.tests`, and test/paper.py for the browser's own Print).
 - That one of the browser's tabs doesn't spoil another's work (`two_tabs.tests`).
