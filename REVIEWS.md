@@ -70,3 +70,59 @@ lost on a reload, and a saved frame that's cut short gives way to the samples.
   twice, Undo of a removed material, two tabs, and going Back to a page that another tab had changed.
 
 Only Chromium was tried, and no browser was killed.
+
+## 2027-01-09, second review, at b0f48b3
+
+The code hasn't changed since the review above, so its three bugs are still open. This one looked
+elsewhere, in the built page, in Chromium.
+
+### Bugs
+
+**1. With the cutting list scrolled into view, an out-of-date list is shown with no word of that.**
+
+- *Input:* Start from the samples, with the down tube open, in a window of 1366 by 700. Scroll the
+  results down to the cutting list, and the left column down to its end. Enter 350 in "Length" and
+  30 in "Mandrel", leaving each with Tab. The shorter tube leaves the patch `@230..370` off its end.
+- *Right answer:* Whoever reads the list can see that it's out of date. README.md says that the
+  results are marked so while the code has a mistake. On this tube, ply 1 would be 350 by 99.7 mm.
+- *What it did:* Both fields took their sizes, with no message. Beside them the list still gave ply 1
+  as 620 by 137.4 mm, and every other piece at its old size. The "Out of date" mark was about 750
+  pixels above the window, and the code's mistake was out of sight too. The only signs were that the
+  angles' dials had turned gray and the text was a little paler. Download CSV did nothing, and didn't
+  say why. The browser's own Print rightly withheld the list.
+- On a phone of 390 by 800, the same two sizes leave the mark out of sight both from the fields and
+  from the list. It's out of sight from the list after a refused size too, though that field then
+  has its own message.
+
+### For the owner to decide
+
+These aren't counted as bugs, but each could hurt a builder, and each was seen.
+
+- **Should the list fit a phone that's narrower than 390 pixels?** At 360, the sample down tube's
+  widths are cut off so that 137.4 reads as 13, and 140.2 as 14. At 320 they're out of sight. The table
+  can be scrolled sideways, and with a trim of 20 it fits both screens. At 390, a straight, untrimmed
+  tube of 1200 mm with a material called `HEXCEL8W` loses each width's last digit.
+- **Should `0/45/90s`, with no brackets, be refused?** It lays 0/45/90/90, where a builder may well
+  mean `[0/45/90]s`. Likewise `HM: 0, 45, 90` lays one ply of HM and two of SM. Both follow
+  README.md, and neither is reported as a mistake.
+- **Is it enough that a killed browser loses the last changes silently?** A code that was typed one
+  second before the kill was gone, and the earlier code came back with no notice. Codes typed 10 and
+  65 seconds before were kept. That's within the limit in README.md.
+
+### What was tried, and held
+
+- 70 generated codes with nested groups, mirrors, stepped patches and comments, against a separate
+  model. Each fault's wording, the underlined code and one peeled zone of each agreed. So did the ply
+  and the highlighted code for 210 mouse clicks on the section.
+- The editor: long lines, 2000 lines, tabs, Chinese and Hebrew comments, an input method, and
+  indenting with undo and redo. Ctrl+Z in a size, after changing tubes, and behind a material's form.
+- Materials: about 25 odd figures, and codes such as `S2`, `x`, `step` and one with a stray space.
+- Removing six tubes and undoing them all. By touch, with a size still being typed: changing tubes,
+  adding one, Undo, and both downloads.
+- Storage that's full, blocked, or unreadable twice over. A hidden or frozen tab while another
+  saves, and going Back with the browser's page cache off.
+- Files with a byte order mark, another encoding, a repeated key, or huge or negative ids.
+- Printing in dark mode, on A5, and with a form, a menu or a toast open. Sorting the list by each
+  column, and odd names for a tube. Only a name of 300 letters got no CSV.
+
+No other browser was tried, and the phones were Chromium's emulation.
