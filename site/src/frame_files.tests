@@ -1,17 +1,12 @@
 import json
 import test_tabs { BrowserTab, css, open_tab }
 import ./helpers {
-  cuts_in, open_on, open_with, pick_from_menu, summary_of, tubes_in, widths_in, widths_of,
+  cuts_in, open_file, open_on, open_with, pick_from_menu, summary_of, tubes_in, widths_in, widths_of,
 }
 import ./rules/helpers as rules
 import ./rules/tube { Tube }
 
 with test_tabs
-
-fn open_file(tab: BrowserTab, text: Str) {
-  tab.add_file("frame.json", "application/json", text.bytes)
-  tab.type(css("input[type=file]"), "frame.json")
-}
 
 fn saved_file(tab: BrowserTab) -> Text {
   pick_from_menu(tab, "Save frame as a file")

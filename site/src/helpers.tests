@@ -53,3 +53,10 @@ pub fn pick_from_menu(tab: BrowserTab, item: Str) {
   tab.click("More")
   tab.click(item)
 }
+
+pub fn open_file(tab: BrowserTab, text: Str) {
+  tab.add_file("frame.json", "application/json", text.bytes)
+  tab.type(css("input[type=file]"), "frame.json")
+}
+
+pub fn mark_in(tab: BrowserTab) -> List<Text> { tab.texts(css(".out-of-date")) }

@@ -5,7 +5,7 @@ import math
 import random
 import test_tabs { BrowserTab, css, open_tab, wait }
 import ./helpers {
-  findings_of, open_on, open_with, pick_from_menu, store_tube, widths_in, widths_of,
+  findings_of, mark_in, open_on, open_with, pick_from_menu, store_tube, widths_in, widths_of,
 }
 import ./rules/frame { Frame }
 import ./rules/helpers as rules
@@ -13,8 +13,6 @@ import ./rules/material { Millimeters }
 import ./rules/tube { Tube }
 
 with test_tabs
-
-fn mark_in(tab: BrowserTab) -> List<Text> { tab.texts(css(".out-of-date")) }
 
 // Each piece's length and width, as in "620 × 137.4" or "400 × 99.7 at 0 55.7 at 400".
 fn printed_by(tab: BrowserTab) -> List<Text> {
