@@ -1,7 +1,8 @@
 import json
 import test_tabs { BrowserTab, css, open_tab }
 import ./helpers {
-  cuts_in, open_file, open_on, open_with, pick_from_menu, summary_of, tubes_in, widths_in, widths_of,
+  cuts_in, open_file, open_on, open_with, pick_from_menu, summary_of, tubes_in, widths_in,
+  widths_of,
 }
 import ./rules/helpers as rules
 import ./rules/tube { Tube }

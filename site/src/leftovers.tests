@@ -1,10 +1,11 @@
 // What was typed for a frame or a text that has since been replaced mustn't get into the new one.
 import json
-import test_tabs { BrowserTab, open_tab }
-import ./helpers { mark_in, open_file, pick_from_menu, widths_in }
+import test_tabs { BrowserTab, css, open_tab }
+import ./helpers { mark_in, open_file, open_on, pick_from_menu, widths_in }
 import ./rules/frame { Frame }
 import ./rules/samples { starting_frame }
 import ./rules/tube { Tube }
+import ./views/tube_settings { Setting }
 
 with test_tabs
 
@@ -92,4 +93,111 @@ test "replacing the frame drops a refused trim, and Cancel keeps it" {
 
   offer(tab, replacement, "Replace")
   expect tab.value("Trim, mm") == "0" and mark_in(tab) == [] and widths_in(tab)[0] == "137.4 mm"
+}
+
+const all_fields: List<Text> =
+  ["Layup code", "Name"] + Setting.all.map(setting => Text(setting.label))
+
+// Each way that the page holds on to something that isn't in the saved frame.
+type Leftover =
+  | undo
+  | redo
+  | refused_sizes
+  | unsaved_size
+  | open_form
+  | removed_tube
+  | removed_material
+
+fn leave_behind(tab: BrowserTab, leftover: Leftover) {
+  match leftover {
+    :undo => for field in all_fields { delete_text(tab, field) }
+    :redo => {
+      tab.press_in("Layup code", "enter")
+      tab.press("9")
+      tab.press("ctrl+z")
+    }
+    :refused_sizes => for setting in Setting.all { tab.type(setting.label, "x") }
+    :unsaved_size => tab.type("Overlap, mm", "7")
+    :open_form => {
+      tab.click("Edit SM")
+      tab.type("Thickness, mm", "0.3")
+    }
+    :removed_tube => pick_from_menu(tab, "Remove this tube")
+    :removed_material => {
+      tab.click("Edit GL")
+      tab.click("Remove")
+    }
+  }
+}
+
+fn delete_text(tab: BrowserTab, field: Str) {
+  tab.press_in(field, "ctrl+a")
+  tab.press("backspace")
+}
+
+// Presses whatever is on offer that could bring something back.
+fn try_to_bring_back(tab: BrowserTab) {
+  for button in ["Save", "Undo"] {
+    if tab.count(css("button", text: button)) > 0 { tab.click(button) }
+  }
+
+  tab.press("ctrl+shift+z")
+  for field in all_fields { tab.press_in(field, "ctrl+z") }
+  tab.press("tab")
+}
+
+fn texts_in(tab: BrowserTab) -> List<Text> { all_fields.map(field => tab.value(field)) }
+
+// Whether the fields show this frame, as they do after a reload, and nothing changes them or it.
+fn holds_just(tab: BrowserTab, expected: Frame) -> Bool {
+  shown = texts_in(tab)
+  try_to_bring_back(tab)
+  if texts_in(tab) != shown or mark_in(tab) != [] { return false }
+  tab.reload()
+  texts_in(tab) == shown and tab.stored(:local, "frame") == json.encode(expected)
+}
+
+// It has the samples' ids and sizes, so neither shows that it's another frame.
+const lookalike = Frame { ..seat_frame, materials: starting_frame.materials[..3] }
+
+test "whatever was left from a frame, in whichever tab, the one that replaces it is untouched" {
+  set_time_limit(120s)
+  leftover = each(Leftover.all)
+  (tab, other) = (open_tab("/"), open_tab("/"))
+  leave_behind(tab, leftover)
+
+  // A form covers its own tab's menu.
+  is_here = leftover != :open_form and each(true, false)
+  offer(if is_here { tab } else { other }, lookalike, "Replace")
+  expect holds_just(tab, lookalike)
+}
+
+test "nor does undo change any field whose text another tab has rewritten" {
+  set_time_limit(120s)
+  tapered = Tube { ..down_tube, code: "0", end_diameter: 44, taper_from: 10, taper_to: 90 }
+  rewritten = Frame {
+    ..starting_frame,
+    tubes: [
+      Tube {
+        id: 1,
+        name: "Fork",
+        code: "90",
+        length: 300,
+        mandrel: 28,
+        end_diameter: 30,
+        taper_from: 20,
+        taper_to: 200,
+        overlap: 6,
+        trim: 7,
+        most_ending: 8,
+        ending_within: 9,
+      },
+    ],
+  }
+
+  tab = open_on(tapered, tapered.code)
+  for field in all_fields { delete_text(tab, field) }
+  tab.store(:local, "frame", json.encode(rewritten))
+  expect tab.is_focused("Within, mm")
+  expect holds_just(tab, rewritten)
 }
