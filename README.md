@@ -23,6 +23,10 @@ the browser's own Print. The mark names the first refused field, and opening ano
 was refused.
 Printing or downloading counts as leaving a field, so a size that's being typed is saved and used.
 
+Opening a file or going back to the samples replaces the frame in all of the browser's tabs, and
+nothing that was typed for the old one is kept. A refused or unsaved size is dropped, a material's
+form closes, and every kind of undo ends.
+
 | Code | Means |
 |-|-|
 | `0/45/90` | Plies, from the mandrel outward. A comma and a space, or a new line, works as `/` does |
@@ -94,8 +98,9 @@ each end, from 0 to 100 mm. It's 0 in the samples, and in older files and saved 
 - **Lengths and angles are taken along the axis,** even on a taper. There's no allowance for how
   fibers drift round a cone.
 - **A browser that's killed** can lose the last minute's changes.
-- **Undo lasts ten seconds.** After that, or a reload, a removed tube or material is gone. The
-  editor's own undo ends when another tube is opened.
+- **Undo lasts ten seconds.** After that, a reload or a new frame, a removed tube or material is
+  gone. The editor's or a field's own undo ends when another tube or frame is opened, or another tab
+  rewrites its text.
 - **A saved frame that can't be read** isn't offered as a download. The samples are shown, with a
   warning, and the next change moves the old text to "frame.unread" in the browser's storage.
 - **A size is saved as its field is left,** so it's lost if the page is closed first. If it changes
@@ -178,6 +183,8 @@ about a yes relies on Stet's experimental model of a page.
 - That what's typed is saved, and to the open tube.
 - That a list is only printed or downloaded for the code and the sizes that the page shows
   (`out_of_date.tests`, and test/paper.py for the browser's own Print).
+- That nothing that was typed for a replaced frame changes the new one, or shows in its fields
+  (`leftovers.tests`).
 - That one of the browser's tabs doesn't spoil another's work (`two_tabs.tests`).
 - The guide's wording, which is kept beside the plies that each example lays (`guide.tests`).
 - That the page asks for the open tube's report, and all that it draws, lists, underlines, saves and

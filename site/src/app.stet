@@ -39,7 +39,7 @@ view Page() {
     <TopBar/>
     <main>
       <tabs.Panel id="tubes" class="workspace">
-        <Bench/>
+        <Bench key={workshop.edition}/>
         <Preview/>
       </tabs.Panel>
     </main>

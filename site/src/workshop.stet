@@ -8,8 +8,22 @@ import ./rules/report { Report }
 import ./rules/samples
 import ./rules/tube { Tube }
 
-// Another tab may have replaced the frame, and then an id no longer means the same tube.
-live saved = storage.slot("frame", samples.starting_frame, on.outside_change: @last_read = @current)
+live saved = storage.slot("frame", samples.starting_frame, on.outside_change: hear_other_tab())
+
+// How many of the other tabs' saves this one has taken in.
+pub var outside_saves = 0
+
+fn hear_other_tab() {
+  @outside_saves += 1
+
+  // It may have replaced the frame, and then an id no longer means the same tube.
+  @last_read = @current
+}
+
+// This changes whenever any tab replaces the frame. The new frame may have the old one's ids, so
+// whatever holds something that was typed has to start afresh with it.
+live replacements = storage.slot("replacements", 0, shows_notice: false)
+pub live edition = @replacements.value
 
 pub live whole_frame = @saved.value
 pub live materials = @saved.value.materials
@@ -112,7 +126,16 @@ fn insert_tube(new_tube: Tube, index: Size) {
   open_tube(@saved.change(frame => frame.insert_tube(new_tube, index)))
 }
 
+// What was removed from one frame mustn't be put back in another.
+task withdraw_undo {
+  restart on @edition
+
+  remove_open_tube.stop()
+  remove_material.stop()
+}
+
 pub fn replace_frame(replacement: Frame) {
+  @replacements.change(count => count += 1)
   @saved.set(replacement)
   @last_read = none
   open_tube(replacement.tubes[0].id)

@@ -6,6 +6,7 @@ import ../findings
 import ../rules/ply { Ply, Span }
 import ../selection
 import ../workshop
+import ./field_undo
 
 pub view Editor() {
   var code = workshop.tube.code
@@ -16,6 +17,7 @@ pub view Editor() {
     workshop.checked.map(findings.crowded_code) else []
   }
 
+  live undo = field_undo.until_rewritten("code", workshop.tube.code)
   live line_count = @code.bytes.count(byte => byte == '\n') + 1
 
   task follow_other_tabs {
@@ -28,6 +30,7 @@ pub view Editor() {
     <div class="sheet" style.--gutter-digits={"{@line_count}".size}>
       // Python's colors suit the notation, which has # comments, numbers and capitalized names.
       <CodeField
+        key={@undo.key}
         id="code"
         aria-label="Layup code"
         aria-invalid={workshop.problem is not none}

@@ -6,6 +6,7 @@ import ../rules/mandrel { Misfit }
 import ../rules/tube { Diameter, Distance, Gap, Length, PlyLimit, Tube }
 import ../workshop
 import ./field { Field }
+import ./field_undo
 
 data Numbers {
   length: Length,
@@ -65,12 +66,15 @@ table explain(misfit: Misfit) -> Str {
 }
 
 pub view TubeSettings() {
+  live name_undo = field_undo.until_rewritten("tube-name", workshop.tube.name)
+
   <section on.mount={window.on_beforeprint(_ => submit_all())}>
     <h2>"Tube"</h2>
     <div class="fields tube-fields">
       <label class="tube-name">
         "Name"
         <input
+          key={@name_undo.key}
           id="tube-name"
           autocomplete="off"
           value={workshop.tube.name}
@@ -93,8 +97,9 @@ pub view TubeSettings() {
 
 view SettingField(setting: Setting) {
   live saved_text: Text = Entry.of(@saved).text(setting.name)
+  live undo = field_undo.until_rewritten(setting.name, @saved_text)
 
-  // This also runs as the field appears, which drops what was typed for the last tube.
+  // This also runs as the field appears, which drops what was typed for the last tube or frame.
   task follow_saved {
     restart on @saved_text
 
@@ -102,6 +107,8 @@ view SettingField(setting: Setting) {
   }
 
   <Field
+    key={@undo.key}
+    id={setting.name}
     label={setting.label}
     name={setting.name}
     entry={edit @typed}
