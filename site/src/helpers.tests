@@ -1,5 +1,5 @@
 import json
-import test_tabs { BrowserTab, css, open_tab }
+import test_tabs { BoundingBox, BrowserTab, css, open_tab }
 import ./rules/frame { Frame }
 import ./rules/material
 import ./rules/tube { Tube }
@@ -60,3 +60,10 @@ pub fn open_file(tab: BrowserTab, text: Str) {
 }
 
 pub fn mark_in(tab: BrowserTab) -> List<Text> { tab.texts(css(".out-of-date")) }
+
+pub fn is_inside(inner: BoundingBox, outer: BoundingBox) -> Bool {
+  outer.x <= inner.x
+    and inner.x + inner.width <= outer.x + outer.width
+    and outer.y <= inner.y
+    and inner.y + inner.height <= outer.y + outer.height
+}

@@ -1,7 +1,7 @@
 import csv
-import test_tabs { BoundingBox, BrowserTab, css }
+import test_tabs { BrowserTab, css }
 import ../helpers {
-  cuts_in, findings_of, found_in, open_on, open_with, picked_in, store_tube, widths_of,
+  cuts_in, findings_of, found_in, is_inside, open_on, open_with, picked_in, store_tube, widths_of,
 }
 import ../rules/helpers as rules
 import ../rules/tube { Tube }
@@ -49,13 +49,6 @@ test "the largest layup is listed whole, with every one of its zones" {
   tab = open_with("[±45]100 @1..619 step 1")
   expect tab.texts(css(".cutting tbody button")) == List.filled_by(200, i => "{i + 1}")
   expect tab.count(css(".zones tbody tr")) == 401
-}
-
-fn is_inside(inner: BoundingBox, outer: BoundingBox) -> Bool {
-  outer.x <= inner.x
-    and inner.x + inner.width <= outer.x + outer.width
-    and outer.y <= inner.y
-    and inner.y + inner.height <= outer.y + outer.height
 }
 
 // A row that's clipped still has its text, so this looks at where the rows are.

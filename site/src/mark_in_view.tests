@@ -1,0 +1,61 @@
+// Whenever results that are out of date are in view, so are the words that say so.
+import test_tabs { BoundingBox, BrowserTab, css, open_tab }
+import ./helpers { cuts_in, is_inside, mark_in }
+
+with test_tabs
+
+fn enter(tab: BrowserTab, field: Str, text: Str) {
+  tab.type(field, text)
+  tab.press("tab")
+}
+
+type Cause = patch_off_the_tube | refused_trim | misfit
+
+fn put_out_of_date(tab: BrowserTab, cause: Cause) {
+  match cause {
+    :patch_off_the_tube => {
+      enter(tab, "Length, mm", "350")
+      enter(tab, "Mandrel ⌀, mm", "30")
+    }
+    :refused_trim => enter(tab, "Trim, mm", "101")
+    :misfit => enter(tab, "End ⌀, mm", "300")
+  }
+}
+
+// The part of the window that's under the top bar.
+fn view_of(tab: BrowserTab, size: (Int, Int)) -> BoundingBox {
+  bar = tab.bounding_box(css(".top-bar"))
+  top = max(bar.y + bar.height, 0.0)
+  BoundingBox { x: 0.0, y: top, width: F64(size.0), height: F64(size.1) - top }
+}
+
+// Scrolls until the target's top is at `y` in the window, or as near as it goes.
+fn scroll(tab: BrowserTab, target: Str, y: F64) {
+  tab.scroll_by(css(".preview"), 0.0, 0.0)
+  tab.scroll_by(css(".preview"), 0.0, tab.bounding_box(target).y - y)
+}
+
+fn shows_the_mark(tab: BrowserTab, size: (Int, Int)) -> Bool {
+  tab.has_text(css(".out-of-date"), "Out of date.")
+    and is_inside(tab.bounding_box(css(".out-of-date")), view_of(tab, size))
+}
+
+test "the mark is in the window at the list's first row, at its last, and at the zones' table" {
+  set_time_limit(120s)
+  size = each((1366, 700), (390, 800))
+  tab = open_tab("/")
+  tab.resize(size.0, size.1)
+  put_out_of_date(tab, each(Cause.all))
+  for part in [".cutting tbody tr:first-child", ".cutting tbody tr:last-child", ".zones tbody"] {
+    scroll(tab, css(part), 300.0)
+    expect tab.bounding_box(css(part)).overlaps(view_of(tab, size))
+    expect shows_the_mark(tab, size)
+  }
+}
+
+test "it goes once the patch is back on the tube, and the list is for the new sizes" {
+  tab = open_tab("/")
+  put_out_of_date(tab, :patch_off_the_tube)
+  tab.type("Layup code", tab.value("Layup code").replace("370", "300"))
+  expect mark_in(tab) == [] and cuts_in(tab)[0].ends_with("| 350 mm | 99.7 mm")
+}
