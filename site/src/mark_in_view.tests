@@ -31,6 +31,7 @@ fn view_of(tab: BrowserTab, size: (Int, Int)) -> BoundingBox {
 
 // Scrolls until the target's top is at `y` in the window, or as near as it goes.
 fn scroll(tab: BrowserTab, target: Str, y: F64) {
+  // The wheel's own element is brought into view first, so that has to come before measuring.
   tab.scroll_by(css(".preview"), 0.0, 0.0)
   tab.scroll_by(css(".preview"), 0.0, tab.bounding_box(target).y - y)
 }
@@ -58,4 +59,51 @@ test "it goes once the patch is back on the tube, and the list is for the new si
   put_out_of_date(tab, :patch_off_the_tube)
   tab.type("Layup code", tab.value("Layup code").replace("370", "300"))
   expect mark_in(tab) == [] and cuts_in(tab)[0].ends_with("| 350 mm | 99.7 mm")
+}
+
+// Places for the top of results this tall, from below the window to above it. They include those
+// where just the first or the last few pixels show.
+fn places_to_try(height: F64, window_height: F64) -> List<F64> {
+  entering = [-60.0, 3.0, 20.0, 60.0].map(shown => window_height - shown)
+  leaving = [60.0, 20.0, 3.0, -20.0, -60.0].map(shown => shown - height)
+  entering + List.filled_by(5, i => -height * F64(i) / 5.0) + leaving
+}
+
+test "wherever any window is scrolled to, results aren't in view without the mark, which covers no control" {
+  set_time_limit(120s)
+  size = each((320, 300), (390, 400), (959, 400), (960, 200), (1920, 1080))
+  tab = open_tab("/")
+  tab.resize(size.0, size.1)
+
+  // These have the longest words.
+  if each(true, false) { enter(tab, "Taper from, mm", "x") } else { tab.type("Layup code", "[") }
+
+  var times_in_view = 0
+  for y in places_to_try(tab.bounding_box(css(".results")).height, F64(size.1)) {
+    scroll(tab, css(".results"), y)
+    if tab.bounding_box(css(".results")).overlaps(view_of(tab, size)) {
+      expect shows_the_mark(tab, size)
+      times_in_view += 1
+    }
+
+    mark = tab.bounding_box(css(".out-of-date"))
+    controls = tab.bounding_boxes(css(".bench :is(label, textarea, button, summary), .top-bar"))
+    expect not controls.any(control => control.overlaps(mark))
+  }
+
+  expect times_in_view >= 11
+}
+
+test "the mark moves nothing as it comes and goes, however far the page is scrolled" {
+  set_time_limit(120s)
+  tab = open_tab("/")
+  tab.resize(each(320, 1366), 700)
+  scroll(tab, css(".zones"), 0.0)
+  tab.focus("Length, mm")
+  parts = css(".results > *, .layup, .tube-name")
+  places = tab.bounding_boxes(parts)
+  tab.type("Length, mm", "x")
+  expect mark_in(tab).size == 1 and tab.bounding_boxes(parts) == places
+  tab.type("Length, mm", "620")
+  expect mark_in(tab) == [] and tab.bounding_boxes(parts) == places
 }
