@@ -19,8 +19,8 @@ ply to find its code, or a zone to see it peeled back. The cutting list can be p
 
 While the code has a mistake, one of the tube's nine number fields is refused, or its taper doesn't
 fit, the results are marked out of date. No cutting list can then be downloaded or printed, even by
-the browser's own Print. The mark names the first refused field, and opening another tube drops what
-was refused.
+the browser's own Print. The mark stays in the window for as long as any of the results do. It names
+the first refused field, and opening another tube drops what was refused.
 Printing or downloading counts as leaving a field, so a size that's being typed is saved and used.
 
 Opening a file or going back to the samples replaces the frame in all of the browser's tabs, and
@@ -183,6 +183,8 @@ about a yes relies on Stet's experimental model of a page.
 - That what's typed is saved, and to the open tube.
 - That a list is only printed or downloaded for the code and the sizes that the page shows
   (`out_of_date.tests`, and test/paper.py for the browser's own Print).
+- That the mark is in the window whenever out-of-date results are, and moves nothing and covers no
+  field (`mark_in_view.tests`). A phone's keyboard and zooming with two fingers weren't tried.
 - That nothing that was typed for a replaced frame changes the new one, or shows in its fields
   (`leftovers.tests`).
 - That one of the browser's tabs doesn't spoil another's work (`two_tabs.tests`).

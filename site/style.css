@@ -22,29 +22,32 @@ h2 small { margin-inline-start: 0.4rem; color: var(--muted-foreground); font-siz
 .misfit { grid-column: 1 / -1; margin: 0; font-size: 0.8rem }
 
 .workspace { display: grid; grid-template-columns: minmax(0, 1fr); margin: 0; padding: 0 }
-.bench, .preview, .results, .workspace section { display: flex; flex-direction: column; min-width: 0 }
+.bench, .results, .workspace section { display: flex; flex-direction: column; min-width: 0 }
 .workspace section { gap: 0.6rem }
 .bench { gap: 1.5rem; padding: 1rem 1.25rem; background: var(--sidebar) }
-.preview { position: relative; padding: 1rem 1.5rem 3rem }
-.results { gap: 1.25rem; transition: opacity 0.15s, filter 0.15s }
+.preview { display: grid; grid-template-columns: minmax(0, 1fr); align-content: start; padding: 1rem 1.5rem 3rem }
+.preview > * { grid-area: 1 / 1 }
+.results { gap: 1.25rem; isolation: isolate; transition: opacity 0.15s, filter 0.15s }
 
 /* The delay keeps the picture from flickering while a word is half typed. */
 .results[inert] { opacity: 0.8; filter: grayscale(1); transition-delay: 0.4s }
 
+/* It shares the results' cell, so it moves nothing, and stays in view for as long as they do. */
 .out-of-date {
-  position: absolute;
-  z-index: 2;
-  inset: 9rem 1rem auto;
-  width: fit-content;
-  margin: 0 auto;
+  position: sticky;
+  z-index: 1;
+  top: 0;
+  place-self: start end;
+  margin: 0;
   padding: 0.6rem 1rem;
-  border: 1px solid var(--border);
+  border: 1px solid var(--background);
   border-radius: var(--radius);
-  background: var(--popover);
-  animation: appear 0.15s 0.4s backwards;
+  background: var(--foreground);
+  color: var(--background);
 }
 
-@keyframes appear { from { opacity: 0 } }
+/* With no results to lie on, it takes their place. */
+.out-of-date:only-child { position: static; justify-self: center; margin-block: 0 }
 
 @media screen and (min-width: 60rem) {
   .app { display: flex; flex-direction: column; height: 100dvh }
@@ -88,10 +91,11 @@ h2 small { margin-inline-start: 0.4rem; color: var(--muted-foreground); font-siz
   .bench { display: contents }
   .bench > section { order: 1; padding: 1rem; background: var(--sidebar) }
   .bench > .layup { order: 0 }
-  .preview { padding: 1rem 1rem 2rem }
+  .preview { padding: 2rem 1rem }
 
-  /* With no results to lie on, it would cover the settings. */
-  .out-of-date:only-child { position: static }
+  /* Two lines of it fit in the padding on either side of the results. So it's whole before they
+     come into view and until they've left, and it reaches no field. */
+  .out-of-date { justify-self: center; margin-block: -3rem; padding: 0.25rem 0.75rem; font-size: 0.85rem; line-height: 1.25 }
 }
 
 @media (max-width: 40rem) {
@@ -101,10 +105,10 @@ h2 small { margin-inline-start: 0.4rem; color: var(--muted-foreground); font-siz
 
 @media print {
   .top-bar, .bench, .peeled, .results[inert] { display: none !important }
-  .workspace, .results { display: block }
+  .workspace, .preview, .results { display: block }
   .workspace .results > * { margin-block-end: 1rem }
   .preview { padding: 0 }
-  .out-of-date { position: static; animation: none }
+  .out-of-date { position: static; justify-self: center; background: none; color: inherit }
   .printed-heading { display: block }
   .printed-heading h2 { margin-block-end: 0.5rem; font-size: 1.4rem }
   .printed-heading pre { white-space: pre-wrap }
