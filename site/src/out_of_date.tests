@@ -5,7 +5,8 @@ import math
 import random
 import test_tabs { BrowserTab, css, open_tab, wait }
 import ./helpers {
-  findings_of, mark_in, open_on, open_with, pick_from_menu, store_tube, widths_in, widths_of,
+  findings_of, mark_in, open_on, open_with, pick_from_menu, store_tube, summary_of, widths_in,
+  widths_of,
 }
 import ./rules/frame { Frame }
 import ./rules/helpers as rules
@@ -205,6 +206,25 @@ test "one click downloads the list once the taper is mended, and it's for the me
   tab.type("Taper to, mm", "90")
   expect downloaded_by(tab, keeps_focus: each(false, true))
     == ["160 × 112.3 at 0 112.3 at 40 143.7 at 90 143.7 at 160"]
+}
+
+test "an earlier code's results aren't shown as current while a taper is being mended" {
+  set_time_limit(120s)
+  tab = open_with("±45")
+  tab.type("Taper to, mm", "5")
+  tab.type("End ⌀, mm", "44")
+  tab.press("tab")
+  tab.type("Layup code", "45/0/0")
+  tab.type("Trim, mm", "20")
+  always(
+    () => mark_in(tab) != [] or summary_of(tab)[1] == "3",
+    () => tab.type("Taper to, mm", "500"),
+  )
+
+  pieces = downloaded_by(tab, keeps_focus: each(false, true))
+  expect pieces.map(piece => Text(piece[..3])) == ["660", "660", "660"]
+  expect pieces[0] == "660 × 137.4 at 0 137.4 at 20 143.7 at 520 143.7 at 660"
+  expect mark_in(tab) == [] and summary_of(tab)[0] == "51.5 g" and summary_of(tab)[4] == "0 of 1"
 }
 
 test "the code's faults and mistakes are still shown while the taper doesn't fit" {
