@@ -34,6 +34,13 @@ live is_out_of_date = workshop.problem is not none
   or tube_settings.misfit is not none
   or workshop.shown is none
 
+// Results that aren't marked are for the open tube's code and materials, and for its saved sizes or
+// the newer ones that are being typed. Every page test checks this after every event.
+tested claim if workshop.shown is some(shown) and not @is_out_of_date {
+  (shown.tube == workshop.tube or shown.tube == tube_settings.typed_tube)
+    and every ply in shown.plies { workshop.materials.has(ply.material) }
+}
+
 view Page() {
   <div class="app">
     <TopBar/>

@@ -399,3 +399,36 @@ test "however the mandrel is changed, a list is on offer just for the one that t
 
   expect offered >= 5 and withheld >= 5
 }
+
+// Each code, with its pieces' angles and how many of its zones are balanced.
+const layups: List<(Text, Text)> = [
+  ("±45", "+45° −45°, 1 of 1"),
+  ("45/0/0", "+45° 0° 0°, 0 of 1"),
+  ("90/30 @mid..end", "90° +30°, 1 of 2"),
+  ("[", "a mistake"),
+]
+
+fn layup_shown(tab: BrowserTab) -> Text {
+  "{tab.texts(css(".cutting .angle")).join(" ")}, {summary_of(tab)[4]}"
+}
+
+test "however a taper is spoiled and mended, unmarked results are for the code that's shown" {
+  set_time_limit(120s)
+  var dice = random.new(each(1..=3)), unmarked = 0
+  tab = open_on(rules.head_tube, "±45")
+  for _ in 0..10 {
+    (field, sound, spoiled) = [
+      ("Taper to, mm", "120", "89"),
+      ("Taper from, mm", "40", "121"),
+      ("End ⌀, mm", "44", "99"),
+      ("Length, mm", "160", "100"),
+    ][dice.below(4)]
+    tab.type(field, spoiled)
+    (code, expected) = layups[dice.below(layups.size)]
+    tab.type("Layup code", code)
+    always(() => mark_in(tab) != [] or layup_shown(tab) == expected, () => tab.type(field, sound))
+    if mark_in(tab) == [] { unmarked += 1 }
+  }
+
+  expect unmarked >= 5
+}

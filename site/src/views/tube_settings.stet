@@ -56,8 +56,10 @@ live problems = @typed.problems<Numbers>()
 // shown.
 pub live refused: Setting? = Setting.all.first_where(setting => @problems.has(setting.name))
 
-// This too follows what's typed. It's about the tube that will be saved once the fields are left.
-pub live misfit: Misfit? = mandrel.misfit_of(resized(workshop.tube, with_typed(Setting.all)))
+// The tube that will be saved once the fields are left.
+pub live typed_tube = resized(workshop.tube, with_typed(Setting.all))
+
+pub live misfit: Misfit? = mandrel.misfit_of(@typed_tube)
 
 table explain(misfit: Misfit) -> Str {
   :no_length    => "The taper has no length. It has to start before it ends."
