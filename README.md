@@ -183,6 +183,8 @@ about a yes relies on Stet's experimental model of a page.
 - That what's typed is saved, and to the open tube.
 - That a list is only printed or downloaded for the code and the sizes that the page shows
   (`out_of_date.tests`, and test/paper.py for the browser's own Print).
+- That results that aren't marked are for the code that's shown, and for the saved sizes or newer
+  ones. Every page test checks that after every event (`app.stet`).
 - That the mark is in the window whenever out-of-date results are, and moves nothing and covers no
   field (`mark_in_view.tests`). A phone's keyboard and zooming with two fingers weren't tried.
 - That nothing that was typed for a replaced frame changes the new one, or shows in its fields
@@ -209,8 +211,9 @@ a material, and no id or code twice.
   laminate theory, for a round, thin tube that's taken as straight at each place, and leaves out the
   seams. Neither says anything about strength.
 - **A taper** is judged as it's typed. While it doesn't fit, the code's faults are still listed and
-  underlined, but no ply can be picked once it's saved. "New tube" starts with the open tube's taper,
-  as it does with its other sizes. The zones' table sorts EA, EI and GJ by the lower figure.
+  underlined, but no ply can be picked once it's saved. As a saved one is mended, any results that
+  are on the page follow what's typed. "New tube" starts with the open tube's taper, as it does with
+  its other sizes. The zones' table sorts EA, EI and GJ by the lower figure.
 - **A picked ply's place** is on the finished tube, like the picture that it's over. Its cut length
   and its widths' distances include the trim.
 - **A browser's tabs** share the frame, and each keeps its own open tube. A material's form follows

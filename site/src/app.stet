@@ -29,7 +29,7 @@ claim never uses Storage.set except [
 ]
 
 // The results are then inert, and the print styles leave them out.
-live is_out_of_date = workshop.problem is not none
+live is_out_of_date = (workshop.current is none and tube_settings.mended is none)
   or tube_settings.refused is not none
   or tube_settings.misfit is not none
   or workshop.shown is none

@@ -74,6 +74,11 @@ task remember_report {
   if @current is not none or @last_read?.tube.id != @tube.id { @last_read = @current }
 }
 
+// Shows this in place of the last picture. If there's none, adding one would move a phone's fields.
+pub fn renew_picture(newer: Report) {
+  if @last_read?.tube.id == newer.tube.id { @last_read = newer }
+}
+
 task warn_if_unreadable {
   run while @saved.is_unreadable
 
