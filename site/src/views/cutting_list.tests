@@ -1,9 +1,13 @@
 import csv
-import test_tabs { BrowserTab, css }
+import json
+import test_tabs { BrowserTab, css, open_tab }
 import ../helpers {
-  cuts_in, findings_of, found_in, is_inside, open_on, open_with, picked_in, store_tube, widths_of,
+  cuts_in, findings_of, found_in, is_inside, open_on, open_with, picked_in, store_tube, widths_in,
+  widths_of,
 }
+import ../rules/frame { Frame }
 import ../rules/helpers as rules
+import ../rules/material { Material }
 import ../rules/tube { Tube }
 
 with test_tabs
@@ -259,4 +263,37 @@ test "nor with the longest trim and the longest figures, straight or tapered, or
   tab.resize(718, 1047)
   tab.set_printing(true)
   expect shows_every_figure(tab, 200, 718.0)
+}
+
+// Whether all that's in each row lies within the window and every box that's round the list, and
+// nothing has to be scrolled sideways.
+fn is_whole_at(tab: BrowserTab, page_width: Int) -> Bool {
+  tab.resize(page_width, 800)
+  parts = tab.bounding_boxes(css(".cutting td > *, .cutting td strong, .cutting .at"))
+  boxes = tab.bounding_boxes(css(".cutting, .cutting :has(tr td)"))
+  not tab.overflows_horizontally(css("html, .cutting .data-table"))
+    and parts.all(part => 0.0 <= part.x and part.x + part.width <= F64(page_width))
+    and boxes.all(box => parts.all(part => is_inside(part, box)))
+}
+
+fn store_in(tab: BrowserTab, only: Tube, fiber: Material) {
+  saved = Frame { tubes: [only], materials: material.stock + [fiber] }
+  tab.store(:local, "frame", json.encode(saved))
+}
+
+test "the list is whole on a narrow phone, with a long material code, and with a taper and a trim" {
+  set_time_limit(120s)
+  page_width = each(320, 360, 390)
+  tab = open_tab("/")
+  expect is_whole_at(tab, page_width) and widths_in(tab)[0] == "137.4"
+
+  hexcel = Material { ..material.standard_carbon, code: "HEXCEL8W" }
+  straight = Tube { ..rules.down_tube, code: "HEXCEL8W [0/90 @1000..end]", length: 1200, trim: 0 }
+  store_in(tab, straight, hexcel)
+  expect is_whole_at(tab, page_width) and widths_in(tab) == ["137.4", "138.2"]
+
+  long = Tube { ..straight, length: 3000, trim: 100 }
+  store_in(tab, Tube { ..long, end_diameter: 60, taper_from: 1100, taper_to: 2000 }, hexcel)
+  expect is_whole_at(tab, page_width) and places_in(tab)[0] == "−100 to 3100, 3200"
+  expect widths_of(tab, 1) == ["137.4 at 0", "137.4 at 1200", "193.9 at 2100", "193.9 at 3200"]
 }
