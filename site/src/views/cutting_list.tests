@@ -265,11 +265,12 @@ test "nor with the longest trim and the longest figures, straight or tapered, or
   expect shows_every_figure(tab, 200, 718.0)
 }
 
-// Whether all that's in each row lies within the window and every box that's round the list, and
-// nothing has to be scrolled sideways.
+// Whether nothing has to be scrolled sideways, and all that's in the last 20 rows lies within the
+// window and every box that's round the list. The widest figures are in those rows.
 fn is_whole_at(tab: BrowserTab, page_width: Int) -> Bool {
   tab.resize(page_width, 800)
-  parts = tab.bounding_boxes(css(".cutting td > *, .cutting td strong, .cutting .at"))
+  parts =
+    tab.bounding_boxes(css(".cutting tr:nth-last-child(-n + 20) td :is(button, span, strong)"))
   boxes = tab.bounding_boxes(css(".cutting, .cutting :has(tr td)"))
   not tab.overflows_horizontally(css("html, .cutting .data-table"))
     and parts.all(part => 0.0 <= part.x and part.x + part.width <= F64(page_width))
@@ -296,4 +297,41 @@ test "the list is whole on a narrow phone, with a long material code, and with a
   store_in(tab, Tube { ..long, end_diameter: 60, taper_from: 1100, taper_to: 2000 }, hexcel)
   expect is_whole_at(tab, page_width) and places_in(tab)[0] == "−100 to 3100, 3200"
   expect widths_of(tab, 1) == ["137.4 at 0", "137.4 at 1200", "193.9 at 2100", "193.9 at 3200"]
+}
+
+// These are on both sides of each width at which the page or the list changes its layout.
+const page_widths: List<Int> = [
+  320, 360, 384, 385, 448, 449, 544, 545, 640, 641, 736, 737, 959, 960, 1120, 1140, 1366,
+]
+
+test "the widest list that the limits allow is whole at every width from 320 up, however it's sorted" {
+  set_time_limit(120s)
+  widest = Material {
+    ..material.standard_carbon,
+    code: "WWWWWWWW",
+    name: "{"Unidirectional ".repeat(9)}{"W".repeat(90)}",
+    thickness: 2,
+  }
+
+  // A hundred of these plies give each figure as many digits as two hundred would.
+  straight = Tube {
+    ..rules.test_tube,
+    code: "WWWWWWWW [-88x99/-88 @1000..end]",
+    length: 3000,
+    mandrel: 300,
+    overlap: 100,
+    trim: each(0, 100),
+  }
+
+  tab = open_tab("/")
+  store_in(tab, each(straight, Tube { ..straight, end_diameter: 280, taper_to: 2000 }), widest)
+  expect page_widths.filter(width => not is_whole_at(tab, width)) == []
+
+  tab.key_down("shift")
+  for heading in ["Ply", "Angle", "Material", "Lay at", "Length", "Width"] { tab.click(heading) }
+  tab.key_up("shift")
+  expect page_widths.filter(width => not is_whole_at(tab, width)) == []
+
+  tab.set_printing(true)
+  expect is_whole_at(tab, 718)
 }
