@@ -195,8 +195,10 @@ about a yes relies on Stet's experimental model of a page.
   prints. `read_back.tests` compares the list, the zones and the faults with one long tube's report.
 - That every ply is on paper once. test/paper.py prints 200 plies to A4 sheets, straight and
   tapered, and tapered with a trim, and reads each row back. `cutting_list.tests` checks that no box
-  cuts a row off, or on a phone a tapered piece's width or a trimmed one's place, length or width.
-  How the rest of a printout falls on the sheets isn't tested.
+  cuts a row off. How the rest of a printout falls on the sheets isn't tested.
+- That each piece's number, angle, material code, place, length and widths are whole, with no
+  scrolling sideways, in a window of 320 pixels or more. `cutting_list.tests` tries the widest list
+  that the limits allow, in one font.
 
 **Checked as it runs:** a typed figure, a saved frame or an opened file is refused if a number is
 out of range, and so is a file that leaves a figure out, other than the taper's three, which are then

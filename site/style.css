@@ -91,7 +91,9 @@ h2 small { margin-inline-start: 0.4rem; color: var(--muted-foreground); font-siz
   .bench { display: contents }
   .bench > section { order: 1; padding: 1rem; background: var(--sidebar) }
   .bench > .layup { order: 0 }
-  .preview { padding: 2rem 1rem }
+
+  /* A ply's label may stick out of the section, and mustn't make the page scroll sideways. */
+  .preview { padding: 2rem 1rem; overflow-x: clip }
 
   /* Two lines of it fit in the padding on either side of the results. So it's whole before they
      come into view and until they've left, and it reaches no field. */

@@ -1,19 +1,37 @@
 .cutting { container-type: inline-size }
 .unit-note { display: none }
+.description { white-space: normal; overflow-wrap: anywhere }
 
+/* Every figure has to be whole, with no scrolling. So as the list narrows, all else gives way. */
 @container (max-width: 44rem) {
   .description { display: none }
+  .cutting :global(table tr :is(th, td)) { padding-inline: 0.25rem }
+  .cutting :global(th button) { flex-wrap: wrap; row-gap: 0 }
+  .cutting :global(th:not([aria-sort$="ending"]) svg) { display: none }
+  .cutting :global(td:nth-child(4)) { white-space: normal }
 }
 
 @container (max-width: 32rem) {
-  .unit { display: none }
+  .unit, .tapered .dial { display: none }
   .unit-note { display: inline }
+}
 
-  /* The other columns give way to a tapered piece's widths, or a trimmed one's longer place. */
-  .tapered .dial { display: none }
-  :is(.tapered, .trimmed) :global(th:not([aria-sort$="ending"]) svg) { display: none }
-  :is(.tapered, .trimmed) :global(td:is(:nth-child(3), :nth-child(4))) { white-space: normal }
-  :is(.tapered, .trimmed) :global(td:nth-child(3)) { overflow-wrap: anywhere }
+@container (max-width: 26rem) {
+  .cutting :global(table tr :is(th, td)) { padding-inline: 0.12rem }
+  .cutting :global(table tr > :first-child) { padding-inline-start: 0 }
+  .cutting :global(table tr > :last-child) { padding-inline: 0.4rem 0 }
+
+  /* The place takes two lines before a width does. */
+  .tapered :global(td:nth-child(4)) { width: 0 }
+  .widths li { flex-wrap: wrap }
+
+  /* The other columns need this much. Only a very wide code in a wide font takes two lines. */
+  .code { display: inline-block; max-width: calc(100cqw - 28ch); white-space: normal; overflow-wrap: break-word }
+}
+
+@container (max-width: 22rem) {
+  .dial { display: none }
+  .cutting :global(table tr :is(th, td)) { font-size: 0.75rem }
 }
 
 /* A piece's widths go one under another, so that four of them fit a phone. */

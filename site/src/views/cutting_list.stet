@@ -32,11 +32,7 @@ pub view CuttingList(report: Report) {
     on.query: @query = value,
   )
 
-  <section
-    class="cutting"
-    class.tapered={report.mandrel.is_tapered()}
-    class.trimmed={report.tube.trim > 0}
-  >
+  <section class="cutting" class.tapered={report.mandrel.is_tapered()}>
     <header class="row">
       <h2>"Cutting list" <small class="unit-note">"mm"</small></h2>
       // These don't take the focus, since a taper that was saved on the press would move them.
@@ -122,7 +118,8 @@ view Cell(row: Row, ply: Ply, field: Str) {
       <span class="dial fiber-{shapes.direction(ply).name}" style.rotate="{-ply.angle}deg"></span>
     </span>
     "material" => <span>
-      <strong>{row.material}</strong> <span class="muted description">" {ply.material.name}"</span>
+      <strong class="code">{row.material}</strong>
+      <span class="muted description">" {ply.material.name}"</span>
     </span>
     "from" => <Millimeters figure={words.place(row.from, row.to)}/>
     "length" => <Millimeters figure="{row.length}"/>

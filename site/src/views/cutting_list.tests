@@ -332,6 +332,7 @@ test "the widest list that the limits allow is whole at every width from 320 up,
   tab.key_up("shift")
   expect page_widths.filter(width => not is_whole_at(tab, width)) == []
 
+  tab.resize(718, 1047)
   tab.set_printing(true)
-  expect is_whole_at(tab, 718)
+  expect shows_every_figure(tab, 100, 718.0)
 }
