@@ -1,4 +1,4 @@
-import ./helpers { comma_mistake, mistake_in, plies_of, problem_in }
+import ./helpers { comma_mistake, down_tube, mistake_in, plies_of, problem_in, report_for }
 import ./ply { Extent }
 
 fn angles(code: Str) -> Text { plies_of(code).map(ply => "{ply.angle}").join(" ") }
@@ -28,6 +28,16 @@ test "repeats and mirrors apply from left to right" {
   expect angles("[0/90]s x2") == "0 90 90 0 0 90 90 0"
   expect angles("[0/±45/90]o") == "0 45 -45 90 -45 45 0"
   expect angles("[(±30)2/0]S") == "30 -30 30 -30 0 0 -30 30 -30 30"
+}
+
+test "a mirror may be written as a subscript, as papers do" {
+  expect angles("[0_2/±45]_s") == "0 0 45 -45 -45 45 0 0"
+  expect report_for("[0_2/±45]_s", tube: down_tube).cuts[7].greatest() == 1429
+  expect angles("[0/45/90]_o") == "0 45 90 45 0"
+  expect angles("[0/90]_2s") == "0 90 0 90 90 0 90 0"
+  expect problem_in("45_o") == "_o → An odd mirror needs at least two plies."
+  expect problem_in("[0/90]_") == "_ → Expected how many times to repeat, as in 0x3."
+  expect problem_in("[0/90]xs") == "s → Expected how many times to repeat, as in 0x3."
 }
 
 test "a material belongs to the next ply or group, and the nearest one wins" {

@@ -1,4 +1,5 @@
-import ./helpers { plies_of, problem_in, report_for, test_tube }
+import ./helpers { mistake_in, plies_of, problem_in, report_for, test_tube }
+import ./ply { Span }
 import ./tube { Tube }
 
 fn extents(code: Str) -> Text {
@@ -51,4 +52,10 @@ test "a patch that can't be laid is explained" {
   expect problem_in("0x2 @0..20 step 5 per 0") == "0 → A step needs 1 or more plies."
   expect problem_in("0x2 step 5").starts_with("step → Only a patch can be stepped")
   expect problem_in("0 @0..20 x2").starts_with("x2 → Write a repeat or a mirror before the @")
+}
+
+test "a second step is told that there's only one, and a mirror is told to go before the @" {
+  expect problem_in("0x3 @0..90 step 10 step 5") == "step → A patch has only one step."
+  expect mistake_in("0x3 @0..90 step 10 step 5")?.code == Span { start: 19, end: 23 }
+  expect problem_in("0 @0..90 s").starts_with("s → Write a repeat or a mirror before the @")
 }
