@@ -57,7 +57,7 @@ data Item {
 }
 
 type Body = angle(Sign, Degrees) | group(Item, List<(Separator, Item)>, Count?)
-type Shorthand = repeat(Times, Count) | mirror | odd_mirror
+type Shorthand = repeat(Times, Count) | mirror(is_subscript: Bool) | odd_mirror(is_subscript: Bool)
 
 data Patch { from: Start, to: Stop, step: Offset?, per: Count? }
 type Start = zero | past_zero(Offset) | mid(Offset?)
@@ -160,12 +160,12 @@ fn Builder.apply(edit self, shorthand: Shorthand, edit plies: List<Laid>) {
       @write("{count}")
       for _ in 1..count { plies.extend(before) }
     }
-    :mirror => {
-      @write("s")
+    :mirror(is_subscript) => {
+      @write(if is_subscript { "_s" } else { "s" })
       for i in reverse 0..before.size { plies.push(before[i]) }
     }
-    :odd_mirror => {
-      @write("o")
+    :odd_mirror(is_subscript) => {
+      @write(if is_subscript { "_o" } else { "o" })
       if before.size == 1 { @is_refused = true }
       for i in reverse 0..before.size - 1 { plies.push(before[i]) }
     }
@@ -291,6 +291,40 @@ test "zeros before any angle of any layup are underlined, and before other numbe
       expect plies_in(written) == plies_in(code)
     }
   }
+}
+
+// What might be written straight after a patch, where only a separator may be.
+type Stray = shorthand(Shorthand, List<Shorthand>) | step(Offset) | item(Item)
+
+test "whatever strays after any patch is underlined where it starts, and told about what it is" (
+  items: List<Item>,
+  per: Count?,
+  stray: Stray,
+  gap: Gap,
+  in_capitals: Bool,
+) {
+  patched = "{sound_code(items[..min(items.size, 3)], gap)}\n±45 @0..90 step 10"
+  start = if per is some(count) { "{patched} per {count} " } else { "{patched} " }
+  var builder = Builder { length: test_tube.length, gap, in_capitals, code: start }
+  advice: Str = match stray {
+    :shorthand(first, rest) => {
+      var plies = List<Laid>()
+      for shorthand in [first] + rest[..min(rest.size, 2)] { builder.apply(shorthand, edit plies) }
+      "Write a repeat or a mirror before the @, or put the patch in brackets."
+    }
+    :step(distance) => {
+      builder.write("step")
+      builder.write("{distance}")
+      "A patch has only one step."
+    }
+    :item(item) => {
+      _ = builder.lay(item, "SM", 0)
+      "Expected / or a new line before this."
+    }
+  }
+
+  found = mistake_in(builder.code) else panic("it should be refused")
+  expect found.message == advice and found.code.start == start.size + gap.spelling.size
 }
 
 // Leaves out where each ply is written.
