@@ -33,12 +33,12 @@ form closes, and every kind of undo ends.
 | `±45`, `+-45` or `+/-45` | +45 and then −45 |
 | `∓45`, `-+45` or `-/+45` | −45 and then +45 |
 | `0x3`, `[0/90]2` | Repeats. `×`, `*` or `_` works as `x` does, and a count with none has to touch its bracket |
-| `[0/45]s` | A mirror: 0/45/45/0 |
-| `[0/45/90]o` | A mirror about the last ply: 0/45/90/45/0 |
+| `[0/45]s` | A mirror: 0/45/45/0. `_s` is the same |
+| `[0/45/90]o` | A mirror about the last ply: 0/45/90/45/0. `_o` is the same |
 | `[0/90]2s` | Shorthand applies from left to right, so this repeats and then mirrors |
-| `HM [0/90]` | A material, for one ply or group. Otherwise it's the first in the list |
+| `HM [0/90]` | A material, for one ply, pair or group. Otherwise it's the first in the list |
 | `[±45]2 @40..120` | A patch of one ply or group, in mm. `mid` and `end` work too, as in `@end-80..end`. `mid` rounds down, so it's 300 on a tube of 601 mm |
-| `0x3 @0..90 step 15` | Each ply is 15 mm shorter at any edge that isn't an end of the tube. `step 15 per 2` goes two at a time, and `step -15` grows |
+| `0x3 @0..90 step 15` | Each ply is 15 mm shorter at any edge that isn't an end of the tube. `step 15 per 2` goes two at a time, and `step -15` grows. A patch has only one step |
 | `# note` | A comment |
 
 Angles and positions are whole numbers. An angle is measured from the tube's axis, and −90 is read

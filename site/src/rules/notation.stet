@@ -1,7 +1,7 @@
 // Reads a layup's code.
 //
 //     layup    = item, with "/", "," or a new line between each two
-//     item     = material? (angle | "[" layup "]" count?) ("x" count | "s" | "o")* patch?
+//     item     = material? (angle | "[" layup "]" count?) ("x" count | "_"? ("s" | "o"))* patch?
 //     angle    = ("+" | "-" | "±" | "∓")? degrees
 //     patch    = "@" position ".." position ("step" distance ("per" count)?)?
 //     position = millimeters | ("mid" | "end") (("+" | "-") millimeters)?
@@ -175,16 +175,16 @@ fn read_shorthand(edit input: Reader, take written: Stack, start: Size) -> Stack
   while not input.sees(["step"]) {
     invariant only_rearranges(item, old written)
 
-    if input.eat(["x", "×", "*", "_"]) {
-      item = read_repeat(edit input, item, start)
-    } else if input.eat(["s"]) {
+    if input.eat(["s", "_s"]) {
       item = :mirror(item)
-    } else if input.eat(["o"]) {
+    } else if input.eat(["o", "_o"]) {
       if stack.expand(item).size == 1 {
         fail reader.problem("An odd mirror needs at least two plies.", input.last_token())
       }
 
       item = :odd_mirror(item)
+    } else if input.eat(["x", "×", "*", "_"]) {
+      item = read_repeat(edit input, item, start)
     } else {
       break
     }

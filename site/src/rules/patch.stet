@@ -21,7 +21,11 @@ pub fn read(edit input: Reader, take part: Stack, tube: Extent) -> Stack {
   first = read_extent(edit input, tube)
   step = if input.eat(["step"]) { read_step(edit input) } else { Step {} }
   code = input.span_since(start)
-  if input.sees(["x", "×", "*", "_", "s", "o"]) {
+  if input.eat(["step"]) {
+    fail reader.problem("A patch has only one step.", input.last_token())
+  }
+
+  if input.sees(["x", "×", "*", "_", "s", "o"]) and not input.sees_word() {
     fail input.problem_here(
       "Write a repeat or a mirror before the @, or put the patch in brackets."
     )

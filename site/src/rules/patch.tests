@@ -50,6 +50,7 @@ test "a patch that can't be laid is explained" {
   expect problem_in("0x2 @5..20 step -6")
     == "@5..20 step -6 → These steps run off the tube at its ply 2."
   expect problem_in("0x2 @0..20 step 5 per 0") == "0 → A step needs 1 or more plies."
+  expect problem_in("0 @0..20 SM 45") == "SM → Expected / or a new line before this."
   expect problem_in("0x2 step 5").starts_with("step → Only a patch can be stepped")
   expect problem_in("0 @0..20 x2").starts_with("x2 → Write a repeat or a mirror before the @")
 }

@@ -40,6 +40,12 @@ pub fn Reader.touches_digit(self) -> Bool {
 // Whether the next number has two or more digits, and starts with 0.
 pub fn Reader.sees_leading_zero(self) -> Bool { @scanner.rest.bytes is ['0', '0'..='9', ..] }
 
+// Whether a word such as SM is next. Its second letter shows that it isn't a repeat or a mirror.
+pub fn Reader.sees_word(self) -> Bool {
+  [first, second, ..] = @scanner.rest.bytes else return false
+  letters.has(first) and letters.has(second) and not "soxSOX".has(second)
+}
+
 // Whether one of these spellings is next, in capitals or not.
 pub fn Reader.sees(self, spellings: [Str]) -> Bool { @next_of(spellings) is not none }
 

@@ -7,9 +7,13 @@ pub const examples: List<Example> = [
   Example { code: "+-45", meaning: "A pair, +45 and then −45. ±45 is the same." },
   Example { code: "0x3", meaning: "Three of a ply." },
   Example { code: "[0/90]2", meaning: "A group, twice." },
-  Example { code: "[0/45]s", meaning: "Mirrored: 0/45/45/0." },
-  Example { code: "[0/45/90]o", meaning: "Mirrored about the last ply: 0/45/90/45/0." },
-  Example { code: "HM [0/90]", meaning: "Another material, for one ply or group." },
+  Example { code: "[0/45]s", meaning: "Mirrored: 0/45/45/0. _s is the same." },
+  Example {
+    code: "[0/45/90]o",
+    meaning: "Mirrored about the last ply: 0/45/90/45/0. _o is the same.",
+  },
+  Example { code: "0/45/90s", meaning: "A mirror is of one ply, pair or group: 0/45/90/90." },
+  Example { code: "HM [0/90]", meaning: "Another material, for one ply, pair or group." },
   Example { code: "0 @40..120", meaning: "A patch of one ply or group, from 40 to 120 mm." },
   Example { code: "0 @mid..end-20", meaning: "Measured from the middle or the far end." },
   Example { code: "0x3 @0..90 step 15", meaning: "Each ply is 15 mm shorter at its free edges." },

@@ -2,7 +2,7 @@ import ../rules/helpers { plies_of }
 
 test "each example in the guide can be read, and has the plies that it says" {
   expect examples.map(example => Int(plies_of(example.code).size))
-    == [3, 2, 3, 4, 4, 5, 2, 1, 1, 3, 4, 0]
+    == [3, 2, 3, 4, 4, 5, 4, 2, 1, 1, 3, 4, 0]
 }
 
 // Each ply's angle, with its material and its place if they aren't the usual ones.
@@ -22,9 +22,10 @@ test "the guide's words are beside what each example lays on a 600 mm tube" {
     "A pair, +45 and then −45. ±45 is the same. → 45, -45",
     "Three of a ply. → 0, 0, 0",
     "A group, twice. → 0, 90, 0, 90",
-    "Mirrored: 0/45/45/0. → 0, 45, 45, 0",
-    "Mirrored about the last ply: 0/45/90/45/0. → 0, 45, 90, 45, 0",
-    "Another material, for one ply or group. → HM 0, HM 90",
+    "Mirrored: 0/45/45/0. _s is the same. → 0, 45, 45, 0",
+    "Mirrored about the last ply: 0/45/90/45/0. _o is the same. → 0, 45, 90, 45, 0",
+    "A mirror is of one ply, pair or group: 0/45/90/90. → 0, 45, 90, 90",
+    "Another material, for one ply, pair or group. → HM 0, HM 90",
     "A patch of one ply or group, from 40 to 120 mm. → 0 40–120",
     "Measured from the middle or the far end. → 0 300–580",
     "Each ply is 15 mm shorter at its free edges. → 0 0–90, 0 0–75, 0 0–60",
