@@ -4,6 +4,8 @@ import ./rules/frame { Frame }
 import ./rules/material
 import ./rules/tube { Tube }
 
+pub const comma_advice = "The comma could mark thousands. Write a point, or leave it out."
+
 // Opens the page on the sample down tube, which is 620 mm long on a 42 mm mandrel, and replaces
 // its code.
 pub fn open_with(code: Str) -> BrowserTab {

@@ -1,6 +1,6 @@
 import json
 import test_tabs { BrowserTab, css }
-import ../helpers { cuts_in, findings_of, open_with, summary_of }
+import ../helpers { comma_advice, cuts_in, findings_of, open_with, summary_of }
 import ../rules/frame { Frame }
 
 with test_tabs
@@ -41,6 +41,9 @@ test "each wrong figure is explained, and nothing is saved until they're mended"
   tab.type("Code", "")
   tab.type("Thickness, mm", "thin")
   expect problems_in(tab) == ["Fill this in.", "Enter a number, with up to 3 decimals."]
+
+  tab.type("Thickness, mm", "1,000")
+  expect problems_in(tab) == ["Fill this in.", comma_advice]
 
   tab.type("Code", "8T")
   tab.type("Thickness, mm", "0,125")

@@ -1,6 +1,7 @@
 import test_tabs { BrowserTab, css, role }
 import ../helpers {
-  cuts_in, findings_of, open_on, open_with, pick_from_menu, summary_of, widths_of,
+  comma_advice, cuts_in, findings_of, open_on, open_with, pick_from_menu, summary_of, widths_in,
+  widths_of,
 }
 import ../rules/helpers as rules
 
@@ -33,6 +34,16 @@ test "a size that can't be used is refused, with the reason" {
   expect summary_of(tab)[0] == "64.6 g" and tab.value("Length, mm") == "5"
   enter(tab, "Length, mm", "620")
   expect tab.count(css(".field small")) == 0
+}
+
+test "a mandrel whose comma could mark thousands is told so" {
+  tab = open_with("0/90")
+  enter(tab, "Mandrel ⌀, mm", "31,750")
+  expect tab.texts(css(".field small")) == [comma_advice]
+  enter(tab, "Mandrel ⌀, mm", "31.7501")
+  expect tab.texts(css(".field small")) == ["Enter a number, with up to 3 decimals."]
+  enter(tab, "Mandrel ⌀, mm", each("31.750", "31,75"))
+  expect tab.count(css(".field small")) == 0 and widths_in(tab) == ["105.2 mm", "106.0 mm"]
 }
 
 test "shortening the tube past a patch is reported" {
@@ -115,7 +126,7 @@ test "the taper's fields refuse what can't be read, and don't save it" {
   set_time_limit(120s)
   tab = open_on(rules.head_tube, "0")
   for (field, text, reason) in [
-    ("End ⌀, mm", "44,000", "Enter a number, with up to 3 decimals."),
+    ("End ⌀, mm", "44,000", comma_advice),
     ("End ⌀, mm", "1.999", "Enter 2 to 300 mm."),
     ("Taper from, mm", "40.5", "Enter a whole number."),
     ("Taper from, mm", "-1", "Enter a whole number from 0 to 3000."),
