@@ -23,6 +23,9 @@ the browser's own Print. The mark stays in the window for as long as any of the 
 the first refused field, and opening another tube drops what was refused.
 Printing or downloading counts as leaving a field, so a size that's being typed is saved and used.
 
+A figure's decimals may follow a point or a comma. But a comma that could mark thousands, as in
+`31,750`, is refused, and the field says why. Write `31.750`.
+
 Opening a file or going back to the samples replaces the frame in all of the browser's tabs, and
 nothing that was typed for the old one is kept. A refused or unsaved size is dropped, a material's
 form closes, and every kind of undo ends.

@@ -35,15 +35,21 @@ pub fn Entry.read<T: Fields + Owned>(self) -> T? { fields.read<T>(@respelled<T>(
 pub fn Entry.problems<T: Fields + Owned>(self) -> Map<Text, Text> {
   var found = Map<Text, Text>()
   for field in fields.inspect<T>(@respelled<T>()) {
-    if field.problem is some(problem) { found[field.name] = explain(problem, field.kind) }
+    problem = field.problem else continue
+    found[field.name] = explain(problem, field.kind, @text(field.name).trim())
   }
 
   found
 }
 
-fn explain(problem: fields.FieldError, kind: fields.Kind) -> Text {
+fn explain(problem: fields.FieldError, kind: fields.Kind, text: Str) -> Text {
   match problem {
     :required => "Fill this in."
+    :unreadable if could_mark_thousands(text) => if kind is :decimal(_) {
+      "The comma could mark thousands. Write a point, or leave it out."
+    } else {
+      "Enter a whole number. Leave out the comma."
+    }
     :unreadable if kind is :decimal(places) => "Enter a number, with up to {places} decimals."
     :unreadable => "Enter a whole number."
     :breaks(_) => "{problem}"
@@ -61,8 +67,15 @@ fn Entry.respelled<T: Fields + Owned>(self) -> Map<Text, Text> {
 
 // Some phones only offer a comma for fractions. In 1,000 it could mean either, so that's refused.
 fn with_point(number: Str) -> Text {
-  (whole, some(fraction)) = number.cut(',') else return number
-  if fraction.size == 3 and whole != "0" { number } else { "{whole}.{fraction}" }
+  if could_mark_thousands(number) { number } else { number.replace(",", ".") }
+}
+
+const digits = ascii_set("0123456789")
+
+// Whether this is a number whose first comma has just three digits after it.
+fn could_mark_thousands(text: Str) -> Bool {
+  (whole, some(rest)) = text.cut(',') else return false
+  whole != "0" and rest.bytes.skip(0, digits) == 3 and text.replace(",", "").to_float() is not none
 }
 
 expect ["31,75", "0,125", "1,000", "2.5"].map(with_point) == ["31.75", "0.125", "1,000", "2.5"]
