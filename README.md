@@ -100,7 +100,12 @@ each end, from 0 to 100 mm. It's 0 in the samples, and in older files and saved 
 
 - **Lengths and angles are taken along the axis,** even on a taper. There's no allowance for how
   fibers drift round a cone.
-- **A browser that's killed** can lose the last minute's changes.
+- **A mirror or a material** applies to just one ply, pair or group. So `0/45/90s` is 0/45/90/90, and
+  `HM 0/45` has one ply of HM. Put brackets round a whole stack.
+- **`±45o` is an odd mirror,** +45/−45/+45, even if the `o` was meant for a degree sign.
+- **Removing a material asks nothing.** A tube that uses it shows a mistake when it's open.
+- **A file's unknown fields are ignored,** with no notice. So a misspelled trim or taper is left out.
+- **A browser that's killed** can lose the last minute's changes, with no notice.
 - **Undo lasts ten seconds.** After that, a reload or a new frame, a removed tube or material is
   gone. The editor's or a field's own undo ends when another tube or frame is opened, or another tab
   rewrites its text.
@@ -110,7 +115,8 @@ each end, from 0 to 100 mm. It's 0 in the samples, and in older files and saved 
   the list of faults, a click that leaves the field can miss, as the materials move. So can a click
   on the results if it changes the taper or the trim, unless that's on Download CSV or Print.
 - **A page from before tapers or trims,** if it's still open in another tab, drops them when it next
-  saves.
+  saves. And if any older page replaces the frame, the other tabs take that for an edit, and keep a
+  refused size or an open form.
 - **Balance is one to one.** One ply can't be the partner of two, and a woven ply at 45° needs a
   −45° partner like any other. A stretch with no plies is called bare, and not balanced.
 - **Too many** is more than 2 plies within 5 mm, which can be changed for each tube. Plies that start
@@ -177,13 +183,14 @@ about a yes relies on Stet's experimental model of a page.
 
 - Reading the code: which plies, repeats and numbers a text stands for, which codes are refused,
   and where each ply is written. Generated layups in the spellings above are compared with plies
-  laid by hand (`spellings.tests`), and the messages about mistakes have examples.
+  laid by hand (`spellings.tests`), which also checks the advice on what strays after a patch.
+  The other messages about mistakes have examples.
 - Weight and stiffness, against sums done by hand, the textbook formula for one slanted ply, and a
   ply-by-ply model on generated materials, tubes and tapers (`estimates.tests`). No real tube was
   measured.
 - The summary's figures, each material's total, the wording of faults, places and the list's note,
   and the CSV file's own text.
-- That what's typed is saved, and to the open tube.
+- That what's typed is saved, and to the open tube, and what's said of a figure that's refused.
 - That a list is only printed or downloaded for the code and the sizes that the page shows
   (`out_of_date.tests`, and test/paper.py for the browser's own Print).
 - That results that aren't marked are for the code that's shown, and for the saved sizes or newer

@@ -1,5 +1,8 @@
 # Reviews
 
+The ticket "What's on screen must be the tube that's open" mended the four bugs below, and the list
+on a narrow phone. It settled the other questions with no change, and README.md gives them as limits.
+
 ## 2027-01-09, at 4213d6f
 
 ### Bugs, worst first
