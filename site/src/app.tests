@@ -1,5 +1,5 @@
 import test_tabs { css, open_tab }
-import ./helpers { cuts_in, findings_of, open_with, summary_of, widths_in }
+import ./helpers { cuts_in, findings_of, open_with, store_text, summary_of, widths_in }
 
 with test_tabs
 
@@ -62,7 +62,7 @@ test "two tabs keep the same code" {
 
 test "a saved frame that has no tubes is set aside" {
   tab = open_tab("/")
-  tab.store(:local, "frame", `{"tubes":[],"materials":[]}`)
+  store_text(tab, `{"tubes":[],"materials":[]}`)
   tab.reload()
   expect summary_of(tab)[1] == "20"
   expect tab.is_visible("Your saved frame couldn't be read, so these are the samples.")

@@ -1,4 +1,6 @@
-import ./rules/helpers { Sketch, code_from, down_tube, head_tube, report_for, stay, test_tube }
+import ./rules/helpers {
+  Sketch, code_from, trimmed_down_tube, head_tube, report_for, stay, test_tube,
+}
 import ./rules/tube { Tube }
 
 // The sheet as a spreadsheet reads it, without its headings.
@@ -75,7 +77,7 @@ fn cells_of(tube: Tube, code: Str) -> List<Text> {
 }
 
 test "a trimmed tube's sheet has each piece as it's cut and laid, in the same columns" {
-  expect cells_of(down_tube, "0/90 @0..100/0 @1..619/90 @end-80..end") == [
+  expect cells_of(trimmed_down_tube, "0/90 @0..100/0 @1..619/90 @end-80..end") == [
     "Ply,Material,Angle,From mm,To mm,Length mm,Width mm",
     "1,SM,0,-20,640,660,137.4",
     "2,SM,90,-20,100,120,138.2",
@@ -91,8 +93,8 @@ test "a trimmed tube's sheet has each piece as it's cut and laid, in the same co
 
 test "a material's total includes the trim" {
   for (tube, code, total) in [
-    (down_tube, "0/90", "0.182"),
-    (down_tube, "0/90 @0..100/0 @1..619/90 @end-80..end", "0.207"),
+    (trimmed_down_tube, "0/90", "0.182"),
+    (trimmed_down_tube, "0/90 @0..100/0 @1..619/90 @end-80..end", "0.207"),
     (Tube { ..head_tube, trim: 15 }, "0/90 @0..40/0 @80..end", "0.044"),
   ] {
     expect usage(report_for(code, tube: tube).cuts)[0].square_meters.to_fixed(3) == total

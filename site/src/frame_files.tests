@@ -1,8 +1,8 @@
 import json
 import test_tabs { BrowserTab, css, open_tab }
 import ./helpers {
-  cuts_in, open_file, open_on, open_with, pick_from_menu, summary_of, tubes_in, widths_in,
-  widths_of,
+  cuts_in, open_file, open_on, open_with, pick_from_menu, store_frame, store_text, summary_of,
+  tubes_in, type_and_leave, widths_in, widths_of,
 }
 import ./rules/helpers as rules
 import ./rules/tube { Tube }
@@ -84,10 +84,9 @@ test "each line of an opened code is laid, whatever it ends with" {
 test "a frame with a misread code opens with its text untouched, and that tube shows the mistake" {
   set_time_limit(120s)
   (code, underlined) = each(("0,45,90", ","), ("[02/90]s", "02"))
-  down_tube = samples.starting_frame.tubes[0]
   tubes: List<Tube> = [
-    Tube { ..down_tube, code },
-    Tube { ..down_tube, id: 2, name: "Sound", code: "0/90" },
+    Tube { ..rules.down_tube, code },
+    Tube { ..rules.down_tube, id: 2, name: "Sound", code: "0/90" },
   ]
   tab = open_tab("/")
   open_file(tab, json.encode(Frame { ..samples.starting_frame, tubes }))
@@ -111,9 +110,8 @@ test "a file whose taper doesn't fit still opens, and only that tube has no list
     Tube { ..rules.head_tube, code: "0" },
     Tube { ..rules.stay, id: 2, code: "0" },
   ]
-  first.store(:local, "frame", json.encode(Frame { ..samples.starting_frame, tubes }))
-  first.type("Length, mm", "100")
-  first.press("tab")
+  store_frame(first, tubes)
+  type_and_leave(first, "Length, mm", "100")
 
   second = open_tab("/", browser: "laptop")
   open_file(second, saved_file(first))
@@ -142,7 +140,7 @@ test "an older file or saved frame opens as a straight tube, which equal diamete
     open_file(tab, older_file)
     tab.click("Replace")
   } else {
-    tab.store(:local, "frame", older_file)
+    store_text(tab, older_file)
     tab.reload()
   }
 
@@ -150,8 +148,7 @@ test "an older file or saved frame opens as a straight tube, which equal diamete
   expect widths_in(tab) == ["137.4 mm", "138.2 mm"]
   before = tab.texts(css(".results"))
   for (field, text) in [("End ⌀, mm", "42"), ("Taper from, mm", "500"), ("Taper to, mm", "100")] {
-    tab.type(field, text)
-    tab.press("tab")
+    type_and_leave(tab, field, text)
   }
 
   expect tab.texts(css(".results")) == before and tab.count(css(".misfit, .out-of-date")) == 0
@@ -159,7 +156,7 @@ test "an older file or saved frame opens as a straight tube, which equal diamete
 
 test "a file keeps a trim, and is refused if that's out of range" {
   set_time_limit(120s)
-  file = saved_file(open_on(rules.down_tube, "0"))
+  file = saved_file(open_on(rules.trimmed_down_tube, "0"))
   tab = open_tab("/", browser: "laptop")
   open_file(tab, file.replace(`"trim":20`, `"trim":101`))
   expect tab.is_visible("That isn't a frame that was saved from this page.")
@@ -172,12 +169,12 @@ test "a file or a saved frame from before trims opens with none" {
   set_time_limit(120s)
   no_taper = `"end_diameter":null,"taper_from":null,"taper_to":null,`
   text = each(older_file, older_file.replace(`"overlap"`, no_taper + `"overlap"`))
-  tab = open_on(rules.down_tube, "0")
+  tab = open_on(rules.trimmed_down_tube, "0")
   if each(true, false) {
     open_file(tab, text)
     tab.click("Replace")
   } else {
-    tab.store(:local, "frame", text)
+    store_text(tab, text)
     tab.reload()
   }
 

@@ -1,7 +1,7 @@
 import json
 import test_tabs { BoundingBox, BrowserTab, css, open_tab }
 import ./rules/frame { Frame }
-import ./rules/material
+import ./rules/material { Material }
 import ./rules/tube { Tube }
 
 pub const comma_advice = "The comma could mark thousands. Write a point, or leave it out."
@@ -14,16 +14,30 @@ pub fn open_with(code: Str) -> BrowserTab {
   tab
 }
 
-// Saves a frame of just this tube, as another tab would.
-pub fn store_tube(tab: BrowserTab, only: Tube, code: Str) {
-  saved = Frame { tubes: [Tube { ..only, code }], materials: material.stock }
-  tab.store(:local, "frame", json.encode(saved))
-}
-
+// Opens the page on a frame of just this tube.
 pub fn open_on(only: Tube, code: Str) -> BrowserTab {
   tab = open_tab("/")
-  store_tube(tab, only, code)
+  store_frame(tab, [Tube { ..only, code }])
   tab
+}
+
+// The page hears this as another tab's save.
+pub fn store_frame(tab: BrowserTab, tubes: List<Tube>, materials: List<Material> = material.stock) {
+  store_text(tab, json.encode(Frame { tubes, materials }))
+}
+
+// This is for what today's page wouldn't save, such as an older frame or a spoiled one.
+pub fn store_text(tab: BrowserTab, text: Str) { tab.store(:local, "frame", text) }
+
+// Either of these saves a size, but Enter keeps the focus in its field.
+pub fn type_and_leave(tab: BrowserTab, field: Str, text: Str) {
+  tab.type(field, text)
+  tab.press("tab")
+}
+
+pub fn type_and_enter(tab: BrowserTab, field: Str, text: Str) {
+  tab.type(field, text)
+  tab.press("enter")
 }
 
 pub fn summary_of(tab: BrowserTab) -> List<Text> { tab.texts(css(".summary dd")) }

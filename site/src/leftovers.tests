@@ -1,19 +1,18 @@
 // What was typed for a frame or a text that has since been replaced mustn't get into the new one.
 import json
 import test_tabs { BrowserTab, css, open_tab }
-import ./helpers { mark_in, open_file, open_on, pick_from_menu, widths_in }
+import ./helpers { mark_in, open_file, open_on, pick_from_menu, store_frame, widths_in }
 import ./rules/frame { Frame }
+import ./rules/helpers as rules
 import ./rules/samples { starting_frame }
 import ./rules/tube { Tube }
 import ./views/tube_settings { Setting }
 
 with test_tabs
 
-const down_tube = starting_frame.tubes[0]
-
 const seat_frame = Frame {
   ..starting_frame,
-  tubes: [Tube { ..down_tube, name: "Seat tube", code: "±45/0" }] + starting_frame.tubes[1..],
+  tubes: [Tube { ..rules.down_tube, name: "Seat tube", code: "±45/0" }] + starting_frame.tubes[1..],
 }
 
 // The samples are brought back from the menu, and any other frame is opened as a file.
@@ -33,7 +32,7 @@ fn open_without_last_line() -> BrowserTab {
   tab.press_in("Layup code", "ctrl+end")
   for _ in 0..5 { tab.press("shift+left") }
   tab.press("backspace")
-  expect "{tab.value("Layup code")}\nTW 0" == down_tube.code
+  expect "{tab.value("Layup code")}\nTW 0" == rules.down_tube.code
   tab
 }
 
@@ -57,7 +56,7 @@ test "the editor's undo ends when a file is opened" {
 test "it ends when the samples are brought back" {
   tab = open_without_last_line()
   offer(tab, starting_frame, "Replace")
-  expect undo_leaves(tab, down_tube.code)
+  expect undo_leaves(tab, rules.down_tube.code)
 }
 
 test "it ends when another tab rewrites the code, and the editor keeps the focus" {
@@ -79,7 +78,7 @@ test "otherwise it brings the line back, even after Cancel or another tab's othe
 
   first.press_in("Layup code", "ctrl+z")
   first.reload()
-  expect first.value("Layup code") == down_tube.code
+  expect first.value("Layup code") == rules.down_tube.code
 }
 
 test "replacing the frame drops a refused trim, and Cancel keeps it" {
@@ -174,7 +173,7 @@ test "whatever was left from a frame, in whichever tab, the one that replaces it
 
 test "nor does undo change any field whose text another tab has rewritten" {
   set_time_limit(120s)
-  tapered = Tube { ..down_tube, code: "0", end_diameter: 44, taper_from: 10, taper_to: 90 }
+  tapered = Tube { ..rules.down_tube, code: "0", end_diameter: 44, taper_from: 10, taper_to: 90 }
   rewritten = Frame {
     ..starting_frame,
     tubes: [
@@ -197,7 +196,7 @@ test "nor does undo change any field whose text another tab has rewritten" {
 
   tab = open_on(tapered, tapered.code)
   for field in all_fields { delete_text(tab, field) }
-  tab.store(:local, "frame", json.encode(rewritten))
+  store_frame(tab, rewritten.tubes)
   expect tab.is_focused("Within, mm")
   expect holds_just(tab, rewritten)
 }

@@ -1,24 +1,19 @@
 // Whenever results that are out of date are in view, so are the words that say so.
 import test_tabs { BoundingBox, BrowserTab, css, open_tab }
-import ./helpers { cuts_in, is_inside, mark_in }
+import ./helpers { cuts_in, is_inside, mark_in, type_and_leave }
 
 with test_tabs
-
-fn enter(tab: BrowserTab, field: Str, text: Str) {
-  tab.type(field, text)
-  tab.press("tab")
-}
 
 type Cause = patch_off_the_tube | refused_trim | misfit
 
 fn put_out_of_date(tab: BrowserTab, cause: Cause) {
   match cause {
     :patch_off_the_tube => {
-      enter(tab, "Length, mm", "350")
-      enter(tab, "Mandrel ⌀, mm", "30")
+      type_and_leave(tab, "Length, mm", "350")
+      type_and_leave(tab, "Mandrel ⌀, mm", "30")
     }
-    :refused_trim => enter(tab, "Trim, mm", "101")
-    :misfit => enter(tab, "End ⌀, mm", "300")
+    :refused_trim => type_and_leave(tab, "Trim, mm", "101")
+    :misfit => type_and_leave(tab, "End ⌀, mm", "300")
   }
 }
 
@@ -76,7 +71,11 @@ test "wherever any window is scrolled to, results aren't in view without the mar
   tab.resize(size.0, size.1)
 
   // These have the longest words.
-  if each(true, false) { enter(tab, "Taper from, mm", "x") } else { tab.type("Layup code", "[") }
+  if each(true, false) {
+    type_and_leave(tab, "Taper from, mm", "x")
+  } else {
+    tab.type("Layup code", "[")
+  }
 
   var times_in_view = 0
   for y in places_to_try(tab.bounding_box(css(".results")).height, F64(size.1)) {

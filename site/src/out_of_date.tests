@@ -1,14 +1,12 @@
 // A cutting list that's printed or downloaded is for the code and the sizes that the page shows.
 import csv
-import json
 import math
 import random
 import test_tabs { BrowserTab, css, open_tab, wait }
 import ./helpers {
-  findings_of, mark_in, open_on, open_with, pick_from_menu, store_tube, summary_of, widths_in,
-  widths_of,
+  findings_of, mark_in, open_on, open_with, pick_from_menu, store_frame, summary_of, type_and_leave,
+  widths_in, widths_of,
 }
-import ./rules/frame { Frame }
 import ./rules/helpers as rules
 import ./rules/material { Millimeters }
 import ./rules/tube { Tube }
@@ -60,8 +58,7 @@ test "the results are out of date until every refused field is mended" {
   tab.type("Length, mm", "455")
   expect mark_in(tab) == ["Out of date. Mend the field “Overlap, mm”."] and offers_no_list(tab)
 
-  tab.type("Overlap, mm", "7")
-  tab.press("tab")
+  type_and_leave(tab, "Overlap, mm", "7")
   expect mark_in(tab) == [] and printed_by(tab) == ["455 × 139.4", "455 × 140.2"]
 }
 
@@ -139,8 +136,7 @@ test "a size that's typed back after a download is saved as its field is left" {
   tab = open_with("0/90")
   tab.type("Length, mm", "455")
   expect downloaded_by(tab, keeps_focus: true)[0] == "455 × 137.4"
-  tab.type("Length, mm", "620")
-  tab.press("tab")
+  type_and_leave(tab, "Length, mm", "620")
   tab.reload()
   expect tab.value("Length, mm") == "620"
 }
@@ -155,8 +151,7 @@ test "a size that was typed for a tube that another tab removes isn't given to t
 test "a saved taper that doesn't fit has no list, even after a reload" {
   tab = open_on(rules.head_tube, "0")
   expect mark_in(tab) == [] and not offers_no_list(tab)
-  tab.type("Length, mm", "100")
-  tab.press("tab")
+  type_and_leave(tab, "Length, mm", "100")
   expect mark_in(tab) == ["Out of date. Mend the taper."] and offers_no_list(tab)
   tab.reload()
   expect mark_in(tab) == ["Mend the taper to see this tube."] and offers_no_list(tab)
@@ -190,8 +185,7 @@ test "a taper that doesn't fit says why and has no list, whichever field caused 
     // It's saved all the same, and the last list isn't offered in its place.
     tab.press("tab")
     expect mark_in(tab) == ["Out of date. Mend the taper."] and offers_no_list(tab)
-    tab.type(field, sound)
-    tab.press("tab")
+    type_and_leave(tab, field, sound)
     expect mark_in(tab) == []
   }
 
@@ -201,8 +195,7 @@ test "a taper that doesn't fit says why and has no list, whichever field caused 
 
 test "one click downloads the list once the taper is mended, and it's for the mended taper" {
   tab = open_on(rules.head_tube, "0")
-  tab.type("Taper to, mm", "89")
-  tab.press("tab")
+  type_and_leave(tab, "Taper to, mm", "89")
   tab.type("Taper to, mm", "90")
   expect downloaded_by(tab, keeps_focus: each(false, true))
     == ["160 × 112.3 at 0 112.3 at 40 143.7 at 90 143.7 at 160"]
@@ -212,8 +205,7 @@ test "an earlier code's results aren't shown as current while a taper is being m
   set_time_limit(120s)
   tab = open_with("±45")
   tab.type("Taper to, mm", "5")
-  tab.type("End ⌀, mm", "44")
-  tab.press("tab")
+  type_and_leave(tab, "End ⌀, mm", "44")
   tab.type("Layup code", "45/0/0")
   tab.type("Trim, mm", "20")
   always(
@@ -264,9 +256,8 @@ const refused_sizes: List<Text> = ["", "31,750", "7.5555", "9999", "-1", "x"]
 // The second can't be read.
 const codes: List<Text> = ["0/90", "0/90/", "±45/0 @5..end"]
 
-fn frame_with(mandrel: tube.Diameter) -> Text {
-  tubes = List.filled_by(2, i => Tube { id: i + 1, name: "Tube {i + 1}", code: codes[0], mandrel })
-  json.encode(Frame { tubes, materials: material.stock })
+fn tubes_on(mandrel: tube.Diameter) -> List<Tube> {
+  List.filled_by(2, i => Tube { id: i + 1, name: "Tube {i + 1}", code: codes[0], mandrel })
 }
 
 // The pieces for what's in the page's fields, or none if one of them has a mistake.
@@ -294,8 +285,7 @@ fn take_a_step(tab: BrowserTab, edit dice: random.Rng) {
     }
     2 => tab.type("Layup code", codes[dice.below(codes.size)])
     3 => tab.click("Tube {1 + dice.below(2)}")
-    // The page hears this as another tab's save.
-    4 => tab.store(:local, "frame", frame_with(Millimeters.units(50_000 + dice.below(9000))))
+    4 => store_frame(tab, tubes_on(Millimeters.units(50_000 + dice.below(9000))))
     else => {
       refused = number_fields.first_where(it => refused_sizes.has(tab.value(it)))
       tab.type(refused else field, sound_sizes[dice.below(sound_sizes.size)])
@@ -308,7 +298,7 @@ test "whatever is typed, opened or saved elsewhere, a list is on offer just for 
   set_time_limit(120s)
   var dice = random.new(each(1..=3)), offered = 0, withheld = 0
   tab = open_tab("/")
-  tab.store(:local, "frame", frame_with(42))
+  store_frame(tab, tubes_on(42))
   for _ in 0..30 {
     take_a_step(tab, edit dice)
     if pieces_for_fields(tab) is some(pieces) {
@@ -364,7 +354,7 @@ fn change_the_mandrel(tab: BrowserTab, edit dice: random.Rng) {
   (field, texts) = mandrel_texts[dice.below(5)]
   match dice.below(8) {
     0 => tab.reload()
-    1 => store_tube(tab, Tube { ..rules.head_tube, taper_to: 60 + dice.below(120) }, "0")
+    1 => store_frame(tab, [Tube { ..rules.head_tube, taper_to: 60 + dice.below(120), code: "0" }])
     2..=4 => tab.type(field, texts[dice.below(texts.size)])
     else => {
       strayed = mandrel_texts.last_where(((name, sound)) => tab.value(name) != sound[0])

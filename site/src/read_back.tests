@@ -1,12 +1,9 @@
 // The claims end at the report. These tests put a long, faulty tube on the page, and read back all
 // that each view makes of its report.
 import csv
-import json
 import test_tabs { BrowserTab, css, open_tab }
-import ./helpers { cuts_in, findings_of, found_in, picked_in, summary_of }
-import ./rules/frame { Frame }
+import ./helpers { cuts_in, findings_of, found_in, picked_in, store_frame, summary_of }
 import ./rules/helpers as rules
-import ./rules/material
 import ./rules/ply { Ply }
 import ./rules/tube { Tube }
 import ./rules/report
@@ -32,7 +29,7 @@ const mast = Tube {
 
 fn open_mast() -> BrowserTab {
   tab = open_tab("/")
-  tab.store(:local, "frame", json.encode(Frame { tubes: [mast], materials: material.stock }))
+  store_frame(tab, [mast])
   tab.reload()
   tab
 }

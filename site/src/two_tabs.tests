@@ -1,12 +1,9 @@
 // The frame is shared by all of a browser's tabs, and what's done in one mustn't spoil another's
 // work.
-import json
 import random
 import test_tabs { BrowserTab, css, open_tab, role }
-import ./helpers { open_with, pick_from_menu, summary_of }
-import ./rules/frame { Frame }
+import ./helpers { open_with, pick_from_menu, store_frame, summary_of }
 import ./rules/helpers as rules
-import ./rules/material
 import ./rules/tube { Tube }
 
 with test_tabs
@@ -74,7 +71,7 @@ test "a tab isn't moved to the new tube that takes a removed one's id, and keeps
 }
 
 // Some of the ids 1 to 3, in any order. Each tube has `plies` plies, or else a mistake.
-fn drawn_frame(plies: Int) -> Frame {
+fn drawn_tubes(plies: Int) -> List<Tube> {
   var dice = random.new(plies), ids: List<Int> = [1, 2, 3]
   dice.shuffle(edit ids)
   var tubes = List<Tube>()
@@ -83,19 +80,16 @@ fn drawn_frame(plies: Int) -> Frame {
     tubes.push(Tube { ..rules.test_tube, id, name: "Tube {id}", code })
   }
 
-  Frame { tubes, materials: material.stock }
+  tubes
 }
-
-// The page hears this as another tab's save.
-fn save_elsewhere(tab: BrowserTab, saved: Frame) { tab.store(:local, "frame", json.encode(saved)) }
 
 test "whatever another tab saves, the open tube stays open for as long as it's there" {
   set_time_limit(120s)
   tab = open_tab("/")
   var open_id = 1
-  for saved in List.filled_by(25, i => drawn_frame(i + 1)) {
-    save_elsewhere(tab, saved)
-    if not saved.tubes.any(it => it.id == open_id) { open_id = saved.tubes[0].id }
+  for tubes in List.filled_by(25, i => drawn_tubes(i + 1)) {
+    store_frame(tab, tubes)
+    if not tubes.any(it => it.id == open_id) { open_id = tubes[0].id }
     expect tab.value("Name") == "Tube {open_id}"
   }
 }
@@ -106,7 +100,7 @@ test "whatever another tab saves, a material's form keeps what's been typed" {
   tab.click("Add material")
   tab.type("Code", "T8")
   for plies in 1..=25 {
-    save_elsewhere(tab, drawn_frame(plies))
+    store_frame(tab, drawn_tubes(plies))
     expect tab.is_visible("New material") and tab.value("Code") == "T8"
   }
 }
@@ -115,7 +109,7 @@ test "whatever another tab saves, the only plies drawn are the open tube's own" 
   set_time_limit(120s)
   tab = open_tab("/")
   for plies in 1..=25 {
-    save_elsewhere(tab, drawn_frame(plies))
+    store_frame(tab, drawn_tubes(plies))
     has_mistake = tab.value("Layup code").starts_with("[")
     expect tab.count(css(".band")) == if has_mistake { 0 } else { plies }
   }

@@ -1,7 +1,7 @@
 import math
 import ./helpers {
-  Sketch, TaperSketch, diameter_at, down_tube, head_tube, plies_from, plies_of, report_for, stay,
-  tapered, test_tube,
+  Sketch, TaperSketch, diameter_at, trimmed_down_tube, head_tube, plies_from, plies_of, report_for,
+  stay, tapered, test_tube,
 }
 import ./tube { Diameter, Gap, Tube }
 
@@ -66,13 +66,13 @@ fn places(tube: Tube, code: Str) -> List<(Int, Int)> {
 }
 
 test "a piece runs on by the trim at each end that its ply reaches, and at no other edge" {
-  expect places(down_tube, "0/90 @0..100/0 @1..619/90 @end-80..end/0 @0..620")
+  expect places(trimmed_down_tube, "0/90 @0..100/0 @1..619/90 @end-80..end/0 @0..620")
     == [(-20, 640), (-20, 100), (1, 619), (540, 640), (-20, 640)]
 }
 
 test "a step is taken on the finished tube, and may bring a ply to its end" {
-  expect places(down_tube, "0x3 @0..90 step 15") == [(-20, 90), (-20, 75), (-20, 60)]
-  expect places(down_tube, "0x2 @15..100 step -15") == [(15, 100), (-20, 115)]
+  expect places(trimmed_down_tube, "0x3 @0..90 step 15") == [(-20, 90), (-20, 75), (-20, 60)]
+  expect places(trimmed_down_tube, "0x2 @15..100 step -15") == [(15, 100), (-20, 115)]
 }
 
 test "a trimmed piece's widths are measured from its own start" {

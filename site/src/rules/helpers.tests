@@ -3,12 +3,16 @@ import ./notation
 import ./ply { Ply, Span }
 import ./reader { Problem }
 import ./report { Report }
+import ./samples
 import ./stack
 import ./tube { Diameter, Distance, Tube }
 
 pub const test_tube = Tube { id: 1, name: "Test", code: "", length: 600, mandrel: 30, overlap: 5 }
 
-pub const down_tube = Tube { ..test_tube, name: "Down tube", length: 620, mandrel: 42, trim: 20 }
+// This is the first sample, which is 620 mm long, on a 42 mm mandrel, with 5 mm of overlap.
+pub const down_tube = samples.starting_frame.tubes[0]
+
+pub const trimmed_down_tube = Tube { ..down_tube, trim: 20 }
 
 pub const stay = Tube { ..test_tube, name: "Stay", length: 400, end_diameter: 16 }
 

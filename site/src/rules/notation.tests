@@ -1,4 +1,4 @@
-import ./helpers { comma_mistake, down_tube, mistake_in, plies_of, problem_in, report_for }
+import ./helpers { comma_mistake, trimmed_down_tube, mistake_in, plies_of, problem_in, report_for }
 import ./ply { Extent }
 
 fn angles(code: Str) -> Text { plies_of(code).map(ply => "{ply.angle}").join(" ") }
@@ -32,7 +32,7 @@ test "repeats and mirrors apply from left to right" {
 
 test "a mirror may be written as a subscript, as papers do" {
   expect angles("[0_2/±45]_s") == "0 0 45 -45 -45 45 0 0"
-  expect report_for("[0_2/±45]_s", tube: down_tube).cuts[7].greatest() == 1429
+  expect report_for("[0_2/±45]_s", tube: trimmed_down_tube).cuts[7].greatest() == 1429
   expect angles("[0/45/90]_o") == "0 45 90 45 0"
   expect angles("[0/90]_2s") == "0 90 0 90 90 0 90 0"
   expect problem_in("45_o") == "_o → An odd mirror needs at least two plies."

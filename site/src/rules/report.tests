@@ -1,5 +1,5 @@
 import ./helpers {
-  Sketch, TaperSketch, code_from, down_tube, head_tube, report_for, tapered, test_tube,
+  Sketch, TaperSketch, code_from, trimmed_down_tube, head_tube, report_for, tapered, test_tube,
 }
 import ./tube { Gap }
 
@@ -35,13 +35,13 @@ test "the longest and widest tube is reported to its far end, with its whole ove
 }
 
 test "a trimmed tube's zones, weight and edges are those of the finished tube" {
-  plain = report_for("0/90", tube: down_tube)
+  plain = report_for("0/90", tube: trimmed_down_tube)
   expect plain.zones.map(zone => zone.extent) == [Extent { from: 0, to: 620 }]
   expect plain.grams().to_fixed(1) == "33.3"
 
-  patched = report_for("0/90 @0..100/0 @1..619/90 @end-80..end", tube: down_tube)
+  patched = report_for("0/90 @0..100/0 @1..619/90 @end-80..end", tube: trimmed_down_tube)
   expect patched.grams().to_fixed(1) == "38.1"
-  expect report_for("0/0x3 @0..90 step 15", tube: down_tube).crowded == []
+  expect report_for("0/0x3 @0..90 step 15", tube: trimmed_down_tube).crowded == []
 
   head = report_for("0/90 @0..40/0 @80..end", tube: Tube { ..head_tube, trim: 15 })
   expect head.grams().to_fixed(1) == "7.1"

@@ -1,11 +1,9 @@
 import csv
-import json
 import test_tabs { BrowserTab, css, open_tab }
 import ../helpers {
-  cuts_in, findings_of, found_in, is_inside, open_on, open_with, picked_in, store_tube, widths_in,
+  cuts_in, findings_of, found_in, is_inside, open_on, open_with, picked_in, store_frame, widths_in,
   widths_of,
 }
-import ../rules/frame { Frame }
 import ../rules/helpers as rules
 import ../rules/material { Material }
 import ../rules/tube { Tube }
@@ -125,7 +123,7 @@ test "sorting by width goes by each piece's greatest" {
 }
 
 test "a trimmed tube's pieces are listed as they're cut and laid, on screen and on paper" {
-  tab = open_on(rules.down_tube, "0/90")
+  tab = open_on(rules.trimmed_down_tube, "0/90")
   tab.set_printing(each(false, true))
   expect cuts_in(tab) == [
     "1 | 0° | SM Standard modulus carbon | −20 to 640 mm | 660 mm | 137.4 mm",
@@ -141,7 +139,7 @@ fn places_in(tab: BrowserTab) -> List<Text> {
 }
 
 test "a trimmed tube's code is still about the finished tube" {
-  tab = open_on(rules.down_tube, "0/0x3 @0..90 step 15")
+  tab = open_on(rules.trimmed_down_tube, "0/0x3 @0..90 step 15")
   expect places_in(tab) == [
     "−20 to 640 mm, 660 mm",
     "−20 to 90 mm, 110 mm",
@@ -173,12 +171,12 @@ test "a trimmed piece on a taper has its distances from its own start" {
 }
 
 test "all the other results are the same with a trim as without" {
-  finished = each(Tube { ..rules.down_tube, trim: 0 }, rules.head_tube)
+  finished = each(rules.down_tube, rules.head_tube)
   code = "0/45x3 @0..50/90 @end-20..end"
   others = css(".results > :not(.cutting), .finding")
   tab = open_on(finished, code)
   (texts, picture) = (tab.texts(others), tab.attribute(css("#ply-1"), "points"))
-  store_tube(tab, Tube { ..finished, trim: 100 }, code)
+  store_frame(tab, [Tube { ..finished, code, trim: 100 }])
   expect places_in(tab)[1] == "−100 to 50 mm, 150 mm"
   expect tab.texts(others) == texts and tab.attribute(css("#ply-1"), "points") == picture
 }
@@ -244,7 +242,7 @@ test "no place, length or width of a trimmed tube is cut off on a phone" {
   tab = open_on(Tube { ..rules.head_tube, trim: 15 }, "0/90 @0..40/0 @80..end")
   tab.resize(390, 800)
   expect shows_every_figure(tab, 3, 390.0) and shows_every_width(tab, 9, 390.0)
-  store_tube(tab, rules.down_tube, "±45")
+  store_frame(tab, [Tube { ..rules.trimmed_down_tube, code: "±45" }])
   expect shows_every_figure(tab, 2, 390.0)
 }
 
@@ -277,11 +275,6 @@ fn is_whole_at(tab: BrowserTab, page_width: Int) -> Bool {
     and boxes.all(box => parts.all(part => is_inside(part, box)))
 }
 
-fn store_in(tab: BrowserTab, only: Tube, fiber: Material) {
-  saved = Frame { tubes: [only], materials: material.stock + [fiber] }
-  tab.store(:local, "frame", json.encode(saved))
-}
-
 test "the list is whole on a narrow phone, with a long material code, and with a taper and a trim" {
   set_time_limit(120s)
   page_width = each(320, 360, 390)
@@ -289,12 +282,16 @@ test "the list is whole on a narrow phone, with a long material code, and with a
   expect is_whole_at(tab, page_width) and widths_in(tab)[0] == "137.4"
 
   hexcel = Material { ..material.standard_carbon, code: "HEXCEL8W" }
-  straight = Tube { ..rules.down_tube, code: "HEXCEL8W [0/90 @1000..end]", length: 1200, trim: 0 }
-  store_in(tab, straight, hexcel)
+  straight = Tube { ..rules.down_tube, code: "HEXCEL8W [0/90 @1000..end]", length: 1200 }
+  store_frame(tab, [straight], materials: material.stock + [hexcel])
   expect is_whole_at(tab, page_width) and widths_in(tab) == ["137.4", "138.2"]
 
   long = Tube { ..straight, length: 3000, trim: 100 }
-  store_in(tab, Tube { ..long, end_diameter: 60, taper_from: 1100, taper_to: 2000 }, hexcel)
+  store_frame(
+    tab,
+    [Tube { ..long, end_diameter: 60, taper_from: 1100, taper_to: 2000 }],
+    materials: material.stock + [hexcel],
+  )
   expect is_whole_at(tab, page_width) and places_in(tab)[0] == "−100 to 3100, 3200"
   expect widths_of(tab, 1) == ["137.4 at 0", "137.4 at 1200", "193.9 at 2100", "193.9 at 3200"]
 }
@@ -324,7 +321,11 @@ test "the widest list that the limits allow is whole at every width from 320 up,
   }
 
   tab = open_tab("/")
-  store_in(tab, each(straight, Tube { ..straight, end_diameter: 280, taper_to: 2000 }), widest)
+  store_frame(
+    tab,
+    [each(straight, Tube { ..straight, end_diameter: 280, taper_to: 2000 })],
+    materials: material.stock + [widest],
+  )
   expect page_widths.filter(width => not is_whole_at(tab, width)) == []
 
   tab.key_down("shift")

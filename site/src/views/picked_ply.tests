@@ -1,5 +1,5 @@
 import test_tabs { css }
-import ../helpers { open_on, open_with, store_tube }
+import ../helpers { open_on, open_with, store_frame }
 import ../rules/helpers as rules
 import ../rules/tube { Tube }
 
@@ -36,11 +36,11 @@ test "a tapered piece is described with all its widths, and picking it doesn't m
 }
 
 test "a picked ply is placed on the finished tube, and cut with its trim" {
-  tab = open_on(rules.down_tube, "0/90")
+  tab = open_on(rules.trimmed_down_tube, "0/90")
   tab.click("Ply 2")
   expect tab.texts(css(".picked-ply p")) == ["Ply 2: 90° SM at 0–620 mm, cut 660 × 138.2 mm"]
 
-  store_tube(tab, Tube { ..rules.head_tube, trim: 15 }, "0/90 @0..40")
+  store_frame(tab, [Tube { ..rules.head_tube, trim: 15, code: "0/90 @0..40" }])
   expect tab.has_text(css(".picked-ply p"), "Ply 2: 90° SM at 0–40 mm, cut 55 mm long")
   expect tab.texts(css(".picked-ply .widths span")) == ["113.0 mm at 0", "113.0 mm at 55"]
 }

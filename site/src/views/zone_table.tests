@@ -1,5 +1,5 @@
 import test_tabs { BrowserTab, css }
-import ../helpers { findings_of, open_on, open_with, summary_of }
+import ../helpers { findings_of, open_on, open_with, store_frame, summary_of }
 import ../rules/helpers as rules
 import ../rules/tube { Tube }
 
@@ -78,7 +78,7 @@ test "a tapered zone has its stiffness at each end, and the strip has the lower"
   expect summary_of(tab) == ["50.2 g", "8", "1 mm", "23.8 kN/mm", "1 of 1"]
 
   // That's less than a straight tube of its mean diameter has.
-  helpers.store_tube(tab, Tube { ..rules.stay, mandrel: 23, end_diameter: none }, "0x8")
+  store_frame(tab, [Tube { ..rules.stay, mandrel: 23, end_diameter: none, code: "0x8" }])
   expect summary_of(tab)[3] == "24.5 kN/mm"
 }
 
