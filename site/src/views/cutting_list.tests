@@ -53,20 +53,24 @@ test "the largest layup is listed whole, with every one of its zones" {
   expect tab.count(css(".zones tbody tr")) == 401
 }
 
+const a4_less_margins = (718, 1047)
+
+// The boxes that are round the list's rows: its own, and then the page's as well.
+const own_boxes = ".cutting, .cutting :has(tr td)"
+const all_boxes = "{own_boxes}, :has(.cutting)"
+
 // A row that's clipped still has its text, so this looks at where the rows are.
 test "a printout of the largest layup has every row, inside every box that's round the list" {
   set_time_limit(120s)
   tab = open_with("[0/90]50s")
-
-  // This is an A4 sheet, less its margins.
-  tab.resize(718, 1047)
+  tab.resize(a4_less_margins.0, a4_less_margins.1)
   tab.set_printing(true)
   expect tab.texts(css(".cutting tbody button")) == List.filled_by(200, i => "{i + 1}")
   expect cuts_in(tab).last()
     == "200 | 0° | SM Standard modulus carbon | 0–620 mm | 620 mm | 293.7 mm"
 
   rows = tab.bounding_boxes(css(".cutting tbody tr"))
-  for box in tab.bounding_boxes(css(":has(.cutting), .cutting, .cutting :has(tr td)")) {
+  for box in tab.bounding_boxes(css(all_boxes)) {
     expect rows.count(row => is_inside(row, box)) == 200
   }
 }
@@ -181,119 +185,116 @@ test "all the other results are the same with a trim as without" {
   expect tab.texts(others) == texts and tab.attribute(css("#ply-1"), "points") == picture
 }
 
-fn shows_every_width(tab: BrowserTab, count: Int, page_width: F64) -> Bool {
-  widths = tab.bounding_boxes(css(".widths li > *"))
-  boxes = tab.bounding_boxes(css(":has(.cutting), .cutting, .cutting :has(tr td)"))
-  widths.size == 2 * count
-    and widths.all(width => width.x + width.width <= page_width)
-    and boxes.all(box => widths.all(width => is_inside(width, box)))
+type Medium = window(width: Int) | paper
+
+// From this width up, the results scroll in a column of their own.
+const two_columns = 960
+
+// Shows the page in this medium, and says whether nothing of the list is cut off there. Nothing may
+// scroll sideways, and all that's in a cell has to lie within the page and each box that's round
+// the list. `widths` is how many a tapered tube's pieces have in all.
+fn is_whole(
+  tab: BrowserTab,
+  medium: Medium,
+  rows: Int,
+  widths: Int = 0,
+  last_rows: Int? = none,
+) -> Bool {
+  (page_width, height) = match medium {
+    :window(width) => (width, 800)
+    :paper => a4_less_margins
+  }
+
+  tab.resize(page_width, height)
+  tab.set_printing(medium == :paper)
+
+  // Measuring is slow, so a test of many windows may look at just the last rows.
+  parts = tab.bounding_boxes(css(".cutting tr:nth-last-child(-n + {last_rows else rows}) td *"))
+  boxes = tab.bounding_boxes(css(if page_width < two_columns { all_boxes } else { own_boxes }))
+
+  // A figure that's hidden has no box to measure. Each row has a place, a length and its widths.
+  tab.texts(css(".cutting td:nth-child(n + 4) > *")).size == 3 * rows
+    and tab.texts(css(".widths li > *")).size == 2 * widths
+    and not tab.overflows_horizontally(css(".cutting .data-table"))
+    // A sheet doesn't scroll, and the table's empty padding reaches into its margin.
+    and (medium == :paper or not tab.overflows_horizontally(css("html")))
+    and parts.all(part => 0.0 <= part.x and part.x + part.width <= F64(page_width))
+    and boxes.all(box => parts.all(part => is_inside(part, box)))
 }
 
 test "no width of the largest tapered layup is cut off, on a phone or on paper" {
   set_time_limit(120s)
   tab = open_on(rules.head_tube, "[0/90]50s")
-  tab.resize(390, 800)
+  expect is_whole(tab, :window(390), rows: 200, widths: 800)
   expect tab.texts(css(".cutting tbody button")) == List.filled_by(200, i => "{i + 1}")
   expect widths_of(tab, 200) == ["268.6 at 0", "268.6 at 40", "300.0 at 120", "300.0 at 160"]
-  expect shows_every_width(tab, 800, 390.0)
-
-  tab.resize(718, 1047)
-  tab.set_printing(true)
-  expect shows_every_width(tab, 800, 718.0)
-}
-
-test "nor are the longest figures, beside the longest material code" {
-  set_time_limit(120s)
-  largest = Tube {
-    ..rules.test_tube,
-    length: 3000,
-    mandrel: 299.999,
-    end_diameter: 280,
-    taper_from: 2100,
-    taper_to: 2900,
-    overlap: 100,
-  }
-
-  tab = open_on(largest, "")
-  tab.click("Add material")
-  tab.type("Code", "WMWMWMWM")
-  tab.click("Save")
-  tab.type("Layup code", "[WMWMWMWM -45]100 @1000..end")
-  tab.resize(390, 800)
-  tab.click("Length")
-  expect shows_every_width(tab, 400, 390.0)
-
-  tab.resize(718, 1047)
-  tab.set_printing(true)
-  expect shows_every_width(tab, 400, 718.0)
-}
-
-// Each row's place, length and width, or its list of widths.
-fn shows_every_figure(tab: BrowserTab, rows: Int, page_width: F64) -> Bool {
-  figures = tab.bounding_boxes(css(".cutting td:nth-child(n + 4) > *"))
-  boxes = tab.bounding_boxes(css(":has(.cutting), .cutting, .cutting :has(tr td)"))
-  figures.size == 3 * rows
-    and figures.all(figure => figure.x + figure.width <= page_width)
-    and boxes.all(box => figures.all(figure => is_inside(figure, box)))
+  expect is_whole(tab, :paper, rows: 200, widths: 800)
 }
 
 test "no place, length or width of a trimmed tube is cut off on a phone" {
   set_time_limit(120s)
   tab = open_on(Tube { ..rules.head_tube, trim: 15 }, "0/90 @0..40/0 @80..end")
-  tab.resize(390, 800)
-  expect shows_every_figure(tab, 3, 390.0) and shows_every_width(tab, 9, 390.0)
+  expect is_whole(tab, :window(390), rows: 3, widths: 9)
   store_frame(tab, [Tube { ..rules.trimmed_down_tube, code: "±45" }])
-  expect shows_every_figure(tab, 2, 390.0)
-}
-
-test "nor with the longest trim and the longest figures, straight or tapered, or on paper" {
-  set_time_limit(120s)
-  straight = Tube { ..rules.test_tube, length: 3000, mandrel: 299.999, overlap: 100, trim: 100 }
-  tab = open_on(each(straight, Tube { ..straight, end_diameter: 280 }), "")
-  tab.click("Add material")
-  tab.type("Code", "WMWMWMWM")
-  tab.click("Save")
-  tab.type("Layup code", "[WMWMWMWM -45]199/-45 @1000..end")
-  tab.resize(390, 800)
-  tab.click("Length")
-  expect shows_every_figure(tab, 200, 390.0)
-
-  tab.resize(718, 1047)
-  tab.set_printing(true)
-  expect shows_every_figure(tab, 200, 718.0)
-}
-
-// Whether nothing has to be scrolled sideways, and all that's in the last 20 rows lies within the
-// window and every box that's round the list. The widest figures are in those rows.
-fn is_whole_at(tab: BrowserTab, page_width: Int) -> Bool {
-  tab.resize(page_width, 800)
-  parts =
-    tab.bounding_boxes(css(".cutting tr:nth-last-child(-n + 20) td :is(button, span, strong)"))
-  boxes = tab.bounding_boxes(css(".cutting, .cutting :has(tr td)"))
-  not tab.overflows_horizontally(css("html, .cutting .data-table"))
-    and parts.all(part => 0.0 <= part.x and part.x + part.width <= F64(page_width))
-    and boxes.all(box => parts.all(part => is_inside(part, box)))
+  expect is_whole(tab, :window(390), rows: 2)
 }
 
 test "the list is whole on a narrow phone, with a long material code, and with a taper and a trim" {
   set_time_limit(120s)
-  page_width = each(320, 360, 390)
+  phone = Medium.window(each(320, 360, 390))
   tab = open_tab("/")
-  expect is_whole_at(tab, page_width) and widths_in(tab)[0] == "137.4"
+  expect is_whole(tab, phone, rows: 20) and widths_in(tab)[0] == "137.4"
 
-  hexcel = Material { ..material.standard_carbon, code: "HEXCEL8W" }
+  materials = material.stock + [Material { ..material.standard_carbon, code: "HEXCEL8W" }]
   straight = Tube { ..rules.down_tube, code: "HEXCEL8W [0/90 @1000..end]", length: 1200 }
-  store_frame(tab, [straight], materials: material.stock + [hexcel])
-  expect is_whole_at(tab, page_width) and widths_in(tab) == ["137.4", "138.2"]
+  store_frame(tab, [straight], materials: materials)
+  expect is_whole(tab, phone, rows: 2) and widths_in(tab) == ["137.4", "138.2"]
 
   long = Tube { ..straight, length: 3000, trim: 100 }
-  store_frame(
-    tab,
-    [Tube { ..long, end_diameter: 60, taper_from: 1100, taper_to: 2000 }],
-    materials: material.stock + [hexcel],
-  )
-  expect is_whole_at(tab, page_width) and places_in(tab)[0] == "−100 to 3100, 3200"
+  tapered = Tube { ..long, end_diameter: 60, taper_from: 1100, taper_to: 2000 }
+  store_frame(tab, [tapered], materials: materials)
+  expect is_whole(tab, phone, rows: 2, widths: 8) and places_in(tab)[0] == "−100 to 3100, 3200"
   expect widths_of(tab, 1) == ["137.4 at 0", "137.4 at 1200", "193.9 at 2100", "193.9 at 3200"]
+}
+
+// These give the longest figures, code and description that the limits allow.
+const widest_tube = Tube {
+  ..rules.test_tube,
+  length: 3000,
+  mandrel: 299.999,
+  overlap: 100,
+  trim: 100,
+}
+
+const widest_material = Material {
+  ..material.standard_carbon,
+  code: "WWWWWWWW",
+  name: "{"Unidirectional ".repeat(9)}{"W".repeat(90)}",
+  thickness: 2,
+}
+
+fn open_widest(only: Tube, code: Str) -> BrowserTab {
+  tab = open_tab("/")
+  store_frame(tab, [Tube { ..only, code }], materials: material.stock + [widest_material])
+  tab
+}
+
+test "the longest figures are whole beside the longest material code, with four widths to a piece" {
+  set_time_limit(120s)
+  bent = Tube { ..widest_tube, trim: 0, end_diameter: 280, taper_from: 2100, taper_to: 2900 }
+  tab = open_widest(bent, "[WWWWWWWW -45]100 @1000..end")
+  tab.click("Length")
+  expect is_whole(tab, :window(390), rows: 100, widths: 400)
+  expect is_whole(tab, :paper, rows: 100, widths: 400)
+}
+
+test "so are those of the largest layup with the longest trim, straight or tapered" {
+  set_time_limit(120s)
+  (only, widths) = each((widest_tube, 0), (Tube { ..widest_tube, end_diameter: 280 }, 799))
+  tab = open_widest(only, "[WWWWWWWW -45]199/-45 @1000..end")
+  tab.click("Length")
+  expect is_whole(tab, :window(390), rows: 200, widths: widths)
+  expect is_whole(tab, :paper, rows: 200, widths: widths)
 }
 
 // These are on both sides of each width at which the page or the list changes its layout.
@@ -301,39 +302,30 @@ const page_widths: List<Int> = [
   320, 360, 384, 385, 448, 449, 544, 545, 640, 641, 736, 737, 959, 960, 1120, 1140, 1366,
 ]
 
+// The widest figures are in the last rows.
+fn cut_off_at(tab: BrowserTab, rows: Int, widths: Int) -> List<Int> {
+  page_widths.filter(
+    width => not is_whole(tab, :window(width), rows, widths: widths, last_rows: 20)
+  )
+}
+
 test "the widest list that the limits allow is whole at every width from 320 up, however it's sorted" {
   set_time_limit(120s)
-  widest = Material {
-    ..material.standard_carbon,
-    code: "WWWWWWWW",
-    name: "{"Unidirectional ".repeat(9)}{"W".repeat(90)}",
-    thickness: 2,
-  }
+  tapered = Tube { ..widest_tube, end_diameter: 280, taper_to: 2000 }
+  (only, widths) = each(
+    (widest_tube, 0),
+    (Tube { ..widest_tube, trim: 0 }, 0),
+    (tapered, 399),
+    (Tube { ..tapered, trim: 0 }, 300),
+  )
 
   // A hundred of these plies give each figure as many digits as two hundred would.
-  straight = Tube {
-    ..rules.test_tube,
-    code: "WWWWWWWW [-88x99/-88 @1000..end]",
-    length: 3000,
-    mandrel: 300,
-    overlap: 100,
-    trim: each(0, 100),
-  }
-
-  tab = open_tab("/")
-  store_frame(
-    tab,
-    [each(straight, Tube { ..straight, end_diameter: 280, taper_to: 2000 })],
-    materials: material.stock + [widest],
-  )
-  expect page_widths.filter(width => not is_whole_at(tab, width)) == []
+  tab = open_widest(only, "WWWWWWWW [-88x99/-88 @1000..end]")
+  expect cut_off_at(tab, 100, widths) == []
 
   tab.key_down("shift")
   for heading in ["Ply", "Angle", "Material", "Lay at", "Length", "Width"] { tab.click(heading) }
   tab.key_up("shift")
-  expect page_widths.filter(width => not is_whole_at(tab, width)) == []
-
-  tab.resize(718, 1047)
-  tab.set_printing(true)
-  expect shows_every_figure(tab, 100, 718.0)
+  expect cut_off_at(tab, 100, widths) == []
+  expect is_whole(tab, :paper, rows: 100, widths: widths)
 }
