@@ -192,7 +192,7 @@ about a yes relies on Stet's experimental model of a page.
   and the CSV file's own text.
 - That what's typed is saved, and to the open tube, and what's said of a figure that's refused.
 - That a list is only printed or downloaded for the code and the sizes that the page shows
-  (`out_of_date.tests`, and test/paper.py for the browser's own Print).
+  (`list_on_offer.tests`, and test/paper.py for the browser's own Print).
 - That results that aren't marked are for the code that's shown, and for the saved sizes or newer
   ones. Every page test checks that after every event (`app.stet`).
 - That the mark is in the window whenever out-of-date results are, and moves nothing and covers no

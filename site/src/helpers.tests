@@ -1,5 +1,6 @@
+import csv
 import json
-import test_tabs { BoundingBox, BrowserTab, css, open_tab }
+import test_tabs { BoundingBox, BrowserTab, css, open_tab, wait }
 import ./rules/frame { Frame }
 import ./rules/material { Material }
 import ./rules/tube { Tube }
@@ -76,6 +77,32 @@ pub fn open_file(tab: BrowserTab, text: Str) {
 }
 
 pub fn mark_in(tab: BrowserTab) -> List<Text> { tab.texts(css(".out-of-date")) }
+
+// Each piece's length and width, as in "620 × 137.4" or "400 × 99.7 at 0 55.7 at 400".
+pub fn printed_by(tab: BrowserTab) -> List<Text> {
+  tab.set_printing(true)
+  cells = tab.texts(css(".cutting tbody td"))
+  tab.set_printing(false)
+  cells.chunks(6).map(row => "{row[4]} × {row[5]}".replace(" mm", ""))
+}
+
+// On some phones, a tap on a button leaves the focus where it was.
+pub fn downloaded_by(tab: BrowserTab, keeps_focus: Bool = false) -> List<Text> {
+  // Chromium drops any downloads past the tenth in a second.
+  wait(1s)
+  earlier = tab.downloads().size
+  if keeps_focus { tab.fire_event("Download CSV", "click") } else { tab.click("Download CSV") }
+  [file] = tab.downloads()[earlier..] else panic("there should be one download")
+  csv.rows(file.text(), ',')[1..].map(row => {
+    if row.size == 7 { return "{row[5]} × {row[6]}" }
+    pairs = row[6..].chunks(2).filter(pair => pair != ["", ""])
+    "{row[5]} × {pairs.map(pair => "{pair[1]} at {pair[0]}").join(" ")}"
+  })
+}
+
+pub fn offers_no_list(tab: BrowserTab) -> Bool {
+  tab.count(css(".cutting")) == tab.count(css("[inert] .cutting")) and printed_by(tab) == []
+}
 
 pub fn is_inside(inner: BoundingBox, outer: BoundingBox) -> Bool {
   outer.x <= inner.x

@@ -1,6 +1,8 @@
 // Whenever results that are out of date are in view, so are the words that say so.
-import test_tabs { BoundingBox, BrowserTab, css, open_tab }
-import ./helpers { cuts_in, is_inside, mark_in, type_and_leave }
+import test_tabs { BoundingBox, BrowserTab, css, open_tab, wait }
+import ./helpers { cuts_in, is_inside, mark_in, open_on, type_and_leave }
+import ./rules/helpers as rules
+import ./rules/tube { Tube }
 
 with test_tabs
 
@@ -93,16 +95,29 @@ test "wherever any window is scrolled to, results aren't in view without the mar
   expect times_in_view >= 11
 }
 
-test "the mark moves nothing as it comes and goes, however far the page is scrolled" {
+test "the mark moves nothing as it comes and goes, in two columns or in one, scrolled or not" {
   set_time_limit(120s)
+  (width, is_scrolled) = each((1280, false), (390, false), (1366, true), (320, true))
   tab = open_tab("/")
-  tab.resize(each(320, 1366), 700)
-  scroll(tab, css(".zones"), 0.0)
-  tab.focus("Length, mm")
-  parts = css(".results > *, .layup, .tube-name")
+  tab.resize(width, 700)
+  if is_scrolled { scroll(tab, css(".zones"), 0.0) }
+  tab.focus("Mandrel ⌀, mm")
+  parts = css(".results > *, .cutting button, .layup, .tube-name")
   places = tab.bounding_boxes(parts)
-  tab.type("Length, mm", "x")
+  tab.type("Mandrel ⌀, mm", "31,750")
   expect mark_in(tab).size == 1 and tab.bounding_boxes(parts) == places
-  tab.type("Length, mm", "620")
+
+  // By now the results have turned gray.
+  wait(1s)
+  expect mark_in(tab).size == 1 and tab.bounding_boxes(parts) == places
+  tab.type("Mandrel ⌀, mm", "31,75")
   expect mark_in(tab) == [] and tab.bounding_boxes(parts) == places
+}
+
+test "on a phone, the mark doesn't cover the fields of a taper that has to be mended" {
+  tab = open_on(Tube { ..rules.head_tube, taper_to: 89 }, "0")
+  tab.resize(390, 800)
+  tab.reload()
+  mark = tab.bounding_box(css(".out-of-date"))
+  expect mark.y + mark.height <= tab.bounding_box(css(".fields")).y
 }
