@@ -1,5 +1,5 @@
 import test_tabs { css, open_tab }
-import ./helpers { cuts_in, findings_of, open_with, store_text, summary_of, widths_in }
+import ./helpers { cuts_in, findings_of, open_with, store_text, summary_of, tubes_in, widths_in }
 
 with test_tabs
 
@@ -40,6 +40,13 @@ test "a comma in a number is a mistake, and one before a space separates plies" 
   expect widths_in(tab) == ["137.4 mm", "138.2 mm", "139.0 mm"]
 }
 
+test "an o after a pair is an odd mirror, and not a degree sign" {
+  tab = open_with("±45o")
+  expect tab.texts(css(".cutting .angle")) == ["+45°", "−45°", "+45°"]
+  expect widths_in(tab) == ["137.4 mm", "138.2 mm", "139.0 mm"]
+  expect findings_of(tab) == ["Zone A (0–620 mm) is unbalanced. Ply 3 (+45° SM) has no partner."]
+}
+
 test "the code is saved as it's typed, even if it has a mistake" {
   tab = open_with("[0/90")
   tab.reload()
@@ -66,6 +73,16 @@ test "a saved frame that has no tubes is set aside" {
   tab.reload()
   expect summary_of(tab)[1] == "20"
   expect tab.is_visible("Your saved frame couldn't be read, so these are the samples.")
+}
+
+test "a saved frame that can't be read gives way to the samples, and the next change keeps its text" {
+  tab = open_tab("/")
+  store_text(tab, "oops")
+  tab.reload()
+  expect tubes_in(tab) == ["Down tube", "Top tube", "Chainstay"]
+  expect tab.stored(:local, "frame") == "oops"
+  tab.type("Layup code", "0")
+  expect tab.stored(:local, "frame.unread") == "oops"
 }
 
 test "the page fits a phone, with the whole cutting list in sight" {

@@ -46,3 +46,10 @@ test "one click downloads the list for a taper that has just been typed" {
   tab.type("End ⌀, mm", "16")
   expect downloaded_by(tab) == ["400 × 99.7 at 0 55.7 at 400"]
 }
+
+test "a tube whose name is blank downloads its list as an unnamed one's" {
+  tab = open_with("0")
+  tab.type("Name", each("", " "))
+  tab.click("Download CSV")
+  expect tab.downloads().map(file => file.name) == ["Unnamed tube cutting list.csv"]
+}

@@ -188,3 +188,10 @@ test "a file or a saved frame from before trims opens with none" {
     "A width is one wrap at the thickest place under the ply, on the 42 mm mandrel, with 5 mm of overlap.",
   ]
 }
+
+test "a file's unknown field is ignored, so a misspelled trim is 0" {
+  tab = open_on(rules.trimmed_down_tube, "0")
+  open_file(tab, saved_file(tab).replace(`"trim":20`, `"Trim": 33`))
+  tab.click("Replace")
+  expect tab.value("Trim, mm") == "0"
+}

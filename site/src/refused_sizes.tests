@@ -71,3 +71,12 @@ test "a refused trim withholds the list, and one that's being typed is downloade
   pick_from_menu(tab, "Duplicate this tube")
   expect tab.value("Name") == "Down tube copy" and tab.value("Trim, mm") == "100"
 }
+
+test "a length with a comma is told to leave it out, and the results come back once it's mended" {
+  tab = open_with("0")
+  tab.type("Length, mm", "1,200")
+  expect tab.texts(css(".field small")) == ["Enter a whole number. Leave out the comma."]
+  expect mark_in(tab) == ["Out of date. Mend the field “Length, mm”."]
+  tab.type("Length, mm", "620")
+  expect mark_in(tab) == [] and printed_by(tab) == ["620 × 137.4"]
+}

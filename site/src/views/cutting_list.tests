@@ -1,8 +1,8 @@
 import csv
 import test_tabs { BrowserTab, css, open_tab }
 import ../helpers {
-  cuts_in, findings_of, found_in, is_inside, open_on, open_with, picked_in, store_frame, widths_in,
-  widths_of,
+  cuts_in, findings_of, found_in, is_inside, open_on, open_with, picked_in, store_frame,
+  type_and_leave, widths_in, widths_of,
 }
 import ../rules/helpers as rules
 import ../rules/material { Material }
@@ -155,6 +155,13 @@ test "a trimmed tube's code is still about the finished tube" {
   expect places_in(tab)[1..] == ["15–100 mm, 85 mm", "−20 to 115 mm, 135 mm"]
   tab.type("Layup code", "0 @0..640")
   expect findings_of(tab) == ["Line 1: That's off the tube, which runs from 0 to 620 mm."]
+}
+
+test "the shortest trim is in the piece and in the note" {
+  tab = open_with("0")
+  type_and_leave(tab, "Trim, mm", "1")
+  expect cuts_in(tab) == ["1 | 0° | SM Standard modulus carbon | −1 to 621 mm | 622 mm | 137.4 mm"]
+  expect tab.has_text(css(".cutting .footnote"), "cured, 1 mm is sawn off each end.")
 }
 
 test "the longest tube has the whole of the longest trim, at both ends" {

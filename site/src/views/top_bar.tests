@@ -1,5 +1,8 @@
-import test_tabs { BrowserTab, css, open_tab, role }
-import ../helpers { findings_of, found_in, open_with, pick_from_menu, summary_of, tubes_in }
+import test_tabs { BrowserTab, css, open_tab, role, wait }
+import ../helpers {
+  findings_of, found_in, open_on, open_with, pick_from_menu, summary_of, tubes_in, widths_of,
+}
+import ../rules/helpers as rules
 
 with test_tabs
 
@@ -45,6 +48,26 @@ test "tubes can be added, named and copied" {
   expect tubes_in(tab) == ["Down tube", "Seat tube", "Seat tube copy", "Top tube", "Chainstay"]
   tab.type("Name", " ")
   expect tubes_in(tab)[2] == "Unnamed tube"
+}
+
+test "a new tube starts with the open one's sizes and taper" {
+  tab = open_on(rules.head_tube, "0")
+  tab.click(role(:button, "New tube"))
+  tab.type("Layup code", "90")
+  sizes = ["Length, mm", "Mandrel ⌀, mm", "End ⌀, mm", "Taper from, mm", "Taper to, mm"]
+  expect tab.value("Name") == "New tube"
+  expect sizes.map(field => tab.value(field)) == ["160", "34", "44", "40", "120"]
+  expect widths_of(tab, 1)
+    == ["112.3 mm at 0", "112.3 mm at 40", "143.7 mm at 120", "143.7 mm at 160"]
+}
+
+test "Undo is on offer for ten seconds" {
+  tab = open_tab("/")
+  pick_from_menu(tab, "Remove this tube")
+  wait(9s)
+  expect tab.is_visible("Undo")
+  wait(2s)
+  expect not tab.is_visible("Undo")
 }
 
 test "a removed tube comes back with Undo, even if another has taken its id" {
