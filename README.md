@@ -235,7 +235,7 @@ a material, and no id or code twice.
 
 site/src/rules has the rules, site/src/drawing the geometry, and site/src/views the views. The state
 is in workshop.stet and selection.stet, and the sizes that are being typed in
-views/tube_settings.stet.
+sizes.stet.
 
 The editor is extra/code_view's `CodeField`, the tables are extra/data_table, and the tabs, menu,
 dialogs, toasts and tooltips are Stet's widgets. These parts were left:

@@ -6,6 +6,7 @@ import widgets/tooltips
 import ./rules/report { Report }
 import ./rules/tube { Tube }
 import ./selection
+import ./sizes
 import ./views/cutting_list { CuttingList }
 import ./views/editor { Editor }
 import ./views/faults { Faults }
@@ -29,15 +30,15 @@ claim never uses Storage.set except [
 ]
 
 // The results are then inert, and the print styles leave them out.
-live is_out_of_date = (workshop.current is none and tube_settings.mended is none)
-  or tube_settings.refused is not none
-  or tube_settings.misfit is not none
+live is_out_of_date = (workshop.current is none and sizes.mended is none)
+  or sizes.refused is not none
+  or sizes.misfit is not none
   or workshop.shown is none
 
 // Results that aren't marked are for the open tube's code and materials, and for its saved sizes or
 // the newer ones that are being typed. Every page test checks this after every event.
 tested claim if workshop.shown is some(shown) and not @is_out_of_date {
-  (shown.tube == workshop.tube or shown.tube == tube_settings.typed_tube)
+  (shown.tube == workshop.tube or shown.tube == sizes.typed_tube)
     and every ply in shown.plies { workshop.materials.has(ply.material) }
 }
 
@@ -80,9 +81,9 @@ view OutOfDate() {
   <p class="out-of-date">
     if workshop.shown is none {
       "{next_step()} to see this tube."
-    } else if tube_settings.refused is some(setting) {
+    } else if sizes.refused is some(setting) {
       "Out of date. Mend the field “{setting.label}”."
-    } else if tube_settings.misfit is not none {
+    } else if sizes.misfit is not none {
       "Out of date. Mend the taper."
     } else {
       "Out of date. This is the last layup that could be read."
@@ -94,7 +95,7 @@ fn next_step() -> Str {
   if workshop.problem is not none { return "Mend the code" }
 
   // A taper that has been mended isn't saved until its field is left.
-  if tube_settings.misfit is none { "Leave the field" } else { "Mend the taper" }
+  if sizes.misfit is none { "Leave the field" } else { "Mend the taper" }
 }
 
 view Results(report: Report) {

@@ -6,7 +6,7 @@ import ./rules/frame { Frame }
 import ./rules/helpers as rules
 import ./rules/samples { starting_frame }
 import ./rules/tube { Tube }
-import ./views/tube_settings { Setting }
+import ./sizes { Setting }
 
 with test_tabs
 

@@ -8,10 +8,10 @@ import ../rules/cutting { Width }
 import ../rules/ply { Ply }
 import ../rules/report { Report }
 import ../selection
+import ../sizes
 import ../words
 import ../workshop
 import ./tables { one_page }
-import ./tube_settings
 
 pub view CuttingList(report: Report) {
   var query = one_page
@@ -134,13 +134,13 @@ view Millimeters(figure: Str) {
 
 // The page hears its own beforeprint too late, so the sizes are saved first.
 fn print() {
-  tube_settings.submit_all()
+  sizes.submit_all()
   await next_draw()
   Window.print()
 }
 
 fn download() {
-  tube_settings.submit_all()
+  sizes.submit_all()
 
   // The size that has just been saved may have left a patch or the taper off the tube.
   report = workshop.current else return

@@ -86,16 +86,22 @@ view MaterialDialog(subject: Editing, on.close) {
         if subject is :existing(known) { "Edit {known.code}" } else { "New material" }
       </h2>
       <div class="fields">
-        <Field
+        <EntryField
           label="Code"
           name="code"
           entry={edit @typed}
           problems={@problems}
           disabled={subject != :new}
         />
-        <Field label="Description" name="name" entry={edit @typed} problems={@problems} is_wide/>
+        <EntryField
+          label="Description"
+          name="name"
+          entry={edit @typed}
+          problems={@problems}
+          is_wide
+        />
         for (name, label) in figures key name {
-          <Field
+          <EntryField
             label={label}
             name={name}
             entry={edit @typed}
@@ -123,6 +129,24 @@ view MaterialDialog(subject: Editing, on.close) {
       </footer>
     </form>
   </dialog.AlertDialog>
+}
+
+view EntryField(
+  label: Str,
+  name: Str,
+  edit entry: Entry,
+  problems: Map<Text, Text>,
+  is_wide: Bool = false,
+  ...input,
+) {
+  <Field
+    label={label}
+    text={@entry.text(name)}
+    problem={problems.get(name)}
+    is_wide={is_wide}
+    on.type={@entry.set(name, value)}
+    ...
+  />
 }
 
 const figures: List<(Text, Text)> = [
