@@ -3,24 +3,11 @@ import fields
 import ./entry { Entry }
 import ./rules/mandrel { Misfit }
 import ./rules/report { Report }
-import ./rules/tube { Diameter, Distance, Gap, Length, PlyLimit, Tube }
+import ./rules/tube { Tube }
 import ./workshop
 
-data Numbers {
-  length: Length,
-  mandrel: Diameter,
-  end_diameter: Diameter?,
-  taper_from: Distance?,
-  taper_to: Distance?,
-  overlap: Gap,
-  trim: Gap,
-  most_ending: PlyLimit,
-  ending_within: Gap,
-}
-
-Numbers is fields.Fields
-
-// Each is named as its field of Numbers is. `blank` says what it means if it's left empty.
+// A tube's sizes, each named as its field of Tube is. `blank` says what it means if it's left
+// empty.
 pub table Setting | label: Str       | blank: Str? {
   length          | "Length, mm"     | none
   mandrel         | "Mandrel ⌀, mm"  | none
@@ -33,22 +20,22 @@ pub table Setting | label: Str       | blank: Str? {
   ending_within   | "Within, mm"     | none
 }
 
-live saved = Numbers {
-  length: workshop.tube.length,
-  mandrel: workshop.tube.mandrel,
-  end_diameter: workshop.tube.end_diameter,
-  taper_from: workshop.tube.taper_from,
-  taper_to: workshop.tube.taper_to,
-  overlap: workshop.tube.overlap,
-  trim: workshop.tube.trim,
-  most_ending: workshop.tube.most_ending,
-  ending_within: workshop.tube.ending_within,
+// Every size has a setting, and every setting is a size. The first name is the whole record's.
+expect fields.blank<Tube>.map(field => field.name)
+  == ["", "id", "name", "code"] + Setting.all.map(setting => Text(setting.name))
+
+// The open tube with nothing but its sizes, so that typing its code or its name doesn't change
+// this.
+live saved = Tube { ..workshop.tube, id: 0, name: "", code: "" }
+
+fn resized(original: Tube, sizes: Tube) -> Tube {
+  Tube { ..sizes, id: original.id, name: original.name, code: original.code }
 }
 
 pub var typed = Entry.of(@saved)
 
 // A message that waited until the field was left would move the page under a click.
-pub live problems = @typed.problems<Numbers>()
+pub live problems = @typed.problems<Tube>()
 
 // The first field that can't be read. While there is one, the saved tube isn't the one that's
 // shown.
@@ -83,32 +70,17 @@ pub fn submit_all() {
 }
 
 pub fn submit(setting: Setting) {
-  numbers = with_typed([setting])
-  if numbers != @saved { workshop.change_tube((edit it) => it = resized(it, numbers)) }
+  sizes = with_typed([setting])
+  if sizes != @saved { workshop.change_tube((edit it) => it = resized(it, sizes)) }
 }
 
-// The saved numbers, with what's typed for these settings. A mistake in one doesn't keep the others
+// The saved sizes, with what's typed for these settings. A mistake in one doesn't keep the others
 // from being taken.
-fn with_typed(settings: [Setting]) -> Numbers {
+fn with_typed(settings: [Setting]) -> Tube {
   var changed = Entry.of(@saved)
   for setting in settings {
     if not @problems.has(setting.name) { changed.set(setting.name, @typed.text(setting.name)) }
   }
 
-  changed.read<Numbers>() else panic("each of these can be read")
-}
-
-fn resized(original: Tube, numbers: Numbers) -> Tube {
-  Tube {
-    ..original,
-    length: numbers.length,
-    mandrel: numbers.mandrel,
-    end_diameter: numbers.end_diameter,
-    taper_from: numbers.taper_from,
-    taper_to: numbers.taper_to,
-    overlap: numbers.overlap,
-    trim: numbers.trim,
-    most_ending: numbers.most_ending,
-    ending_within: numbers.ending_within,
-  }
+  changed.read<Tube>() else panic("each of these can be read")
 }

@@ -1,4 +1,5 @@
 // A tube is what a builder writes down: its mandrel, its layup and the rules of his shop.
+import fields
 import json { Json }
 import ./material { Millimeters }
 import ./ply { Extent }
@@ -29,7 +30,7 @@ pub data Tube {
   ending_within: Gap = 5,
 }
 
-pub Tube is Json
+pub Tube is Json, fields.Fields
 
 pub fn Tube.extent(self) -> Extent { Extent { from: 0, to: @length } }
 
