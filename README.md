@@ -194,7 +194,7 @@ about a yes relies on Stet's experimental model of a page.
 - That a list is only printed or downloaded for the code and the sizes that the page shows
   (`list_on_offer.tests`, and test/paper.py for the browser's own Print).
 - That results that aren't marked are for the code that's shown, and for the saved sizes or newer
-  ones. Every page test checks that after every event (`app.stet`).
+  ones. Every page test checks that after every event (`results.stet`).
 - That the mark is in the window whenever out-of-date results are, and moves nothing and covers no
   field (`mark_in_view.tests`). A phone's keyboard and zooming with two fingers weren't tried.
 - That nothing that was typed for a replaced frame changes the new one, or shows in its fields
@@ -234,7 +234,7 @@ a material, and no id or code twice.
 ## The code
 
 site/src/rules has the rules, site/src/drawing the geometry, and site/src/views the views. The state
-is in workshop.stet and selection.stet, and the sizes that are being typed in
+is in workshop.stet, results.stet and selection.stet, and the sizes that are being typed in
 sizes.stet.
 
 The editor is extra/code_view's `CodeField`, the tables are extra/data_table, and the tabs, menu,

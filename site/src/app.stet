@@ -3,10 +3,10 @@ import widgets/dialog
 import widgets/tabs
 import widgets/toasts
 import widgets/tooltips
+import ./results
 import ./rules/report { Report }
 import ./rules/tube { Tube }
 import ./selection
-import ./sizes
 import ./views/cutting_list { CuttingList }
 import ./views/editor { Editor }
 import ./views/faults { Faults }
@@ -28,19 +28,6 @@ claim never uses Storage.set except [
   workshop.replace_frame, workshop.change_tube, workshop.add_tube, workshop.remove_open_tube,
   workshop.put_material, workshop.remove_material, workshop.open_tube,
 ]
-
-// The results are then inert, and the print styles leave them out.
-live is_out_of_date = (workshop.current is none and sizes.mended is none)
-  or sizes.refused is not none
-  or sizes.misfit is not none
-  or workshop.shown is none
-
-// Results that aren't marked are for the open tube's code and materials, and for its saved sizes or
-// the newer ones that are being typed. Every page test checks this after every event.
-tested claim if workshop.shown is some(shown) and not @is_out_of_date {
-  (shown.tube == workshop.tube or shown.tube == sizes.typed_tube)
-    and every ply in shown.plies { workshop.materials.has(ply.material) }
-}
 
 view Page() {
   <div class="app">
@@ -72,34 +59,14 @@ view Bench() {
 
 view Preview() {
   <div class="preview">
-    if @is_out_of_date { <OutOfDate/> }
-    if workshop.shown is some(report) { <Results report={report}/> }
+    if results.mark is some(words) { <p class="out-of-date">{words}</p> }
+    if results.shown is some(report) { <Results report={report}/> }
   </div>
 }
 
-view OutOfDate() {
-  <p class="out-of-date">
-    if workshop.shown is none {
-      "{next_step()} to see this tube."
-    } else if sizes.refused is some(setting) {
-      "Out of date. Mend the field “{setting.label}”."
-    } else if sizes.misfit is not none {
-      "Out of date. Mend the taper."
-    } else {
-      "Out of date. This is the last layup that could be read."
-    }
-  </p>
-}
-
-fn next_step() -> Str {
-  if workshop.problem is not none { return "Mend the code" }
-
-  // A taper that has been mended isn't saved until its field is left.
-  if sizes.misfit is none { "Leave the field" } else { "Mend the taper" }
-}
-
+// Results that are marked are inert, and the print styles leave them out.
 view Results(report: Report) {
-  <div class="results" inert={@is_out_of_date}>
+  <div class="results" inert={results.mark is not none}>
     <PrintedHeading tube={report.tube}/>
     <Summary report={report}/>
     <Section report={report}/>

@@ -1,4 +1,5 @@
 // Which ply and which zone the builder is looking at.
+import ./results
 import ./rules/cutting { Cut }
 import ./rules/ply { Ply, Span }
 import ./rules/report { ZoneReport }
@@ -12,9 +13,13 @@ var picked: Size? = none
 // A zone is remembered by a place in it, since an edit can rename the zones.
 var place = 0
 
-pub live zone: ZoneReport? = workshop.shown?.zones.last_where(it => it.extent.from <= @place)
+pub live zone: ZoneReport? = results.shown?.zones.last_where(it => it.extent.from <= @place)
 
-pub live cut: Cut? = if @picked is some(index) { workshop.current?.cuts.get(index) } else { none }
+pub live cut: Cut? = if @picked is some(index) {
+  results.for_saved_tube?.cuts.get(index)
+} else {
+  none
+}
 
 task start_afresh {
   restart on workshop.tube.id
@@ -43,7 +48,7 @@ pub fn pick_ply(index: Size) {
 
 // Picks the next ply outward or inward, and stops at the last.
 pub fn step(by: Int) {
-  count = workshop.current?.plies.size else 0
+  count = results.for_saved_tube?.plies.size else 0
   if count == 0 { return }
   pick_ply(if @cut is some(chosen) { (chosen.number - 1 + by).clamp(0, count - 1) } else { 0 })
 }
@@ -51,7 +56,7 @@ pub fn step(by: Int) {
 // Picks the first ply that's written at this byte of the code, unless the picked one is.
 pub fn pick_code(offset: Int) {
   if @cut is some(chosen) and is_written_at(chosen.ply, offset) { return }
-  @picked = workshop.current?.plies.find_where(ply => is_written_at(ply, offset))
+  @picked = results.for_saved_tube?.plies.find_where(ply => is_written_at(ply, offset))
   show_picked()
 }
 

@@ -2,7 +2,6 @@
 import fields
 import ./entry { Entry }
 import ./rules/mandrel { Misfit }
-import ./rules/report { Report }
 import ./rules/tube { Tube }
 import ./workshop
 
@@ -45,20 +44,6 @@ pub live refused: Setting? = Setting.all.first_where(setting => @problems.has(se
 pub live typed_tube = resized(workshop.tube, with_typed(Setting.all))
 
 pub live misfit: Misfit? = mandrel.misfit_of(@typed_tube)
-
-// While the saved taper doesn't fit, this is the report for one that has been typed and does.
-pub live mended: Report? = if workshop.outcome is :misfit(_) {
-  if report.of(@typed_tube, workshop.materials) is :read(found) { found } else { none }
-} else {
-  none
-}
-
-// If the results waited until the field was left, a click on Download CSV would only leave it.
-task show_mended {
-  restart on @mended
-
-  if @mended is some(found) { workshop.renew_picture(found) }
-}
 
 pub fn saved_text(setting: Setting) -> Text { Entry.of(@saved).text(setting.name) }
 

@@ -123,3 +123,11 @@ test "after another tab's save, a mistake that's typed here still leaves the las
   first.type("Layup code", "0x4/")
   expect summary_of(first)[1] == "4"
 }
+
+test "so does one that's typed before this tab has heard of that save, as when it was frozen" {
+  tab = open_with("0x4")
+  saved = tab.stored(:local, "frame") else panic("the code was saved")
+  tab.store(:local, "frame", saved.replace("0x4", "0x3"), is_heard: false)
+  tab.type("Layup code", "0x4/")
+  expect summary_of(tab)[1] == "4"
+}

@@ -1,10 +1,9 @@
-// The builder's frame, which is saved as he works, and the report on the tube that he has open.
+// The builder's frame, which is saved as he works, and the tube that he has open.
 import storage
 import widgets/toasts
+import ./results
 import ./rules/frame { Frame }
 import ./rules/material { Material }
-import ./rules/reader { Problem }
-import ./rules/report { Report }
 import ./rules/samples
 import ./rules/tube { Tube }
 
@@ -15,9 +14,7 @@ pub var outside_saves = 0
 
 fn hear_other_tab() {
   @outside_saves += 1
-
-  // It may have replaced the frame, and then an id no longer means the same tube.
-  @last_read = @current
+  results.hear_other_tab()
 }
 
 // This changes whenever any tab replaces the frame. The new frame may have the old one's ids, so
@@ -40,43 +37,6 @@ task stay_on_tube {
   restart on @tube.id
 
   open_tube(@tube.id)
-}
-
-pub live outcome = report.of(@tube, @materials)
-
-pub live problem: Problem? = if @outcome is :unreadable(found) { found } else { none }
-
-// The report on the tube as it stands, if its code can be read and its taper fits.
-pub live current: Report? = if @outcome is :read(found) { found } else { none }
-
-// The report to take the layup's faults from. They're the same on any mandrel, so they're found on
-// a straight one while the taper doesn't fit.
-pub live checked: Report? = if @outcome is :misfit(_) {
-  straight = report.of(Tube { ..@tube, end_diameter: none }, @materials)
-  if straight is :read(found) { found } else { none }
-} else {
-  @current
-}
-
-// Most codes can't be read halfway through a word, so the last picture stays up meanwhile.
-pub live shown: Report? = if @current is none and @last_read?.tube.id == @tube.id {
-  @last_read
-} else {
-  @current
-}
-
-var last_read: Report? = none
-
-// It's forgotten when another tube is opened, since a removed tube's id is given out again.
-task remember_report {
-  restart on @current, @tube.id
-
-  if @current is not none or @last_read?.tube.id != @tube.id { @last_read = @current }
-}
-
-// Shows this in place of the last picture. If there's none, adding one would move a phone's fields.
-pub fn renew_picture(newer: Report) {
-  if @last_read?.tube.id == newer.tube.id { @last_read = newer }
 }
 
 task warn_if_unreadable {
@@ -142,6 +102,6 @@ task withdraw_undo {
 pub fn replace_frame(replacement: Frame) {
   @replacements.change(count => count += 1)
   @saved.set(replacement)
-  @last_read = none
+  results.forget()
   open_tube(replacement.tubes[0].id)
 }

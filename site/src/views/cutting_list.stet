@@ -4,13 +4,13 @@ import icons { Icon }
 import extra/data_table
 import ../cut_sheet { Row, Tenths }
 import ../drawing/shapes
+import ../results
 import ../rules/cutting { Width }
 import ../rules/ply { Ply }
 import ../rules/report { Report }
 import ../selection
 import ../sizes
 import ../words
-import ../workshop
 import ./tables { one_page }
 
 pub view CuttingList(report: Report) {
@@ -143,6 +143,6 @@ fn download() {
   sizes.submit_all()
 
   // The size that has just been saved may have left a patch or the taper off the tube.
-  report = workshop.current else return
+  report = results.for_saved_tube else return
   Files.download(File([cut_sheet.as_csv(report)], "{report.tube.title()} cutting list.csv"))
 }

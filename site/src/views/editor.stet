@@ -3,6 +3,7 @@ import browser
 import extra/code_view { CodeField, Mark }
 import ../code_lines
 import ../findings
+import ../results
 import ../rules/ply { Ply, Span }
 import ../selection
 import ../workshop
@@ -11,10 +12,10 @@ import ./field_undo
 pub view Editor() {
   var code = workshop.tube.code
 
-  live underlined: List<Span> = if workshop.problem is some(problem) {
+  live underlined: List<Span> = if results.mistake is some(problem) {
     [problem.code]
   } else {
-    workshop.checked.map(findings.crowded_code) else []
+    results.for_faults.map(findings.crowded_code) else []
   }
 
   live undo = field_undo.until_rewritten("code", workshop.tube.code)
@@ -33,7 +34,7 @@ pub view Editor() {
         key={@undo.key}
         id="code"
         aria-label="Layup code"
-        aria-invalid={workshop.problem is not none}
+        aria-invalid={results.mistake is not none}
         placeholder="[0/±45/90]s"
         language="python"
         value={edit @code}

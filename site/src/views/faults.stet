@@ -2,6 +2,7 @@
 import icons { Icon }
 import ../code_lines
 import ../findings { Finding }
+import ../results
 import ../rules/reader { Problem }
 import ../rules/report { Report }
 import ../selection
@@ -9,8 +10,8 @@ import ../workshop
 
 pub view Faults() {
   <div class="findings" role="status">
-    if workshop.problem is some(problem) { <Mistake problem={problem}/> }
-    if workshop.checked is some(report) { <Findings report={report}/> }
+    if results.mistake is some(problem) { <Mistake problem={problem}/> }
+    if results.for_faults is some(report) { <Findings report={report}/> }
   </div>
 }
 

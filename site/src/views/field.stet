@@ -1,5 +1,12 @@
 // One labeled field, with what's wrong with it underneath.
-pub view Field(label: Str, text: Str, problem: Text?, on.type: Text, is_wide: Bool = false, ...input) {
+pub view Field(
+  label: Str,
+  text: Str,
+  problem: Text?,
+  on.type: Text,
+  is_wide: Bool = false,
+  ...input,
+) {
   <div class="field" class.wide-field={is_wide}>
     <label>
       {label}
