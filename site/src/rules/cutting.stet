@@ -1,4 +1,5 @@
-// The cutting list says how large a piece to cut for each ply.
+// The cutting list says how large a piece to cut for each ply. proofs/cutting.stet has the harms
+// that its claims rule out, and the arithmetic behind them.
 import fields
 import ./mandrel { Mandrel }
 import ./ply { Ply }
@@ -17,6 +18,26 @@ pub Width is fields.Fields
 // past its ends if there's a trim.
 pub data Cut { number: Int, ply: Ply, from: Int, to: Int, widths: List<Width> }
   where widths.size >= 2
+
+pub fn Cut.length(self) -> Int { @to - @from }
+
+// In tenths of a millimeter. On a straight mandrel, the piece is this wide all along.
+pub fn Cut.greatest(self) -> Int {
+  claim every width in @widths { width.tenths <= result }
+  claim any width in @widths { width.tenths == result }
+
+  @widths.map(width => width.tenths).max() else panic("a piece has a width")
+}
+
+pub fn Cut.square_meters(self) -> F64 {
+  var doubled = 0
+  for i in 1..@widths.size {
+    (start, end) = (@widths[i - 1], @widths[i])
+    doubled += (end.at - start.at) * (start.tenths + end.tenths)
+  }
+
+  F64(doubled) / 20_000_000.0
+}
 
 pub fn list(plies: [Ply], shape: Mandrel, tube: Tube) -> List<Cut> {
   proved require every ply in plies { ply.extent.to <= tube.length }
@@ -67,25 +88,40 @@ fn piece_for(ply: Ply, beneath: [Ply], shape: Mandrel, tube: Tube) -> Cut {
   Cut { number: beneath.size + 1, ply, from, to, widths }
 }
 
-pub fn Cut.length(self) -> Int { @to - @from }
+// The width that a ply needs at `place`, over `under` microns of wall. It's wrapped at the middle
+// of its thickness, which is neither stretched nor squeezed.
+fn width_over(under: Int, ply: Ply, place: Int, shape: Mandrel, overlap: Gap) -> Int {
+  spec wall = 2 * under + ply.material.thickness.units
+  claim closes(result, place, wall, shape, overlap)
+  claim not closes(result - 1, place, wall, shape, overlap)
 
-// In tenths of a millimeter. On a straight mandrel, the piece is this wide all along.
-pub fn Cut.greatest(self) -> Int {
-  claim every width in @widths { width.tenths <= result }
-  claim any width in @widths { width.tenths == result }
-
-  @widths.map(width => width.tenths).max() else panic("a piece has a width")
+  scale = shape.taper.length()
+  diameter = shape.scaled_diameter(place) + (2 * under + ply.microns()) * scale
+  (diameter * 355).ceil_div(113 * 100 * scale) + overlap * 10
 }
 
-pub fn Cut.square_meters(self) -> F64 {
-  var doubled = 0
-  for i in 1..@widths.size {
-    (start, end) = (@widths[i - 1], @widths[i])
-    doubled += (end.at - start.at) * (start.tenths + end.tenths)
+// How thick these plies are together, in the millimeter that starts at `at`.
+fn microns_at(plies: [Ply], at: Int) -> Int {
+  plies.sum(ply => if ply.extent.covers(at) { ply.microns() } else { 0 })
+}
+
+// Where, along `ply`, the wall beneath it is thickest.
+fn thickest_place(beneath: [Ply], ply: Ply) -> Int {
+  claim ply.extent.covers(result)
+  claim every at in ply.extent.from..ply.extent.to {
+    microns_at(beneath, at) <= microns_at(beneath, result)
   }
 
-  F64(doubled) / 20_000_000.0
+  var thickest = ply.extent.from, from = ply.extent.from
+  while from < ply.extent.to {
+    if microns_at(beneath, from) > microns_at(beneath, thickest) { thickest = from }
+    from = zones.next_edge(beneath, from, ply.extent.to)
+  }
+
+  thickest
 }
+
+// The rest of this file says what the claims mean, and shares no code with what's above.
 
 // Every ply is listed once, in the order that it's laid.
 pub spec fn lists_once(cuts: [Cut], plies: [Ply]) -> Bool {
@@ -103,21 +139,6 @@ spec fn laid_from(ply: Ply, tube: Tube) -> Int {
 
 spec fn laid_to(ply: Ply, tube: Tube) -> Int {
   ply.extent.to + if ply.extent.to == tube.length { tube.trim } else { 0 }
-}
-
-// The harm would be a trim that changed the tube, or a saw cut beside a ragged edge. So at any
-// place out to the ends of the trim, a piece is there just if its ply is at the nearest place on
-// the finished tube. With no trim, the piece is where the ply is.
-pub proof fn sawing_leaves_the_ply(cut: Cut, tube: Tube) {
-  require is_laid_for_trim(cut, tube) and cut.ply.extent.to <= tube.length
-  claim -tube.trim <= cut.from and cut.to <= tube.length + tube.trim
-  claim every at in -tube.trim..tube.length + tube.trim {
-    (cut.from <= at < cut.to) == cut.ply.extent.covers(at.clamp(0, tube.length - 1))
-  }
-
-  claim if tube.trim == 0 {
-    cut.from == cut.ply.extent.from and cut.to == cut.ply.extent.to
-  }
 }
 
 // A piece has a width at each of its ends and at each bend between them, in order, and nowhere
@@ -164,74 +185,6 @@ spec fn wastes_nothing(width: Width, ply: Ply, beneath: [Ply], shape: Mandrel, t
   }
 }
 
-// The harm would be a piece that's too narrow somewhere between its widths. So take any place from
-// one width to the next. The straight cut is wide enough there, over any wall beneath the piece.
-pub proof fn straight_cuts_close(cut: Cut, next: Size, beneath: [Ply], shape: Mandrel, tube: Tube) {
-  require is_laid_for_trim(cut, tube) and are_marked_out(cut, shape) and 1 <= next < cut.widths.size
-  require every width in cut.widths { is_wide_enough(width, cut.ply, beneath, shape, tube) }
-
-  spec start = cut.widths[next - 1]
-  spec end = cut.widths[next]
-  claim every along in start.at..=end.at, at in cut.from..cut.to {
-    closes_between(
-      start,
-      end,
-      along,
-      cut.from,
-      added_at(at, cut.ply, beneath, tube),
-      shape,
-      tube.overlap,
-    )
-  } by {
-    no_bulge(start, end, along, cut.from, added_at(at, cut.ply, beneath, tube), shape, tube.overlap)
-  }
-}
-
-// This is `closes` for the width `along` a piece that's laid at `from`, where it's cut straight
-// from `start` to `end`. Both sides are multiplied by the distance between those, to keep them
-// whole.
-spec fn closes_between(
-  start: Width,
-  end: Width,
-  along: Int,
-  from: Int,
-  wall: Int,
-  shape: Mandrel,
-  overlap: Int,
-) -> Bool {
-  (run, distance) = (shape.taper.to - shape.taper.from, end.at - start.at)
-  tenths = start.tenths * (end.at - along) + end.tenths * (along - start.at)
-  spare_microns = tenths * 100 - overlap * 1000 * distance
-  spare_microns * 113 * run >= (bore(from + along, shape) + wall * run) * 355 * distance
-}
-
-// Widths grow as the wall thickens: where the mandrel is no smaller, no piece is narrower than one
-// that it wholly covers. On a straight mandrel, that's everywhere.
-pub proof fn widths_grow(
-  cuts: [Cut],
-  plies: [Ply],
-  shape: Mandrel,
-  tube: Tube,
-  inner: Size,
-  outer: Size,
-) {
-  require lists_once(cuts, plies) and inner < outer < cuts.size
-  require are_wide_enough(cuts, plies, shape, tube)
-  require waste_nothing(cuts, plies, shape, tube)
-  require plies[outer].extent.from <= plies[inner].extent.from
-  require plies[inner].extent.to <= plies[outer].extent.to
-  claim every below in cuts[inner].widths {
-    every above in cuts[outer].widths {
-      if bore(laid_from(plies[inner], tube) + below.at, shape)
-          <= bore(laid_from(plies[outer], tube) + above.at, shape) {
-        below.tenths <= above.tenths
-      }
-    }
-  } by {
-    no_narrower(below, above, plies, inner, outer, shape, tube)
-  }
-}
-
 // Whether a width goes round the mandrel at `place`, with `wall` microns added to its diameter, and
 // has its overlap left. This takes pi as 355/113, which is over by less than a millionth.
 spec fn closes(tenths: Int, place: Int, wall: Int, shape: Mandrel, overlap: Int) -> Bool {
@@ -261,37 +214,4 @@ spec fn added_at(at: Int, ply: Ply, beneath: [Ply], tube: Tube) -> Int {
   })
 
   2 * under + ply.material.thickness.units
-}
-
-// The width that a ply needs at `place`, over `under` microns of wall. It's wrapped at the middle
-// of its thickness, which is neither stretched nor squeezed.
-fn width_over(under: Int, ply: Ply, place: Int, shape: Mandrel, overlap: Gap) -> Int {
-  spec wall = 2 * under + ply.material.thickness.units
-  claim closes(result, place, wall, shape, overlap)
-  claim not closes(result - 1, place, wall, shape, overlap)
-
-  scale = shape.taper.length()
-  diameter = shape.scaled_diameter(place) + (2 * under + ply.microns()) * scale
-  (diameter * 355).ceil_div(113 * 100 * scale) + overlap * 10
-}
-
-// How thick these plies are together, in the millimeter that starts at `at`.
-fn microns_at(plies: [Ply], at: Int) -> Int {
-  plies.sum(ply => if ply.extent.covers(at) { ply.microns() } else { 0 })
-}
-
-// Where, along `ply`, the wall beneath it is thickest.
-fn thickest_place(beneath: [Ply], ply: Ply) -> Int {
-  claim ply.extent.covers(result)
-  claim every at in ply.extent.from..ply.extent.to {
-    microns_at(beneath, at) <= microns_at(beneath, result)
-  }
-
-  var thickest = ply.extent.from, from = ply.extent.from
-  while from < ply.extent.to {
-    if microns_at(beneath, from) > microns_at(beneath, thickest) { thickest = from }
-    from = zones.next_edge(beneath, from, ply.extent.to)
-  }
-
-  thickest
 }

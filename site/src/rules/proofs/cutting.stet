@@ -1,5 +1,89 @@
-// The arithmetic behind the claims on widths.
+// The three public proofs show what follows from the claims on a cutting list. The rest is the
+// arithmetic behind those proofs and claims.
 part of cutting
+
+// The harm would be a trim that changed the tube, or a saw cut beside a ragged edge. So at any
+// place out to the ends of the trim, a piece is there just if its ply is at the nearest place on
+// the finished tube. With no trim, the piece is where the ply is.
+pub proof fn sawing_leaves_the_ply(cut: Cut, tube: Tube) {
+  require is_laid_for_trim(cut, tube) and cut.ply.extent.to <= tube.length
+  claim -tube.trim <= cut.from and cut.to <= tube.length + tube.trim
+  claim every at in -tube.trim..tube.length + tube.trim {
+    (cut.from <= at < cut.to) == cut.ply.extent.covers(at.clamp(0, tube.length - 1))
+  }
+
+  claim if tube.trim == 0 {
+    cut.from == cut.ply.extent.from and cut.to == cut.ply.extent.to
+  }
+}
+
+// The harm would be a piece that's too narrow somewhere between its widths. So take any place from
+// one width to the next. The straight cut is wide enough there, over any wall beneath the piece.
+pub proof fn straight_cuts_close(cut: Cut, next: Size, beneath: [Ply], shape: Mandrel, tube: Tube) {
+  require is_laid_for_trim(cut, tube) and are_marked_out(cut, shape) and 1 <= next < cut.widths.size
+  require every width in cut.widths { is_wide_enough(width, cut.ply, beneath, shape, tube) }
+
+  spec start = cut.widths[next - 1]
+  spec end = cut.widths[next]
+  claim every along in start.at..=end.at, at in cut.from..cut.to {
+    closes_between(
+      start,
+      end,
+      along,
+      cut.from,
+      added_at(at, cut.ply, beneath, tube),
+      shape,
+      tube.overlap,
+    )
+  } by {
+    no_bulge(start, end, along, cut.from, added_at(at, cut.ply, beneath, tube), shape, tube.overlap)
+  }
+}
+
+// This is `closes` for the width `along` a piece that's laid at `from`, where it's cut straight
+// from `start` to `end`. Both sides are multiplied by the distance between those, to keep them
+// whole.
+spec fn closes_between(
+  start: Width,
+  end: Width,
+  along: Int,
+  from: Int,
+  wall: Int,
+  shape: Mandrel,
+  overlap: Int,
+) -> Bool {
+  (run, distance) = (shape.taper.to - shape.taper.from, end.at - start.at)
+  tenths = start.tenths * (end.at - along) + end.tenths * (along - start.at)
+  spare_microns = tenths * 100 - overlap * 1000 * distance
+  spare_microns * 113 * run >= (bore(from + along, shape) + wall * run) * 355 * distance
+}
+
+// Widths grow as the wall thickens: where the mandrel is no smaller, no piece is narrower than one
+// that it wholly covers. On a straight mandrel, that's everywhere.
+pub proof fn widths_grow(
+  cuts: [Cut],
+  plies: [Ply],
+  shape: Mandrel,
+  tube: Tube,
+  inner: Size,
+  outer: Size,
+) {
+  require lists_once(cuts, plies) and inner < outer < cuts.size
+  require are_wide_enough(cuts, plies, shape, tube)
+  require waste_nothing(cuts, plies, shape, tube)
+  require plies[outer].extent.from <= plies[inner].extent.from
+  require plies[inner].extent.to <= plies[outer].extent.to
+  claim every below in cuts[inner].widths {
+    every above in cuts[outer].widths {
+      if bore(laid_from(plies[inner], tube) + below.at, shape)
+          <= bore(laid_from(plies[outer], tube) + above.at, shape) {
+        below.tenths <= above.tenths
+      }
+    }
+  } by {
+    no_narrower(below, above, plies, inner, outer, shape, tube)
+  }
+}
 
 // The wall that's laid at any place is the finished tube's, at the nearest place on it.
 proof fn wall_runs_on(at: Int, nearest: Int, ply: Ply, beneath: [Ply], tube: Tube) {
