@@ -13,17 +13,20 @@ import ../sizes
 import ../words
 import ./tables { one_page }
 
+// Each is named as the field of Row that it's sorted by.
+table Column | heading: Str | class: HtmlName? {
+  number     | "Ply"        | none
+  angle      | "Angle"      | none
+  material   | "Material"   | none
+  from       | "Lay at"     | "place"
+  length     | "Length"     | none
+  width      | "Width"      | none
+}
+
 pub view CuttingList(report: Report) {
   var query = one_page
 
-  live columns = [
-    data_table.column("number", "Ply"),
-    data_table.column("angle", "Angle"),
-    data_table.column("material", "Material"),
-    data_table.column("from", "Lay at"),
-    data_table.column("length", "Length"),
-    data_table.column("width", "Width"),
-  ]
+  live columns = Column.all.map(it => data_table.column(it.name, it.heading, cell_class: it.class))
   live table = data_table.table(
     cut_sheet.rows(report.cuts),
     row => "{row.number}",
@@ -51,10 +54,9 @@ pub view CuttingList(report: Report) {
       empty="There's nothing to cut yet."
     >
       view cell(row, field) {
-        if field == "width" and report.mandrel.is_tapered() {
-          <Widths widths={row.widths}/>
-        } else if report.plies.get(row.number - 1) is some(ply) {
-          <Cell row={row} ply={ply} field={field}/>
+        column = Column.from_name(field) else panic("the table has just these columns")
+        if report.plies.get(row.number - 1) is some(ply) {
+          <Cell row={row} ply={ply} column={column} is_tapered={report.mandrel.is_tapered()}/>
         }
       }
     </data_table.Table>
@@ -91,6 +93,31 @@ view Footnote(report: Report) {
   </p>
 }
 
+view Cell(row: Row, ply: Ply, column: Column, is_tapered: Bool) {
+  match column {
+    :number => <button
+      class="link row-link"
+      aria-label="Ply {row.number}"
+      aria-current={selection.is_picked(row.number - 1)}
+      on.click={selection.pick_ply(row.number - 1)}
+    >
+      "{row.number}"
+    </button>
+    :angle => <span class="angle">
+      {words.angle(ply)}
+      <span class="dial fiber-{shapes.direction(ply).name}" style.rotate="{-ply.angle}deg"></span>
+    </span>
+    :material => <span>
+      <strong class="code">{row.material}</strong>
+      <span class="muted description">" {ply.material.name}"</span>
+    </span>
+    :from => <Millimeters figure={words.place(row.from, row.to)}/>
+    :length => <Millimeters figure="{row.length}"/>
+    :width if is_tapered => <Widths widths={row.widths}/>
+    :width => <strong><Millimeters figure="{row.width}"/></strong>
+  }
+}
+
 view Widths(widths: [Width]) {
   <ul class="widths">
     for width in widths key width.at {
@@ -101,30 +128,6 @@ view Widths(widths: [Width]) {
       </li>
     }
   </ul>
-}
-
-view Cell(row: Row, ply: Ply, field: Str) {
-  match field {
-    "number" => <button
-      class="link row-link"
-      aria-label="Ply {row.number}"
-      aria-current={selection.is_picked(row.number - 1)}
-      on.click={selection.pick_ply(row.number - 1)}
-    >
-      "{row.number}"
-    </button>
-    "angle" => <span class="angle">
-      {words.angle(ply)}
-      <span class="dial fiber-{shapes.direction(ply).name}" style.rotate="{-ply.angle}deg"></span>
-    </span>
-    "material" => <span>
-      <strong class="code">{row.material}</strong>
-      <span class="muted description">" {ply.material.name}"</span>
-    </span>
-    "from" => <Millimeters figure={words.place(row.from, row.to)}/>
-    "length" => <Millimeters figure="{row.length}"/>
-    else => <strong><Millimeters figure="{row.width}"/></strong>
-  }
 }
 
 // A phone has no room for the unit, or it would push the widths out of sight.
