@@ -3,7 +3,7 @@
 import fields
 import ./mandrel { Mandrel }
 import ./ply { Ply }
-import ./tube { Gap, Tube }
+import ./tube { ShortLength, Tube }
 import ./zones
 
 part proofs/cutting
@@ -64,7 +64,7 @@ fn piece_for(ply: Ply, beneath: [Ply], shape: Mandrel, tube: Tube) -> Cut {
 
   // A trimmed end has the wall of the tube's own end, so it's never the thickest place.
   thickest = thickest_place(beneath, ply)
-  under = microns_at(beneath, thickest)
+  under = wall_microns_at(beneath, thickest)
   widths = shape.stations(from, to).map(place => Width {
     at: place - from,
     tenths: width_over(under, ply, place, shape, tube.overlap),
@@ -90,7 +90,7 @@ fn piece_for(ply: Ply, beneath: [Ply], shape: Mandrel, tube: Tube) -> Cut {
 
 // The width that a ply needs at `place`, over `under` microns of wall. It's wrapped at the middle
 // of its thickness, which is neither stretched nor squeezed.
-fn width_over(under: Int, ply: Ply, place: Int, shape: Mandrel, overlap: Gap) -> Int {
+fn width_over(under: Int, ply: Ply, place: Int, shape: Mandrel, overlap: ShortLength) -> Int {
   spec wall = 2 * under + ply.material.thickness.units
   claim closes(result, place, wall, shape, overlap)
   claim not closes(result - 1, place, wall, shape, overlap)
@@ -101,7 +101,7 @@ fn width_over(under: Int, ply: Ply, place: Int, shape: Mandrel, overlap: Gap) ->
 }
 
 // How thick these plies are together, in the millimeter that starts at `at`.
-fn microns_at(plies: [Ply], at: Int) -> Int {
+fn wall_microns_at(plies: [Ply], at: Int) -> Int {
   plies.sum(ply => if ply.extent.covers(at) { ply.microns() } else { 0 })
 }
 
@@ -109,12 +109,12 @@ fn microns_at(plies: [Ply], at: Int) -> Int {
 fn thickest_place(beneath: [Ply], ply: Ply) -> Int {
   claim ply.extent.covers(result)
   claim every at in ply.extent.from..ply.extent.to {
-    microns_at(beneath, at) <= microns_at(beneath, result)
+    wall_microns_at(beneath, at) <= wall_microns_at(beneath, result)
   }
 
   var thickest = ply.extent.from, from = ply.extent.from
   while from < ply.extent.to {
-    if microns_at(beneath, from) > microns_at(beneath, thickest) { thickest = from }
+    if wall_microns_at(beneath, from) > wall_microns_at(beneath, thickest) { thickest = from }
     from = zones.next_edge(beneath, from, ply.extent.to)
   }
 

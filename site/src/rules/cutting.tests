@@ -3,7 +3,7 @@ import ./helpers {
   Sketch, TaperSketch, diameter_at, trimmed_down_tube, head_tube, plies_from, plies_of, report_for,
   stay, tapered, test_tube,
 }
-import ./tube { Diameter, Gap, Tube }
+import ./tube { Diameter, ShortLength, Tube }
 
 fn cuts_on(tube: Tube, plies: [Ply]) -> List<Cut> { list(plies, mandrel.of(tube), tube) }
 
@@ -96,7 +96,7 @@ test "cut straight between its widths, a piece closes all along, and no width is
   sketches: List<Sketch>,
   first: Diameter,
   taper: TaperSketch,
-  trim: Gap,
+  trim: ShortLength,
 ) {
   tube = tapered(Tube { ..test_tube, mandrel: first, trim }, taper)
 

@@ -5,7 +5,7 @@ import ./helpers { TaperSketch, diameter_at, tapered, test_tube }
 import ./material { Material }
 import ./ply { Angle, Extent, Ply }
 import ./report
-import ./tube { Diameter, Gap, Length, Tube }
+import ./tube { Diameter, ShortLength, Length, Tube }
 import ./stiffness
 
 // A ply that runs from the left end to some quarter of the tube.
@@ -97,7 +97,7 @@ test "any tube weighs and stretches as its plies do, one by one" (
   figures: (Material, Material),
   length: Length,
   mandrel: Diameter,
-  overlap: Gap,
+  overlap: ShortLength,
   taper: TaperSketch?,
 ) {
   code = layers[..min(layers.size, 12)]

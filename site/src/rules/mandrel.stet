@@ -78,16 +78,18 @@ pub fn Mandrel.scaled_diameter(self, at: Int) -> Int {
   @first.units * @taper.length() + (@last.units - @first.units) * along
 }
 
-pub fn Mandrel.microns_at(self, at: Int) -> F64 { F64(@scaled_diameter(at)) / F64(@taper.length()) }
+pub fn Mandrel.diameter_microns_at(self, at: Int) -> F64 {
+  F64(@scaled_diameter(at)) / F64(@taper.length())
+}
 
 // The diameter never turns back, so it's the same all along an extent if it is at both ends.
 pub fn Mandrel.is_straight_along(self, extent: Extent) -> Bool {
   @scaled_diameter(extent.from) == @scaled_diameter(extent.to)
 }
 
-pub fn Mandrel.mean_microns(self, extent: Extent) -> F64 {
+pub fn Mandrel.mean_diameter_microns(self, extent: Extent) -> F64 {
   area = @stretches(extent).sum(part => {
-    (@microns_at(part.from) + @microns_at(part.to)) / 2.0 * F64(part.length())
+    (@diameter_microns_at(part.from) + @diameter_microns_at(part.to)) / 2.0 * F64(part.length())
   })
 
   area / F64(extent.length())

@@ -2,7 +2,7 @@ import ./helpers { head_tube, stay }
 import ./tube { Distance }
 
 fn diameters(tube: Tube, places: [Int]) -> List<F64> {
-  places.map(at => of(tube).microns_at(at) / 1000.0)
+  places.map(at => of(tube).diameter_microns_at(at) / 1000.0)
 }
 
 test "a mandrel keeps its first diameter, changes evenly, and then has its last" {
@@ -40,5 +40,5 @@ test "the places have no effect on a straight tube" (
   end_diameter: Diameter? = if is_blank { none } else { head_tube.mandrel }
   shape = of(Tube { ..head_tube, end_diameter, taper_from, taper_to })
   expect not shape.is_tapered() and shape.stations(0, 160) == [0, 160]
-  expect shape.microns_at(77) == 34_000.0
+  expect shape.diameter_microns_at(77) == 34_000.0
 }

@@ -9,7 +9,7 @@ import ./ply { Extent, Ply }
 import ./reader { Problem }
 import ./stack { Stack }
 import ./stiffness { Stiffness }
-import ./tube { Gap, Tube }
+import ./tube { ShortLength, Tube }
 import ./weight
 import ./zones { Zone }
 
@@ -101,7 +101,11 @@ pub fn of(tube: Tube, materials: [Material]) -> Outcome {
 
 // The trim changes nothing but the pieces. The weight, the stiffness and the faults all come from
 // the other parts of a report.
-pub fn trim_leaves_the_tube_alone(tube: Tube, trim: Gap, materials: [Material]) -> ProofOnly<Bool> {
+pub fn trim_leaves_the_tube_alone(
+  tube: Tube,
+  trim: ShortLength,
+  materials: [Material],
+) -> ProofOnly<Bool> {
   claim result
 
   (before, after) = (of(tube, materials), of(Tube { ..tube, trim }, materials))

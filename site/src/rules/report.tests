@@ -1,7 +1,7 @@
 import ./helpers {
   Sketch, TaperSketch, code_from, trimmed_down_tube, head_tube, report_for, tapered, test_tube,
 }
-import ./tube { Gap }
+import ./tube { ShortLength }
 
 // The full ply is wrapped at 30.125 mm, and the patch at 30.35 mm. With their overlaps, they're
 // 99.640 and 100.347 mm wide, and weigh 19.430 and 16.056 g for each meter.
@@ -50,7 +50,7 @@ test "a trimmed tube's zones, weight and edges are those of the finished tube" {
 test "the trim changes nothing in a report but its pieces" (
   sketches: List<Sketch>,
   taper: TaperSketch,
-  trim: Gap,
+  trim: ShortLength,
 ) {
   (code, finished) = (code_from(sketches), tapered(test_tube, taper))
   plain = report_for(code, tube: finished)

@@ -122,7 +122,7 @@ fn Builder.lay(edit self, item: Item, outer: Str, depth: Int) -> List<Laid> {
   }
 
   for shorthand in item.shorthand[..min(item.shorthand.size, 2)] { @apply(shorthand, edit plies) }
-  if item.patch is some(patch) { @trim(patch, edit plies) }
+  if item.patch is some(patch) { @apply_patch(patch, edit plies) }
 
   // This is still too many, and keeps a deep nest quick.
   plies.truncate(min(plies.size, 201))
@@ -172,7 +172,7 @@ fn Builder.apply(edit self, shorthand: Shorthand, edit plies: List<Laid>) {
   }
 }
 
-fn Builder.trim(edit self, patch: Patch, edit plies: List<Laid>) {
+fn Builder.apply_patch(edit self, patch: Patch, edit plies: List<Laid>) {
   start = @write("@")
   var from = match patch.from {
     :zero => @place("0", 0, none)

@@ -51,7 +51,7 @@ pub fn expand(stack: Stack) -> List<Ply> {
     :repeat(part, times) => repeated(expand(part), times)
     :mirror(part) => mirrored(expand(part), shares_middle: false)
     :odd_mirror(part) => mirrored(expand(part), shares_middle: true)
-    :patch(part, extents, code) => trimmed(expand(part), extents, code)
+    :patch(part, extents, code) => patched(expand(part), extents, code)
   }
 }
 
@@ -78,7 +78,7 @@ fn mirrored(half: [Ply], shares_middle: Bool = false) -> List<Ply> {
   all
 }
 
-fn trimmed(take plies: List<Ply>, extents: [Extent], code: Span) -> List<Ply> {
+fn patched(take plies: List<Ply>, extents: [Extent], code: Span) -> List<Ply> {
   for i in 0..plies.size {
     plies[i].extent = extents[i]
     plies[i].patch_code = code

@@ -42,7 +42,7 @@ pub fn of(wall: [Ply]) -> Laminate {
 
 // The tube's stiffness at one place on the mandrel.
 pub fn Laminate.at(self, place: Int, shape: Mandrel) -> Stiffness {
-  bore = shape.microns_at(place) / 1000.0
+  bore = shape.diameter_microns_at(place) / 1000.0
   outside = bore + 2.0 * F64(@microns) / 1000.0
   area = pi / 4.0 * (outside.powi(2) - bore.powi(2))
   second_moment = pi / 64.0 * (outside.powi(4) - bore.powi(4))

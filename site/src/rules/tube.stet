@@ -7,7 +7,7 @@ import ./ply { Extent }
 pub type Length = Int where 10 <= it <= ply.max_length, "Enter a whole number from 10 to 3000."
 pub type Diameter = Millimeters where 2 <= it <= 300, "Enter 2 to 300 mm."
 pub type Distance = Int where 0 <= it <= ply.max_length, "Enter a whole number from 0 to 3000."
-pub type Gap = Int where 0 <= it <= 100, "Enter a whole number from 0 to 100."
+pub type ShortLength = Int where 0 <= it <= 100, "Enter a whole number from 0 to 100."
 pub type PlyLimit = Int where 1 <= it <= 50, "Enter a whole number from 1 to 50."
 
 pub data Tube {
@@ -22,12 +22,12 @@ pub data Tube {
   taper_from: Distance? = none,
   taper_to: Distance? = none,
   // Each ply is cut this much wider than one wrap, for its seam.
-  overlap: Gap = 5,
+  overlap: ShortLength = 5,
   // This much is sawn off each end once it has cured. Every other size is the finished tube's.
-  trim: Gap = 0,
+  trim: ShortLength = 0,
   // More than `most_ending` plies mustn't end within `ending_within` millimeters of each other.
   most_ending: PlyLimit = 2,
-  ending_within: Gap = 5,
+  ending_within: ShortLength = 5,
 }
 
 pub Tube is Json, fields.Fields

@@ -6,7 +6,7 @@ import ./zones { Zone }
 
 pub fn grams(zone: Zone, tube: Tube, shape: Mandrel) -> F64 {
   // A wrap grows evenly with the diameter, so the mean diameter gives the mean width.
-  bore = shape.mean_microns(zone.extent)
+  bore = shape.mean_diameter_microns(zone.extent)
   var total = 0.0, under = 0
   for ply in zone.plies {
     width = pi * (bore + F64(2 * under + ply.microns())) / 1000.0 + F64(tube.overlap)

@@ -111,10 +111,10 @@ view Cell(row: Row, ply: Ply, column: Column, is_tapered: Bool) {
       <strong class="code">{row.material}</strong>
       <span class="muted description">" {ply.material.name}"</span>
     </span>
-    :from => <Millimeters figure={words.place(row.from, row.to)}/>
-    :length => <Millimeters figure="{row.length}"/>
+    :from => <WithUnit figure={words.place(row.from, row.to)}/>
+    :length => <WithUnit figure="{row.length}"/>
     :width if is_tapered => <Widths widths={row.widths}/>
-    :width => <strong><Millimeters figure="{row.width}"/></strong>
+    :width => <strong><WithUnit figure="{row.width}"/></strong>
   }
 }
 
@@ -122,7 +122,7 @@ view Widths(widths: [Width]) {
   <ul class="widths">
     for width in widths key width.at {
       <li>
-        <strong><Millimeters figure="{Tenths.units(width.tenths)}"/></strong>
+        <strong><WithUnit figure="{Tenths.units(width.tenths)}"/></strong>
         " "
         <span class="at">"at {width.at}"</span>
       </li>
@@ -131,7 +131,7 @@ view Widths(widths: [Width]) {
 }
 
 // A phone has no room for the unit, or it would push the widths out of sight.
-view Millimeters(figure: Str) {
+view WithUnit(figure: Str) {
   <span>{figure} <span class="unit">" mm"</span></span>
 }
 

@@ -36,6 +36,6 @@ view Bend(at: Int, length: Int, is_below: Bool) {
 fn corners(shape: Mandrel, whole: Extent) -> List<Point> {
   greatest = F64(max(shape.first.units, shape.last.units))
   side = shape.stations(whole.from, whole.to)
-    .map(at => Point { x: F64(at), y: 50.0 * shape.microns_at(at) / greatest })
+    .map(at => Point { x: F64(at), y: 50.0 * shape.diameter_microns_at(at) / greatest })
   side + side.reversed().map(point => Point { ..point, y: -point.y })
 }

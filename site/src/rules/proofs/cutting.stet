@@ -91,7 +91,7 @@ proof fn wall_runs_on(at: Int, nearest: Int, ply: Ply, beneath: [Ply], tube: Tub
   require -tube.trim <= at < tube.length + tube.trim and nearest == at.clamp(0, tube.length - 1)
 
   claim added_at(at, ply, beneath, tube)
-    == 2 * microns_at(beneath, nearest) + ply.material.thickness.units
+    == 2 * wall_microns_at(beneath, nearest) + ply.material.thickness.units
 }
 
 // A width that closes over the thickest wall closes over all of them.
@@ -109,7 +109,7 @@ proof fn thickest_decides(
   require ply.extent.to <= tube.length and ply.extent.covers(thickest)
   require every inner in beneath { inner.extent.to <= tube.length }
   require every at in ply.extent.from..ply.extent.to {
-    microns_at(beneath, at) <= microns_at(beneath, thickest)
+    wall_microns_at(beneath, at) <= wall_microns_at(beneath, thickest)
   }
 
   require closes(width.tenths, from + width.at, most, shape, tube.overlap)
