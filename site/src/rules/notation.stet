@@ -11,6 +11,7 @@ import ./material { Material }
 import ./patch
 import ./ply { Angle, Extent, Ply }
 import ./reader { Reader }
+import ./shorthand
 import ./stack { Stack }
 
 // This is several times the thickest bicycle tube, and stops a slip such as x5000 from hanging.
@@ -175,15 +176,15 @@ fn read_shorthand(edit input: Reader, take written: Stack, start: Size) -> Stack
   while not input.sees(["step"]) {
     invariant only_rearranges(item, old written)
 
-    if input.eat(["s", "_s"]) {
+    if input.eat(shorthand.mirror) {
       item = :mirror(item)
-    } else if input.eat(["o", "_o"]) {
+    } else if input.eat(shorthand.odd_mirror) {
       if stack.expand(item).size == 1 {
         fail reader.problem("An odd mirror needs at least two plies.", input.last_token())
       }
 
       item = :odd_mirror(item)
-    } else if input.eat(["x", "×", "*", "_"]) {
+    } else if input.eat(shorthand.repeat) {
       item = read_repeat(edit input, item, start)
     } else {
       break

@@ -1,6 +1,7 @@
 // Reads the part of a code that cuts plies short, such as `@0..120 step 15 per 2`.
 import ./ply { Extent, Span }
 import ./reader { Reader }
+import ./shorthand
 import ./stack { Stack }
 
 // After every `per` plies, the patch gets shorter by `millimeters` at each of its free edges.
@@ -25,7 +26,7 @@ pub fn read(edit input: Reader, take part: Stack, tube: Extent) -> Stack {
     fail reader.problem("A patch has only one step.", input.last_token())
   }
 
-  if input.sees(["x", "×", "*", "_", "s", "o"]) and not input.sees_word() {
+  if shorthand.is_next(input) {
     fail input.problem_here(
       "Write a repeat or a mirror before the @, or put the patch in brackets."
     )

@@ -40,18 +40,18 @@ pub fn Reader.touches_digit(self) -> Bool {
 // Whether the next number has two or more digits, and starts with 0.
 pub fn Reader.sees_leading_zero(self) -> Bool { @scanner.rest.bytes is ['0', '0'..='9', ..] }
 
-// Whether a word such as SM is next. Its second letter shows that it isn't a repeat or a mirror.
-pub fn Reader.sees_word(self) -> Bool {
+// Whether a word such as SM is next: two letters, of which the second starts none of these symbols.
+pub fn Reader.sees_word(self, symbols: [Str]) -> Bool {
   [first, second, ..] = @scanner.rest.bytes else return false
-  letters.has(first) and letters.has(second) and not "soxSOX".has(second)
+  letters.has(first) and letters.has(second) and @spelled_at(@offset() + 1, symbols) is none
 }
 
 // Whether one of these spellings is next, in capitals or not.
-pub fn Reader.sees(self, spellings: [Str]) -> Bool { @next_of(spellings) is not none }
+pub fn Reader.sees(self, spellings: [Str]) -> Bool { @spelled_at(@offset(), spellings) is not none }
 
 pub fn Reader.eat(edit self, spellings: [Str]) -> Bool {
   start = @offset()
-  size = @next_of(spellings) else return false
+  size = @spelled_at(start, spellings) else return false
   _ = @scanner.eat(@code[start..start + size])
   @end_token(start)
   true
@@ -106,9 +106,9 @@ fn Reader.is_at_comma_in_number(self) -> Bool {
   @offset() > 0 and @code.bytes[@offset() - 1..] is ['0'..='9', ',', '0'..='9', ..]
 }
 
-// Returns the size of the first spelling that's next.
-fn Reader.next_of(self, spellings: [Str]) -> Size? {
-  rest = @code.bytes[@offset()..]
+// Returns the size of the first spelling that starts at this byte.
+fn Reader.spelled_at(self, start: Size, spellings: [Str]) -> Size? {
+  rest = @code.bytes[start..]
   spellings.first_where(
     word => word.size <= rest.size and rest[..word.size].equals_no_case_ascii(word)
   )?.size
