@@ -36,13 +36,16 @@ fn report_on(other: Tube) -> Report? {
 // Most codes can't be read halfway through a word, so the last results stay up meanwhile. Those for
 // a mended taper can replace them, but don't appear if there are none, as that would move a phone's
 // fields.
-pub live shown: Report? = if @for_saved_tube is none and @last_shown?.tube.id == workshop.tube.id {
+pub live shown: Report? = if @for_saved_tube is none and @has_last_shown {
   @for_mended_taper else @last_shown
 } else {
   @for_saved_tube
 }
 
 var last_shown: Report? = none
+
+// This is a value of its own, so that `shown` isn't worked out again each time that it's kept.
+live has_last_shown = @last_shown?.tube.id == workshop.tube.id
 
 // Opening another tube drops the last one's results, since a removed tube's id is given out again.
 task keep_shown {
