@@ -1,7 +1,33 @@
-import test_tabs { css, open_tab }
-import ./helpers { cuts_in, findings_of, open_with, store_text, summary_of, tubes_in, widths_in }
+import test_tabs { css, open_tab, role }
+import ./helpers {
+  cuts_in, findings_of, open_with, store_text, summary_of, tubes_in, type_and_leave, widths_in,
+}
 
 with test_tabs
+
+test "the first tube in README.md comes out as it's shown there" {
+  tab = open_tab("/")
+  tab.click(role(:button, "New tube"))
+  tab.type("Layup code", "[+-45/0]s\nHM 0 @0..120")
+  type_and_leave(tab, "Length, mm", "500")
+  type_and_leave(tab, "Mandrel ⌀, mm", "30")
+  expect tab.value("Overlap, mm") == "5"
+  expect summary_of(tab) == ["61.4 g", "7", "0.75–0.85 mm", "8.7 kN/mm", "2 of 2"]
+  expect tab.texts(css(".zones tbody td")).chunks(10).map(cells => "{cells[0]} {cells[4]}")
+    == ["A 0.850 mm", "B 0.750 mm"]
+  expect cuts_in(tab) == [
+    "1 | +45° | SM Standard modulus carbon | 0–500 mm | 500 mm | 99.7 mm",
+    "2 | −45° | SM Standard modulus carbon | 0–500 mm | 500 mm | 100.5 mm",
+    "3 | 0° | SM Standard modulus carbon | 0–500 mm | 500 mm | 101.3 mm",
+    "4 | 0° | SM Standard modulus carbon | 0–500 mm | 500 mm | 102.0 mm",
+    "5 | −45° | SM Standard modulus carbon | 0–500 mm | 500 mm | 102.8 mm",
+    "6 | +45° | SM Standard modulus carbon | 0–500 mm | 500 mm | 103.6 mm",
+    "7 | 0° | HM High modulus carbon | 0–120 mm | 120 mm | 104.3 mm",
+  ]
+
+  tab.type("Layup code", "[+-45/0]s\nHM 30 @0..120")
+  expect findings_of(tab) == ["Zone A (0–120 mm) is unbalanced. Ply 7 (+30° HM) has no partner."]
+}
 
 // Four plies of 0.125 mm are wrapped at 42.5 mm on average, so with its overlap each is 138.518 mm
 // wide, and together they weigh 66.99 g. The wall's area is 66.759 mm², at 130 GPa over 620 mm.
